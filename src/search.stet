@@ -1,0 +1,53 @@
+// Finds an allowed setup that has some given values. Rules can combine to exclude a pair that none
+// of them names, so only a full search can tell that there's no such setup.
+import ./setups { Choice, Setup, Space }
+
+// Returns an allowed setup that includes `start`, or none if there isn't one.
+pub fn complete(space: Space, start: Setup) -> Setup? {
+  require start.values.size == space.value_counts.size
+
+  var dead_ends = List.filled(start.values.size, 0)
+  search(space, start, edit dead_ends)
+}
+
+pub fn can_complete(space: Space, start: Setup) -> Bool { complete(space, start) is not none }
+
+// `dead_ends` counts how often each factor has run out of values. It only guides the order.
+fn search(space: Space, start: Setup, edit dead_ends: List<Int>) -> Setup? {
+  if space.rules.any(rule => rule.excludes(start)) { return none }
+
+  factor = next_factor(space, start, dead_ends) else {
+    setup = Setup { values: start.values.map(value => some(value else 0)) }
+    return if space.allows(setup) { setup } else { none }
+  }
+
+  for value in 0..space.value_counts[factor] {
+    var next = copy start
+    next.choose(Choice { factor, value })
+    if search(space, next, edit dead_ends) is some(setup) { return setup }
+  }
+
+  dead_ends[factor] += 1
+  none
+}
+
+// Returns an open factor of a rule that could still be broken. It prefers one that has run out of
+// values before, and then a rule that's nearly met, so that a conflict among a few factors isn't
+// found again for each combination of the others.
+fn next_factor(space: Space, start: Setup, dead_ends: [Int]) -> Size? {
+  var best: Size? = none, best_rank = (0, 0)
+  for rule in space.rules {
+    if rule.is_escaped_by(start) { continue }
+    open_count = rule.conditions.count(condition => start.value_of(condition.factor) is none)
+    for condition in rule.conditions {
+      if start.value_of(condition.factor) is not none { continue }
+      rank = (-dead_ends[condition.factor], open_count)
+      if best is none or rank < best_rank {
+        best = condition.factor
+        best_rank = rank
+      }
+    }
+  }
+
+  best
+}

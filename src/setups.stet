@@ -1,0 +1,60 @@
+// Setups, and the rules that exclude some of them. Factors and values are positions in the lead's
+// lists here, and model.stet has their names.
+
+// One value of one factor.
+pub data Choice { factor: Size, value: Size }
+
+// A value for each factor. It's none where the setup is still being built, or says nothing.
+pub data Setup { values: List<Size?> }
+
+pub fn Setup.blank(factor_count: Size) -> Setup {
+  Setup { values: List<Size?>.filled(factor_count, none) }
+}
+
+pub fn Setup.value_of(self, factor: Size) -> Size? {
+  if factor < @values.size { @values[factor] } else { none }
+}
+
+pub fn Setup.has(self, choice: Choice) -> Bool { @value_of(choice.factor) == choice.value }
+
+// Returns whether this setup has every value that `part` has.
+pub fn Setup.includes(self, part: Setup) -> Bool {
+  every factor, value in part.values { value is none or @value_of(factor) == value }
+}
+
+pub fn Setup.choose(edit self, choice: Choice) { @values[choice.factor] = choice.value }
+
+// Holds for a setup that has any of these values for the factor.
+pub data Condition { factor: Size, values: List<Size> }
+
+// Excludes the setups that meet all of its conditions.
+pub data Rule { conditions: List<Condition> }
+
+pub fn Rule.excludes(self, setup: Setup) -> Bool {
+  @conditions.all(condition => {
+    setup.value_of(condition.factor) is some(value) and condition.values.has(value)
+  })
+}
+
+// Returns true if the values chosen so far already keep the setup clear of this rule.
+pub fn Rule.is_escaped_by(self, setup: Setup) -> Bool {
+  @conditions.any(condition => {
+    setup.value_of(condition.factor) is some(value) and not condition.values.has(value)
+  })
+}
+
+pub type ValueCount = Size where it >= 1
+
+// All the setups of some factors that no rule excludes.
+pub data Space { value_counts: List<ValueCount>, rules: List<Rule> }
+
+pub fn Space.blank(self) -> Setup { Setup.blank(@value_counts.size) }
+
+// Returns whether the setup has a value for every factor, and breaks no rule.
+pub fn Space.allows(self, setup: Setup) -> Bool {
+  setup.values.size == @value_counts.size
+    and (every factor, count in @value_counts {
+      setup.value_of(factor) is some(value) and value < count
+    })
+    and not @rules.any(rule => rule.excludes(setup))
+}
