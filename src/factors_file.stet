@@ -1,0 +1,156 @@
+// Reads factors.txt into a Model. README.md describes its lines.
+import unicode
+import ./model { Factor, Model, Target, Values }
+import ./setups { Condition, Rule }
+
+// A mistake in one line, or in a name on the command line.
+pub data Mistake { message: Text }
+
+pub data InvalidFile { line_number: Int?, message: Text }
+
+type Statement =
+  | factor(name: Text, values: Text)
+  | forbid(Text)
+  | unavailable(Text)
+  | feature(name: Text, targets: Text)
+
+pub fn parse(text: Str) -> Model {
+  var parsed = Model {}
+
+  // The factors are read first, so that any line can name one that's listed below it.
+  for_each_statement(text, statement => {
+    if statement is :factor(name, values) {
+      parsed.factors.push(parse_factor(parsed, name, values))
+    }
+  })
+
+  if parsed.factors.size < 2 {
+    fail InvalidFile { line_number: none, message: "pairs need at least two factors" }
+  }
+
+  for_each_statement(text, statement => match statement {
+    :factor(_, _) => {}
+    :forbid(conditions) => parsed.forbidden.push(parse_forbidden(parsed, conditions))
+    :unavailable(conditions) => for condition in conditions.split(',') {
+      parsed.unavailable.push(Rule { conditions: [parse_condition(parsed, condition)] })
+    }
+    :feature(name, targets) => add_feature(edit parsed, name, targets)
+  })
+
+  parsed
+}
+
+fn for_each_statement(text: Str, handle: fn(Statement) fails Mistake) {
+  for index, raw_line in text.trim_prefix("\u{feff}").lines() {
+    line = unicode.trim(raw_line)
+    if line.is_empty() or line.starts_with("#") { continue }
+    handle(parse_statement(line)) catch e {
+      fail InvalidFile { line_number: index + 1, message: e.message }
+    }
+  }
+}
+
+fn parse_statement(line: Str) -> Statement {
+  (head, some(body)) = line.cut(':') else fail Mistake { message: "the line needs a colon" }
+  match head.words().list() {
+    ["factor", _, ..] => :factor(head.trim_prefix("factor"), body)
+    ["feature", _, ..] => :feature(head.trim_prefix("feature"), body)
+    ["forbid"] => :forbid(body)
+    ["unavailable"] => :unavailable(body)
+    else => fail Mistake {
+      message: "expected 'factor NAME:', 'forbid:', 'unavailable:' or 'feature NAME:'",
+    }
+  }
+}
+
+// Returns the name without the space around it, if it's fit to add to the names already `taken`.
+fn parse_new_name(text: Str, taken: [Text]) -> Text {
+  name = unicode.trim(text)
+  if name.is_empty() { fail Mistake { message: "a name is missing" } }
+  if name.ends_with("!")
+      or name.char_list().any(c => c is ',' | '=' | '|' or c.is_unsafe_to_print()) {
+    fail Mistake { message: "'{name}' can't have , = | or a control character, or end with !" }
+  }
+
+  key = unicode.name_key(name)
+  if taken.any(other => unicode.name_key(other) == key) {
+    fail Mistake { message: "'{name}' is listed twice" }
+  }
+
+  name
+}
+
+fn parse_factor(known: Model, name: Str, listed: Str) -> Factor {
+  var values = List<Text>()
+  for value in listed.split(',') { values.push(parse_new_name(value, values)) }
+  Factor {
+    name: parse_new_name(name, known.factors.map(factor => factor.name)),
+    values: Values.of(values) else panic("split gives at least one part"),
+  }
+}
+
+fn find_factor(known: Model, text: Str) -> Size {
+  name = unicode.trim(text)
+  known.factors.find_where(factor => factor.name == name) else {
+    names = known.factors.map(factor => factor.name).join(", ")
+    fail Mistake { message: "there's no factor '{name}' (the factors are {names})" }
+  }
+}
+
+fn find_value(factor: Factor, text: Str) -> Size {
+  name = unicode.trim(text)
+  factor.values.find_where(value => value == name) else fail Mistake {
+    message: "{factor.name} has no value '{name}' (its values are {factor.values.join(", ")})",
+  }
+}
+
+// Reads `factor=a|b`, or `factor!=a|b` for all of the other values.
+fn parse_condition(known: Model, text: Str) -> Condition {
+  (left, some(right)) = text.cut('=')
+    else fail Mistake { message: "expected FACTOR=VALUE, but found '{unicode.trim(text)}'" }
+
+  factor = find_factor(known, left.trim_suffix("!"))
+  named = right.split('|').list().map(value => find_value(known.factors[factor], value))
+  is_negated = left.ends_with("!")
+  var values = List<Size>()
+  for value in 0..known.factors[factor].values.size {
+    if named.has(value) != is_negated { values.push(value) }
+  }
+
+  Condition { factor, values }
+}
+
+fn parse_forbidden(known: Model, text: Str) -> Rule {
+  var conditions = List<Condition>()
+  for part in text.split(',') {
+    condition = parse_condition(known, part)
+
+    // No setup has two values of one factor, so such a rule would quietly forbid nothing.
+    if conditions.any(other => other.factor == condition.factor) {
+      name = known.factors[condition.factor].name
+      fail Mistake { message: "{name} is named twice (for either of two values, write {name}=A|B)" }
+    }
+
+    conditions.push(condition)
+  }
+
+  Rule { conditions }
+}
+
+// Reads a factor's name, or a condition on its values.
+pub fn parse_targets(known: Model, text: Str) -> List<Target> {
+  if not text.contains("=") {
+    return [Target { factor: known.factors[find_factor(known, text)].name }]
+  }
+
+  condition = parse_condition(known, text)
+  factor = known.factors[condition.factor]
+  condition.values.map(value => Target { factor: factor.name, value: factor.values[value] })
+}
+
+fn add_feature(edit known: Model, name: Str, listed: Str) {
+  // A change is entered by the name of a feature or of a factor, so those can't be the same.
+  feature = parse_new_name(name, known.features.keys() + known.factors.map(factor => factor.name))
+  targets = listed.split(',').list().flat_map(target => parse_targets(known, target))
+  known.features[feature] = targets
+}

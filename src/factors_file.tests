@@ -1,0 +1,66 @@
+const two_factors = "factor device: Pixel, iPhone, Galaxy\nfactor pay by: UPI, Apple Pay\n"
+
+// Returns what's wrong with this line, as the third of a file.
+fn mistake_in(line: Str) -> Text {
+  _ = parse("{two_factors}{line}") catch e {
+    expect e.line_number == 3
+    return e.message
+  }
+
+  "nothing"
+}
+
+test "reads each kind of line, in any order" {
+  parsed = parse("""
+    # A comment.
+    forbid: pay by = Apple Pay, device != iPhone
+
+    {two_factors}
+    unavailable: device=Pixel|Galaxy, pay by=UPI
+    feature checkout: pay by, device=iPhone
+    """)
+
+  expect parsed.factors[1] == Factor { name: "pay by", values: ["UPI", "Apple Pay"] }
+  not_iphone = Condition { factor: 0, values: [0, 2] }
+  expect parsed.forbidden
+    == [Rule { conditions: [Condition { factor: 1, values: [1] }, not_iphone] }]
+  expect parsed.unavailable == [
+    Rule { conditions: [not_iphone] },
+    Rule { conditions: [Condition { factor: 1, values: [0] }] },
+  ]
+  expect parsed.features["checkout"]
+    == [Target { factor: "pay by" }, Target { factor: "device", value: "iPhone" }]
+}
+
+test "reads a file saved on Windows, and names in any script" {
+  parsed = parse("\u{feff}factor భాష: తెలుగు, हिन्दी\r\nfactor screen: 16:9, Rig #2\r\n")
+  expect parsed.factors[0] == Factor { name: "భాష", values: ["తెలుగు", "हिन्दी"] }
+  expect parsed.factors[1].values == ["16:9", "Rig #2"]
+}
+
+test "says what's wrong with a line" {
+  expect mistake_in("factor os") == "the line needs a colon"
+  expect mistake_in("os: a, b").starts_with("expected 'factor NAME:'")
+  expect mistake_in("factor os:") == "a name is missing"
+  expect mistake_in("factor os: a,, b") == "a name is missing"
+  expect mistake_in("factor os: a=b").contains("can't have")
+  expect mistake_in("factor os: a\u{1b}b").contains("can't have")
+  expect mistake_in("factor os: ios, iOS") == "'iOS' is listed twice"
+  expect mistake_in("factor Device: a") == "'Device' is listed twice"
+  expect mistake_in("feature device: pay by") == "'device' is listed twice"
+  expect mistake_in("forbid:") == "expected FACTOR=VALUE, but found ''"
+  expect mistake_in("forbid: os=a") == "there's no factor 'os' (the factors are device, pay by)"
+  expect mistake_in("forbid: device=Pixel, device=Galaxy").starts_with("device is named twice")
+  expect mistake_in("unavailable: pay by=upi")
+    == "pay by has no value 'upi' (its values are UPI, Apple Pay)"
+}
+
+test "one factor has no pairs" {
+  expect parse("factor a: x, y") fails InvalidFile { line_number: none, .. }
+}
+
+test "a damaged file is read or refused, without a panic" (position: u8, inserted: Text) {
+  text = "{two_factors}forbid: device!=Pixel|Galaxy, pay by=UPI\nfeature f: device=Pixel, pay by"
+  at = Int(position) % text.size
+  _ = parse("{text[..at]}{inserted}{text[at + 1..]}") catch _ { return }
+}

@@ -1,0 +1,23 @@
+// What the lead has listed: the factors, the rules and the features, with their names.
+import ./setups { Rule, Space }
+
+pub type Values = List<Text> where it.size >= 1
+pub data Factor { name: Text, values: Values }
+
+// What a change can touch: one value of a factor, or all of its values.
+pub data Target { factor: Text, value: Text? = none }
+
+pub data Model {
+  factors: List<Factor> = [],
+  forbidden: List<Rule> = [],
+  unavailable: List<Rule> = [],
+  features: Map<Text, List<Target>> = Map(),
+}
+
+// The setups that aren't forbidden. Their pairs are the ones to cover.
+pub fn Model.possible(self) -> Space {
+  Space { value_counts: @factors.map(factor => factor.values.size), rules: @forbidden }
+}
+
+// The setups that can be tried today.
+pub fn Model.runnable(self) -> Space { Space { ..@possible(), rules: @forbidden + @unavailable } }
