@@ -1,6 +1,6 @@
 // Finds an allowed setup that has some given values. Rules can combine to exclude a pair that none
 // of them names, so only a full search can tell that there's no such setup.
-import ./setups { Choice, Setup, Space }
+import ./setups { Choice, Pair, Setup, Space }
 
 // Returns an allowed setup that includes `start`, or none if there isn't one.
 pub fn complete(space: Space, start: Setup) -> Setup? {
@@ -11,6 +11,31 @@ pub fn complete(space: Space, start: Setup) -> Setup? {
 }
 
 pub fn can_complete(space: Space, start: Setup) -> Bool { complete(space, start) is not none }
+
+// Returns the pairs that some allowed setup has.
+pub fn possible_pairs(space: Space) -> Set<Pair> {
+  var pairs = Set<Pair>()
+  var example = complete(space, space.blank()) else return pairs
+  choices = space.choices()
+  for first in choices {
+    for second in choices {
+      if first.factor >= second.factor { continue }
+      pair = Pair { first, second }
+
+      // Most pairs fit into the last setup that was found, which saves a search.
+      nearby = (copy example).with_pair(pair)
+      example = if space.allows(nearby) {
+        nearby
+      } else {
+        complete(space, space.blank().with_pair(pair)) else continue
+      }
+
+      pairs.add(pair)
+    }
+  }
+
+  pairs
+}
 
 // `dead_ends` counts how often each factor has run out of values. It only guides the order.
 fn search(space: Space, start: Setup, edit dead_ends: List<Int>) -> Setup? {

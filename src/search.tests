@@ -43,6 +43,7 @@ test "two rules can exclude a pair that neither names" {
   space = Space { value_counts: [2, 2, 2], rules }
   expect complete(space, Setup { values: [0, 0, none] }) is none
   expect complete(space, Setup { values: [0, none, none] }) == Setup { values: [0, 1, 1] }
+  expect possible_pairs(space).size == 12 - 3
 }
 
 test "a conflict among the last factors is found without trying all of the first" {

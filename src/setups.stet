@@ -4,6 +4,9 @@
 // One value of one factor.
 pub data Choice { factor: Size, value: Size }
 
+// Values of two factors, with the earlier factor first.
+pub data Pair { first: Choice, second: Choice }
+
 // A value for each factor. It's none where the setup is still being built, or says nothing.
 pub data Setup { values: List<Size?> }
 
@@ -17,12 +20,20 @@ pub fn Setup.value_of(self, factor: Size) -> Size? {
 
 pub fn Setup.has(self, choice: Choice) -> Bool { @value_of(choice.factor) == choice.value }
 
+pub fn Setup.has_pair(self, pair: Pair) -> Bool { @has(pair.first) and @has(pair.second) }
+
 // Returns whether this setup has every value that `part` has.
 pub fn Setup.includes(self, part: Setup) -> Bool {
   every factor, value in part.values { value is none or @value_of(factor) == value }
 }
 
 pub fn Setup.choose(edit self, choice: Choice) { @values[choice.factor] = choice.value }
+
+pub fn Setup.with_pair(take self, pair: Pair) -> Setup {
+  @choose(pair.first)
+  @choose(pair.second)
+  self
+}
 
 // Holds for a setup that has any of these values for the factor.
 pub data Condition { factor: Size, values: List<Size> }
@@ -49,6 +60,16 @@ pub type ValueCount = Size where it >= 1
 pub data Space { value_counts: List<ValueCount>, rules: List<Rule> }
 
 pub fn Space.blank(self) -> Setup { Setup.blank(@value_counts.size) }
+
+// Returns every value of every factor, whatever the rules say.
+pub fn Space.choices(self) -> List<Choice> {
+  var choices = List<Choice>()
+  for factor, count in @value_counts {
+    for value in 0..count { choices.push(Choice { factor, value }) }
+  }
+
+  choices
+}
 
 // Returns whether the setup has a value for every factor, and breaks no rule.
 pub fn Space.allows(self, setup: Setup) -> Bool {
