@@ -1,5 +1,5 @@
 // What the lead has listed: the factors, the rules and the features, with their names.
-import ./setups { Rule, Space }
+import ./setups { Rule, Setup, Space }
 
 pub type Values = List<Text> where it.size >= 1
 pub data Factor { name: Text, values: Values }
@@ -21,3 +21,14 @@ pub fn Model.possible(self) -> Space {
 
 // The setups that can be tried today.
 pub fn Model.runnable(self) -> Space { Space { ..@possible(), rules: @forbidden + @unavailable } }
+
+// Looks up a saved setup. It has no value for a factor that was added since, or whose value is no
+// longer listed.
+pub fn Model.setup_of(self, names: Map<Text, Text>) -> Setup {
+  Setup { values: @factors.map(factor => factor.position_in(names)) }
+}
+
+fn Factor.position_in(self, names: Map<Text, Text>) -> Size? {
+  name = try names.get(@name)
+  Size(try @values.find_where(value => value == name))
+}

@@ -1,6 +1,6 @@
 // Finds an allowed setup that has some given values. Rules can combine to exclude a pair that none
 // of them names, so only a full search can tell that there's no such setup.
-import ./setups { Choice, Pair, Setup, Space }
+import ./setups { Choice, Pair, Setup, Space, pairs_among }
 
 // Returns an allowed setup that includes `start`, or none if there isn't one.
 pub fn complete(space: Space, start: Setup) -> Setup? {
@@ -16,22 +16,16 @@ pub fn can_complete(space: Space, start: Setup) -> Bool { complete(space, start)
 pub fn possible_pairs(space: Space) -> Set<Pair> {
   var pairs = Set<Pair>()
   var example = complete(space, space.blank()) else return pairs
-  choices = space.choices()
-  for first in choices {
-    for second in choices {
-      if first.factor >= second.factor { continue }
-      pair = Pair { first, second }
-
-      // Most pairs fit into the last setup that was found, which saves a search.
-      nearby = (copy example).with_pair(pair)
-      example = if space.allows(nearby) {
-        nearby
-      } else {
-        complete(space, space.blank().with_pair(pair)) else continue
-      }
-
-      pairs.add(pair)
+  for pair in pairs_among(space.choices()) {
+    // Most pairs fit into the last setup that was found, which saves a search.
+    nearby = (copy example).with_pair(pair)
+    example = if space.allows(nearby) {
+      nearby
+    } else {
+      complete(space, space.blank().with_pair(pair)) else continue
     }
+
+    pairs.add(pair)
   }
 
   pairs

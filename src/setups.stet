@@ -35,6 +35,29 @@ pub fn Setup.with_pair(take self, pair: Pair) -> Setup {
   self
 }
 
+pub fn Setup.choices(self) -> List<Choice> {
+  var choices = List<Choice>()
+  for factor, chosen in @values {
+    if chosen is some(value) { choices.push(Choice { factor, value }) }
+  }
+
+  choices
+}
+
+pub fn Setup.pairs(self) -> List<Pair> { pairs_among(@choices()) }
+
+// Returns each way to take two of these choices from different factors.
+pub fn pairs_among(choices: [Choice]) -> List<Pair> {
+  var pairs = List<Pair>()
+  for first in choices {
+    for second in choices {
+      if first.factor < second.factor { pairs.push(Pair { first, second }) }
+    }
+  }
+
+  pairs
+}
+
 // Holds for a setup that has any of these values for the factor.
 pub data Condition { factor: Size, values: List<Size> }
 

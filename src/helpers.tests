@@ -1,0 +1,24 @@
+// Small models and histories that several modules' tests use.
+import ./factors_file
+import ./history { Assignment, History, State }
+import ./model { Model }
+
+// Returns a model whose factors a, b and c each have the values 0, 1 and 2, with any further lines.
+pub fn cube(more_lines: Str = "") -> Model {
+  factors_file.parse(
+    "factor a: 0, 1, 2\nfactor b: 0, 1, 2\nfactor c: 0, 1, 2\n{more_lines}"
+  ) catch e {
+    panic("{e.message}")
+  }
+}
+
+// "012" stands for a=0, b=1 and c=2.
+pub fn assignment(digits: Str, state: State) -> Assignment {
+  var setup = Map<Text, Text>()
+  for at, digit in digits.char_list() { setup["abcd"[at..at + 1]] = "{digit}" }
+  Assignment { setup, state }
+}
+
+pub fn history_of(rows: [(Str, State)]) -> History {
+  History { assignments: rows.map(((digits, state)) => assignment(digits, state)) }
+}
