@@ -22,3 +22,10 @@ pub fn assignment(digits: Str, state: State) -> Assignment {
 pub fn history_of(rows: [(Str, State)]) -> History {
   History { assignments: rows.map(((digits, state)) => assignment(digits, state)) }
 }
+
+// Returns the setups of the open assignments, written as `assignment` takes them.
+pub fn sheet_of(history: History) -> List<Text> {
+  history.assignments.filter(row => row.state is :open).map(row => digits_of(row))
+}
+
+pub fn digits_of(row: Assignment) -> Text { row.setup.values().join("") }

@@ -28,6 +28,13 @@ pub fn Model.setup_of(self, names: Map<Text, Text>) -> Setup {
   Setup { values: @factors.map(factor => factor.position_in(names)) }
 }
 
+pub fn Model.names_of(self, setup: Setup) -> Map<Text, Text> {
+  Map.of(setup.choices(), choice => {
+    factor = @factors[choice.factor]
+    (factor.name, factor.values[choice.value])
+  })
+}
+
 fn Factor.position_in(self, names: Map<Text, Text>) -> Size? {
   name = try names.get(@name)
   Size(try @values.find_where(value => value == name))

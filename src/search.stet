@@ -18,7 +18,7 @@ pub fn possible_pairs(space: Space) -> Set<Pair> {
   var example = complete(space, space.blank()) else return pairs
   for pair in pairs_among(space.choices()) {
     // Most pairs fit into the last setup that was found, which saves a search.
-    nearby = (copy example).with_pair(pair)
+    nearby = example.with_pair(pair)
     example = if space.allows(nearby) {
       nearby
     } else {
@@ -41,8 +41,7 @@ fn search(space: Space, start: Setup, edit dead_ends: List<Int>) -> Setup? {
   }
 
   for value in 0..space.value_counts[factor] {
-    var next = copy start
-    next.choose(Choice { factor, value })
+    next = start.with_choice(Choice { factor, value })
     if search(space, next, edit dead_ends) is some(setup) { return setup }
   }
 

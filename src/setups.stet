@@ -7,6 +7,14 @@ pub data Choice { factor: Size, value: Size }
 // Values of two factors, with the earlier factor first.
 pub data Pair { first: Choice, second: Choice }
 
+pub fn Pair.of(one: Choice, other: Choice) -> Pair {
+  if one.factor < other.factor {
+    Pair { first: one, second: other }
+  } else {
+    Pair { first: other, second: one }
+  }
+}
+
 // A value for each factor. It's none where the setup is still being built, or says nothing.
 pub data Setup { values: List<Size?> }
 
@@ -27,12 +35,14 @@ pub fn Setup.includes(self, part: Setup) -> Bool {
   every factor, value in part.values { value is none or @value_of(factor) == value }
 }
 
-pub fn Setup.choose(edit self, choice: Choice) { @values[choice.factor] = choice.value }
+pub fn Setup.with_choice(self, choice: Choice) -> Setup {
+  var values = copy @values
+  values[choice.factor] = choice.value
+  Setup { values }
+}
 
-pub fn Setup.with_pair(take self, pair: Pair) -> Setup {
-  @choose(pair.first)
-  @choose(pair.second)
-  self
+pub fn Setup.with_pair(self, pair: Pair) -> Setup {
+  @with_choice(pair.first).with_choice(pair.second)
 }
 
 pub fn Setup.choices(self) -> List<Choice> {

@@ -1,0 +1,16 @@
+import ./helpers { cube, history_of }
+
+test "a sheet has to be short enough, and each setup whole and allowed" {
+  history = history_of([("000", :open), ("111", :open)])
+  expect is_sound(cube(), history, 2)
+  expect not is_sound(cube(), history, 1)
+  expect not is_sound(cube("forbid: a=1, c=1"), history, 2)
+  expect not is_sound(cube("unavailable: b=0"), history, 2)
+  expect not is_sound(cube("factor d: 0"), history, 2)
+}
+
+test "each setup has to add a pair" {
+  expect is_sound(cube(), history_of([("000", :blocked), ("000", :open)]), 2)
+  expect not is_sound(cube(), history_of([("000", :passed), ("000", :open)]), 2)
+  expect not is_sound(cube(), history_of([("000", :open), ("000", :open)]), 2)
+}

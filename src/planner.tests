@@ -1,0 +1,45 @@
+import ./helpers { cube, digits_of, history_of, sheet_of }
+import ./history { State }
+
+// Plans a day, and gives each assignment the outcome that `outcome_of` picks for its setup.
+fn run_day(model: Model, edit history: History, size: Size, outcome_of: fn(Str) -> State) {
+  plan(model, edit history, size)
+  for edit assignment in history.assignments {
+    if assignment.state is :open { assignment.state = outcome_of(digits_of(assignment)) }
+  }
+}
+
+test "successive days cover every pair, in nearly the fewest setups" {
+  model = cube("factor d: 0, 1, 2")
+  var history = History {}
+  for _ in 0..5 { run_day(model, edit history, 4, _ => :passed) }
+  expect coverage.measure(model, history).missing.is_empty()
+  expect history.assignments.size <= 12  // The fewest is 9, of 81.
+}
+
+test "planning again changes nothing" {
+  size = Size(each(1, 4, 100))
+  var history = History {}
+  plan(cube(), edit history, size)
+  first = copy history
+  plan(cube(), edit history, size)
+  expect history == first
+}
+
+test "an open assignment is withdrawn when it can't be run, adds nothing or doesn't fit" {
+  var history =
+    history_of([("000", :open), ("111", :open), ("111", :passed), ("222", :open), ("122", :open)])
+
+  plan(cube("unavailable: a=0"), edit history, 1)
+  expect history.assignments.map(assignment => assignment.state)
+    == [State.withdrawn, :withdrawn, :passed, :open, :withdrawn]
+}
+
+test "pairs that need unavailable equipment wait for it" {
+  var history = History {}
+  run_day(cube("unavailable: a=0"), edit history, 100, _ => :passed)
+  expect coverage.measure(cube(), history).missing.size == 6
+
+  plan(cube(), edit history, 100)
+  expect sheet_of(history).size == 3 and sheet_of(history).all(digits => digits.starts_with("0"))
+}
