@@ -17,6 +17,15 @@ pub data History { assignments: List<Assignment> = [] }
 
 pub History is Json { is_saved = true }
 
+pub fn History.open_numbers(self) -> List<Int> {
+  var numbers = List<Int>()
+  for index, assignment in @assignments {
+    if assignment.state is :open { numbers.push(index + 1) }
+  }
+
+  numbers
+}
+
 // The numbers from `first` to `last`, with the outcome to enter for them.
 pub data Entry { first: Int, last: Int, outcome: State }
 

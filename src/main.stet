@@ -1,16 +1,40 @@
 // The command line and the files. The rest of the program uses no ports.
 import cli
 import io
+import json
 import system
 import ./factors_file
+import ./history { Entry, EntryError, History, State }
 import ./model { Model }
+import ./planner
+import ./report
 import ./search
 
 // Plans manual tests that cover every pair of the values in factors.txt.
 type Command =
-  | status  // sum up the coverage
+  | plan(PlanOptions)  // make the day's sheet of setups
+  | record(Outcomes)   // enter outcomes, by their numbers on a sheet, as in 1-15,18
+  | status             // sum up the coverage
+
+type SheetSize = Size where it >= 1
+
+data PlanOptions {
+  size: SheetSize = 20,  // how many setups the team can try
+}
+
+data Outcomes {
+  passed: List<Text>,   // the tests that ran to the end and passed
+  failed: List<Text>,   // those that found a fault
+  blocked: List<Text>,  // those that couldn't be finished
+  amend: Bool,          // replace an earlier outcome, or give one to a withdrawn assignment
+} where passed.size + failed.size + blocked.size > 0, "give --passed, --failed or --blocked"
 
 Command is cli.Cli
+PlanOptions is cli.Cli { size as "-n --size N" }
+
+Outcomes is cli.Cli {
+  passed as "--passed NUMBERS", failed as "--failed NUMBERS", blocked as "--blocked NUMBERS"
+}
 
 // Stops the command with a message for the user.
 data Refusal { message: Text }
@@ -29,10 +53,77 @@ fn load_model() -> Model {
   model
 }
 
+fn decode_history(saved: [u8]) -> History {
+  json.decode_saved<History>(saved) catch e { fail Refusal { message: "history.json: {e}" } }
+}
+
+fn load_history() -> History {
+  saved = io.read("history.json") catch io.Error { reason: :missing, .. } { return History {} }
+  decode_history(saved)
+}
+
+// Every save goes through here. Other runs wait their turn, and if `change` fails nothing is saved.
+// Returns what `change` has to say.
+fn change_history(change: pure fn(edit History) -> Text fails Refusal) -> Text {
+  var output = ""
+  io.update("history.json", contents => {
+    var history = if contents is some(saved) { decode_history(saved) } else { History {} }
+    output = change(edit history)
+    "{json.pretty(json.encode(history))}\n".into_bytes()
+  })
+
+  output
+}
+
+fn plan(size: Size) -> Text {
+  model = load_model()
+  change_history((edit history) => {
+    open_before = history.open_numbers()
+    planner.plan(model, edit history, size)
+    report.withdrawals(open_before, history) + report.sheet(model, history)
+  })
+}
+
+// Reads lists of numbers and ranges, such as "1-15,18".
+fn parse_entries(lists: [Text], outcome: State) -> List<Entry> {
+  lists.flat_map(list => list.split(',').list().map(range => {
+    (low, high) = range.trim().cut('-')
+    if low.to_int() is some(first) and (high else low).to_int() is some(last) and first <= last {
+      return Entry { first, last, outcome }
+    }
+
+    fail Refusal { message: "'{range}' isn't a number, or a range such as 1-15" }
+  }))
+}
+
+fn explain(error: EntryError) -> Text {
+  match error {
+    :no_such_assignment(number) => "there's no assignment {number}"
+    :two_outcomes(number) => "assignment {number} is given two outcomes"
+    :already_settled(number, state) =>
+      "assignment {number} is marked {state.name} (--amend changes that)"
+  }
+}
+
+fn record(outcomes: Outcomes) -> Text {
+  entries = parse_entries(outcomes.passed, :passed)
+    + parse_entries(outcomes.failed, :failed)
+    + parse_entries(outcomes.blocked, :blocked)
+  change_history((edit history) => {
+    history.record(entries, outcomes.amend) catch e {
+      fail Refusal { message: "{explain(e)}, so nothing was recorded" }
+    }
+
+    "Recorded. {report.awaited(history)}"
+  })
+}
+
 // Carries out a command, and returns what to print.
 fn run(command: Command) -> Text {
   match command {
-    :status => "{search.possible_pairs(load_model().possible()).size} pairs to cover.\n"
+    :plan(options) => plan(options.size)
+    :record(outcomes) => record(outcomes)
+    :status => report.status(load_model(), load_history())
   }
 }
 

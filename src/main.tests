@@ -1,5 +1,7 @@
 // These tests run the real main on a simulated machine.
-import server/scenarios { CommandResult, run_command, write_file }
+import server/scenarios {
+  CommandResult, check_all_or_nothing, check_concurrent, read_file, run_command, write_file,
+}
 
 const shop = """
   factor device: Pixel, iPhone
@@ -26,7 +28,9 @@ fn refused(message: Str) -> CommandResult {
 }
 
 test "a forbidden pair isn't counted" with scenarios {
-  with_shop(() => expect output_of("status") == "11 pairs to cover.\n")
+  with_shop(
+    () => expect output_of("status") == "Covered 0 of 11 pairs.\nNo outcomes are awaited.\n"
+  )
 }
 
 test "a factors file that can't be used is refused" with scenarios {
@@ -45,5 +49,72 @@ test "a missing factors file, and a wrong command line" with scenarios {
     expect run_command("status") == refused("factors.txt: no such file or folder")
     expect run_command("stats").exit_code == 2
     expect output_of("--help").contains("usage")
+  })
+}
+
+test "outcomes carry over from one day's plan to the next" with scenarios {
+  with_shop(() => {
+    sheet = output_of("plan -n 3")
+    expect sheet.lines().size == 6 and output_of("plan -n 3") == sheet
+    expect output_of("record --passed 1 --blocked 2") == "Recorded. Awaiting outcomes: 3.\n"
+    expect output_of("status").starts_with("Covered 3 of 11 pairs.")
+    expect output_of("plan").ends_with("If these all pass, 0 pairs will be missing.\n")
+    expect output_of("plan -n 1").starts_with("Withdrawn: 4-")
+  })
+}
+
+test "a mistake in the outcomes records none of them" with scenarios {
+  with_shop(() => {
+    _ = output_of("plan -n 3")
+    _ = output_of("record --failed 3")
+    before = read_file("history.json")
+    expect run_command("record --passed 1-3")
+      == refused("assignment 3 is marked failed (--amend changes that), so nothing was recorded")
+    expect run_command("record --passed 1,2 --blocked 2")
+      == refused("assignment 2 is given two outcomes, so nothing was recorded")
+    expect run_command("record --passed 1-9223372036854775807")
+      == refused("there's no assignment 9223372036854775807, so nothing was recorded")
+    for range in ["2-1", "x", "1-", ""] {
+      expect run_command("record --passed 1,{range}")
+        == refused("'{range}' isn't a number, or a range such as 1-15")
+    }
+
+    expect run_command("record").exit_code == 2 and run_command("plan -n 0").exit_code == 2
+    expect read_file("history.json") == before
+    expect output_of("record --amend --passed 1-3") == "Recorded. No outcomes are awaited.\n"
+  })
+}
+
+test "a damaged history is reported, and left as it is" with scenarios {
+  with_shop(() => {
+    damaged = each("", `{"assignments": [`, `{"assignment": []}`)
+    write_file("history.json", damaged)
+    result = run_command(each("plan", "status"))
+    expect result.exit_code == 1 and result.stderr.starts_with("pairplan: history.json: ")
+    expect read_file("history.json") == damaged
+  })
+}
+
+table Concurrent | arguments: Str {
+  plan           | "plan -n 3"
+  pass           | "record --passed 1"
+  block          | "record --blocked 1-2"
+  status         | "status"
+}
+
+test "two commands at once act as if one ran after the other" (
+  first: Concurrent,
+  second: Concurrent,
+) with scenarios {
+  with_shop(() => {
+    _ = output_of("plan -n 2")
+    check_concurrent(first.arguments, second.arguments)
+  })
+}
+
+test "whatever fails, the history is the old one or the new one" with scenarios {
+  with_shop(() => {
+    _ = output_of("plan -n 2")
+    check_all_or_nothing(each("plan -n 3", "record --passed 1 --failed 2"), reads: ["status"])
   })
 }
