@@ -11,7 +11,7 @@ pub fn is_sound(model: Model, history: History, size: Size) -> Bool {
   var seen = coverage.passed_pairs(model, history.assignments)
   for assignment in history.assignments {
     if assignment.state is not :open { continue }
-    setup = model.setup_of(assignment.setup)
+    setup = assignment.unchanged_part(model)
     pairs = setup.pairs()
     if not space.allows(setup) or pairs.all(pair => seen.has(pair)) { return false }
     seen.extend(pairs)

@@ -12,11 +12,11 @@ pub fn measure(model: Model, history: History) -> Coverage {
   Coverage { covered: possible.intersection(passed), missing: possible.difference(passed) }
 }
 
-// Returns the pairs that have passed together.
+// Returns the pairs that have passed together, with neither value touched by a change since.
 pub fn passed_pairs(model: Model, assignments: [Assignment]) -> Set<Pair> {
   var passed = Set<Pair>()
   for assignment in assignments {
-    if assignment.state is :passed { passed.extend(model.setup_of(assignment.setup).pairs()) }
+    if assignment.state is :passed { passed.extend(assignment.unchanged_part(model).pairs()) }
   }
 
   passed

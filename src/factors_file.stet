@@ -138,7 +138,7 @@ fn parse_forbidden(known: Model, text: Str) -> Rule {
 }
 
 // Reads a factor's name, or a condition on its values.
-pub fn parse_targets(known: Model, text: Str) -> List<Target> {
+fn parse_targets(known: Model, text: Str) -> List<Target> {
   if not text.contains("=") {
     return [Target { factor: known.factors[find_factor(known, text)].name }]
   }
@@ -146,6 +146,17 @@ pub fn parse_targets(known: Model, text: Str) -> List<Target> {
   condition = parse_condition(known, text)
   factor = known.factors[condition.factor]
   condition.values.map(value => Target { factor: factor.name, value: factor.values[value] })
+}
+
+// Reads what the lead says has changed: a feature, or anything that a feature could list.
+pub fn parse_change(known: Model, text: Str) -> List<Target> {
+  name = unicode.trim(text)
+  if known.features.get(name) is some(targets) { return targets }
+  if not name.contains("=") and not known.factors.any(factor => factor.name == name) {
+    fail Mistake { message: "there's no feature or factor '{name}'" }
+  }
+
+  parse_targets(known, name)
 }
 
 fn add_feature(edit known: Model, name: Str, listed: Str) {

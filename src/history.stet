@@ -1,6 +1,8 @@
 // Every assignment that was ever made, and what came of it. This is what history.json holds. It
 // has names and not positions, so that the lead can reorder and extend the factors.
 import json { Json }
+import ./model { Model, Target }
+import ./setups { Setup }
 
 pub type State = open | withdrawn | passed | failed | blocked
 
@@ -10,6 +12,18 @@ pub fn State.is_completed(self) -> Bool { self is :passed | :failed }
 pub data Assignment {
   setup: Map<Text, Text>,  // The value of each factor.
   state: State = :open,
+  changed: Set<Text> = Set(),  // The factors whose value here a change has touched since.
+}
+
+// Returns the values for which this assignment's outcome still counts.
+pub fn Assignment.unchanged_part(self, model: Model) -> Setup {
+  Setup {
+    values: model.factors.map(factor => if @changed.has(factor.name) {
+      none
+    } else {
+      factor.position_in(@setup)
+    }),
+  }
 }
 
 // An assignment's number is its position, counted from 1.
@@ -24,6 +38,16 @@ pub fn History.open_numbers(self) -> List<Int> {
   }
 
   numbers
+}
+
+// Lets the evidence about these values lapse. Open assignments are marked too, since they may have
+// been run before the change.
+pub fn History.note_change(edit self, targets: [Target]) {
+  for edit assignment in @assignments {
+    for target in targets {
+      if target.touches(assignment.setup) { assignment.changed.add(target.factor) }
+    }
+  }
 }
 
 // The numbers from `first` to `last`, with the outcome to enter for them.

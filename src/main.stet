@@ -3,6 +3,7 @@ import cli
 import io
 import json
 import system
+import ./coverage
 import ./factors_file
 import ./history { Entry, EntryError, History, State }
 import ./model { Model }
@@ -12,10 +13,12 @@ import ./search
 
 // Plans manual tests that cover every pair of the values in factors.txt.
 type Command =
-  | plan(PlanOptions)  // make the day's sheet of setups
-  | record(Outcomes)   // enter outcomes, by their numbers on a sheet, as in 1-15,18
-  | status             // sum up the coverage
+  | plan(PlanOptions)         // make the day's sheet of setups
+  | record(Outcomes)          // enter outcomes, by their numbers on a sheet, as in 1-15,18
+  | changed(features: Names)  // let evidence lapse, for each FEATURE, FACTOR or FACTOR=VALUE
+  | status                    // sum up the coverage
 
+type Names = List<Text> where it.size > 0
 type SheetSize = Size where it >= 1
 
 data PlanOptions {
@@ -118,11 +121,25 @@ fn record(outcomes: Outcomes) -> Text {
   })
 }
 
+fn note_change(names: [Text]) -> Text {
+  model = load_model()
+  targets = names.flat_map(name => factors_file.parse_change(model, name)) catch e {
+    fail Refusal { message: e.message }
+  }
+
+  change_history((edit history) => {
+    covered_before = coverage.measure(model, history).covered.size
+    history.note_change(targets)
+    report.lapse(covered_before, model, history)
+  })
+}
+
 // Carries out a command, and returns what to print.
 fn run(command: Command) -> Text {
   match command {
     :plan(options) => plan(options.size)
     :record(outcomes) => record(outcomes)
+    :changed(names) => note_change(names)
     :status => report.status(load_model(), load_history())
   }
 }

@@ -100,6 +100,7 @@ table Concurrent | arguments: Str {
   pass           | "record --passed 1"
   block          | "record --blocked 1-2"
   status         | "status"
+  change         | "changed checkout"
 }
 
 test "two commands at once act as if one ran after the other" (
@@ -115,6 +116,23 @@ test "two commands at once act as if one ran after the other" (
 test "whatever fails, the history is the old one or the new one" with scenarios {
   with_shop(() => {
     _ = output_of("plan -n 2")
-    check_all_or_nothing(each("plan -n 3", "record --passed 1 --failed 2"), reads: ["status"])
+    check_all_or_nothing(each("plan -n 3", "record --passed 1 --failed 2", "changed device"))
+  })
+}
+
+test "a change lets evidence lapse, and the next plan makes up for it" with scenarios {
+  with_shop(() => {
+    count = output_of("plan").lines().size - 3
+    _ = output_of("record --passed 1-{count}")
+    expect output_of("plan") == "Nothing to assign, with 0 pairs missing.\n"
+    expect run_command("changed checkout login") == refused("there's no feature or factor 'login'")
+    expect output_of("changed checkout") == "Evidence lapsed for 7 pairs. Covered 4 of 11 pairs.\n"
+    expect output_of("changed 'device = Pixel' payment")
+      == "Evidence lapsed for 2 pairs. Covered 2 of 11 pairs.\n"
+    expect output_of("plan").ends_with("If these all pass, 0 pairs will be missing.\n")
+
+    // What was planned before a change is planned afresh.
+    _ = output_of("changed language")
+    expect output_of("plan").starts_with("Withdrawn: {count + 1}-")
   })
 }

@@ -7,6 +7,10 @@ pub data Factor { name: Text, values: Values }
 // What a change can touch: one value of a factor, or all of its values.
 pub data Target { factor: Text, value: Text? = none }
 
+pub fn Target.touches(self, names: Map<Text, Text>) -> Bool {
+  names.get(@factor) is some(value) and (@value is none or @value == value)
+}
+
 pub data Model {
   factors: List<Factor> = [],
   forbidden: List<Rule> = [],
@@ -35,7 +39,7 @@ pub fn Model.names_of(self, setup: Setup) -> Map<Text, Text> {
   })
 }
 
-fn Factor.position_in(self, names: Map<Text, Text>) -> Size? {
+pub fn Factor.position_in(self, names: Map<Text, Text>) -> Size? {
   name = try names.get(@name)
   Size(try @values.find_where(value => value == name))
 }

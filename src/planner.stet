@@ -18,7 +18,7 @@ pub fn plan(model: Model, edit history: History, size: Size) {
   }
 
   for edit assignment in history.assignments {
-    if assignment.state is :open and not planner.keep(model.setup_of(assignment.setup)) {
+    if assignment.state is :open and not planner.keep(assignment.unchanged_part(model)) {
       assignment.state = :withdrawn
     }
   }
@@ -47,7 +47,8 @@ fn Planner.add(edit self, setup: Setup) {
   @sheet.push(setup)
 }
 
-// Puts an open assignment on the new sheet, if it still belongs there.
+// Puts an open assignment on the new sheet, if it still belongs there. It doesn't if a change
+// has taken values from its setup, since its outcome would no longer count for them.
 fn Planner.keep(edit self, setup: Setup) -> Bool {
   is_useful = setup.pairs().any(pair => @wanted.has(pair))
   if @sheet.size >= @size or not @space.allows(setup) or not is_useful { return false }

@@ -1,6 +1,6 @@
 // The text that the commands print.
 import unicode
-import ./coverage
+import ./coverage { Coverage }
 import ./history { History }
 import ./model { Model }
 
@@ -40,10 +40,17 @@ pub fn awaited(history: History) -> Text {
   }
 }
 
-pub fn status(model: Model, history: History) -> Text {
+pub fn lapse(covered_before: Int, model: Model, history: History) -> Text {
   measured = coverage.measure(model, history)
-  total = measured.covered.size + measured.missing.size
-  "Covered {measured.covered.size} of {pair_count(total)}.\n{awaited(history)}"
+  "Evidence lapsed for {pair_count(covered_before - measured.covered.size)}. {headline(measured)}"
+}
+
+pub fn status(model: Model, history: History) -> Text {
+  headline(coverage.measure(model, history)) + awaited(history)
+}
+
+fn headline(measured: Coverage) -> Text {
+  "Covered {measured.covered.size} of {pair_count(measured.covered.size + measured.missing.size)}.\n"
 }
 
 fn pair_count(count: Int) -> Text { count.with_noun("pair", "pairs") }
