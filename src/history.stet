@@ -9,8 +9,12 @@ pub type State = open | withdrawn | passed | failed | blocked
 // Blocked and withdrawn tests were never run to the end, so they say nothing about their setups.
 pub fn State.is_completed(self) -> Bool { self is :passed | :failed }
 
+// Why a setup was assigned. The number is that of the failure which it investigates.
+pub type Purpose = cover | variation(Int) | retest(Int)
+
 pub data Assignment {
   setup: Map<Text, Text>,  // The value of each factor.
+  purpose: Purpose = :cover,
   state: State = :open,
   changed: Set<Text> = Set(),  // The factors whose value here a change has touched since.
 }

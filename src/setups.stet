@@ -35,6 +35,19 @@ pub fn Setup.includes(self, part: Setup) -> Bool {
   every factor, value in part.values { value is none or @value_of(factor) == value }
 }
 
+pub fn Setup.is_whole(self) -> Bool { @values.all(value => value is not none) }
+
+// Returns the values that both setups have.
+pub fn Setup.shared_with(self, other: Setup) -> Setup {
+  Setup {
+    values: List.filled_by(@values.size, factor => if other.value_of(factor) == @values[factor] {
+      @values[factor]
+    } else {
+      none
+    }),
+  }
+}
+
 pub fn Setup.with_choice(self, choice: Choice) -> Setup {
   var values = copy @values
   values[choice.factor] = choice.value

@@ -1,0 +1,104 @@
+// What's known about the failures that haven't been put right. A failure is narrowed down by
+// variations that each drop one of its values: if one still fails, that value wasn't the cause.
+import ./history { History, Purpose, State }
+import ./model { Model }
+import ./search
+import ./setups { Setup, Space }
+
+// An assignment, with its names looked up in today's factors.
+pub data Trial { number: Int, setup: Setup, unchanged: Setup, state: State, purpose: Purpose }
+
+pub fn trials_of(model: Model, history: History) -> List<Trial> {
+  List.filled_by(history.assignments.size, index => {
+    assignment = history.assignments[index]
+    Trial {
+      number: index + 1,
+      setup: model.setup_of(assignment.setup),
+      unchanged: assignment.unchanged_part(model),
+      state: assignment.state,
+      purpose: assignment.purpose,
+    }
+  })
+}
+
+pub data Finding {
+  failure: Trial,
+  latest: Trial,            // The last time that this setup failed, which may be a retest.
+  variations: List<Trial>,  // Those that were completed.
+  suspects: Setup,          // The values that may be the cause.
+  similar: List<Int> = [],  // The other failures that the suspects would account for.
+}
+
+// A change to any of the setup's values may have been the fix.
+pub fn Finding.needs_retest(self) -> Bool { not @latest.unchanged.is_whole() }
+
+// Returns whether a setup with the suspects can still be expected to fail.
+pub fn Finding.is_standing(self) -> Bool {
+  @failure.setup.is_whole() and @latest.unchanged.includes(@suspects)
+}
+
+// Returns a finding for each failure that's still open and that no other accounts for, oldest
+// first.
+pub fn findings(possible: Space, trials: [Trial]) -> List<Finding> {
+  open = trials.filter(trial => is_open_failure(trial, possible, trials))
+  open_numbers = Set.of(open.map(trial => trial.number))
+
+  // A failed variation is evidence about its original, and isn't varied in turn while that's open.
+  var candidates = open
+    .filter(trial => not (trial.purpose is :variation(original) and open_numbers.has(original)))
+    .map(trial => examine(trial, trials))
+
+  // The narrowest go first, since they account for the most.
+  candidates.sort_by_int(finding => finding.suspects.choices().size)
+  var distinct_findings = List<Finding>()
+  for finding in take candidates {
+    if edit distinct_findings.first_where(other => other.accounts_for(finding.failure))
+        is some(other) {
+      other.similar.push(finding.failure.number)
+    } else {
+      distinct_findings.push(finding)
+    }
+  }
+
+  distinct_findings.sort_by_int(finding => finding.failure.number)
+  distinct_findings
+}
+
+// A failure is open until its setup passes or is forbidden. If the factors were edited so that it's
+// no longer a whole setup, a later test of what's left of it takes its place, even by failing.
+fn is_open_failure(trial: Trial, possible: Space, trials: [Trial]) -> Bool {
+  if trial.state is not :failed or trial.setup.choices().is_empty() { return false }
+  is_whole = trial.setup.is_whole()
+  is_closed = trials[trial.number..].any(later => {
+    (later.state is :passed or (later.state is :failed and not is_whole))
+      and later.setup.includes(trial.setup)
+  })
+
+  not is_closed and search.can_complete(possible, trial.setup)
+}
+
+fn examine(failure: Trial, trials: [Trial]) -> Finding {
+  later = trials[failure.number..]
+  variations = later.filter(
+    trial => trial.state.is_completed() and trial.purpose == :variation(failure.number)
+  )
+  var suspects = copy failure.setup
+  for variation in variations {
+    if variation.state is :failed { suspects = suspects.shared_with(variation.setup) }
+  }
+
+  // With two faults, or one that comes and goes, the variations can clear a value that's to blame.
+  is_refuted = suspects.choices().is_empty()
+    or trials.any(trial => trial.state is :passed and trial.unchanged.includes(suspects))
+  Finding {
+    failure,
+    latest: later.last_where(trial => trial.state is :failed and trial.setup == failure.setup)
+      else failure,
+    variations,
+    suspects: if is_refuted { failure.setup } else { suspects },
+  }
+}
+
+fn Finding.accounts_for(self, other: Trial) -> Bool {
+  other.setup == @failure.setup or (@is_standing() and other.setup.includes(@suspects))
+}

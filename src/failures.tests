@@ -1,0 +1,70 @@
+import ./helpers { assignment, cube, history_of }
+import ./history { Assignment }
+import ./model { Target }
+
+fn findings_in(history: History, model: Model = cube()) -> List<Finding> {
+  findings(model.possible(), trials_of(model, history))
+}
+
+// Returns a history in which 000 failed, and these variations of it followed.
+fn varied(rows: [(Str, State)]) -> History {
+  var history = history_of([("000", :failed)])
+  for (digits, state) in rows {
+    history.assignments.push(Assignment { ..assignment(digits, state), purpose: :variation(1) })
+  }
+
+  history
+}
+
+test "a variation that still fails clears the value that it dropped" {
+  history = varied([("100", :passed), ("010", :failed), ("001", :blocked)])
+  expect findings_in(history) is [finding] and finding.suspects == Setup { values: [0, none, 0] }
+}
+
+test "suspects that have passed together, or that leave nothing, give way to the whole setup" {
+  var refuted = varied([("100", :failed), ("010", :failed)])
+  refuted.assignments.push(assignment("220", :passed))
+  for history in [refuted, varied([("100", :failed), ("010", :failed), ("001", :failed)])] {
+    expect findings_in(history) is [finding] and finding.suspects == finding.failure.setup
+  }
+}
+
+test "failures with the same suspects are one finding, until a change touches those" {
+  var history = varied([("100", :failed), ("010", :failed)])
+  history.assignments.append([assignment("220", :failed), assignment("222", :failed)])
+  expect findings_in(history).map(finding => (finding.failure.number, finding.similar))
+    == [(1, [4]), (5, [])]
+
+  history.note_change([Target { factor: "a" }])
+  expect findings_in(history) is [first, _] and first.needs_retest() and first.is_standing()
+
+  history.note_change([Target { factor: "c" }])
+  expect findings_in(history).map(finding => finding.failure.number) == [1, 4, 5]
+}
+
+test "a failed retest confirms a finding, and one that passes closes it" {
+  var history = varied([("100", :failed)])
+  history.note_change([Target { factor: "b" }])
+  history.assignments.push(assignment("000", :failed))
+  expect findings_in(history) is [confirmed]
+    and confirmed.is_standing()
+    and not confirmed.needs_retest()
+
+  // The variation failed too, and hasn't been seen to pass.
+  history.assignments.push(assignment("000", :passed))
+  expect findings_in(history) is [left] and left.failure.number == 2 and left.needs_retest()
+}
+
+test "an earlier pass doesn't close a failure, but forbidding it does" {
+  history = history_of([("000", :passed), ("000", :failed)])
+  expect findings_in(history).size == 1
+  expect findings_in(history, cube("forbid: a=0, b=0")).is_empty()
+}
+
+test "a failure from before a factor was added needs a retest, which takes its place" {
+  model = cube("factor d: 0, 1")
+  var history = history_of([("000", :failed)])
+  expect findings_in(history, model) is [early] and early.needs_retest() and not early.is_standing()
+  history.assignments.push(assignment("0001", :failed))
+  expect findings_in(history, model) is [late] and late.failure.number == 2
+}
