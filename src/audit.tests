@@ -14,3 +14,19 @@ test "each setup has to add a pair" {
   expect not is_sound(cube(), history_of([("000", :passed), ("000", :open)]), 2)
   expect not is_sound(cube(), history_of([("000", :open), ("000", :open)]), 2)
 }
+
+test "a setup that adds no pair has to be a retest or a variation of a real failure" {
+  (digits, purpose, is_fair) = each(
+    ("000", Purpose.retest(1), true),
+    ("001", Purpose.variation(1), true),
+    ("001", Purpose.retest(1), false),
+    ("000", Purpose.variation(1), false),
+    ("111", Purpose.variation(1), false),
+    ("000", Purpose.retest(2), false),
+    ("000", Purpose.retest(9), false),
+  )
+
+  var history = history_of([("000", :failed), (digits, :passed), (digits, :open)])
+  history.assignments[2].purpose = purpose
+  expect is_sound(cube(), history, 1) == is_fair
+}

@@ -3,7 +3,7 @@
 import ./history { History, Purpose, State }
 import ./model { Model }
 import ./search
-import ./setups { Setup, Space }
+import ./setups { Rule, Setup, Space }
 
 // An assignment, with its names looked up in today's factors.
 pub data Trial { number: Int, setup: Setup, unchanged: Setup, state: State, purpose: Purpose }
@@ -101,4 +101,11 @@ fn examine(failure: Trial, trials: [Trial]) -> Finding {
 
 fn Finding.accounts_for(self, other: Trial) -> Bool {
   other.setup == @failure.setup or (@is_standing() and other.setup.includes(@suspects))
+}
+
+// Returns rules against the combinations that are expected to fail.
+pub fn suspect_rules(found: [Finding]) -> List<Rule> {
+  found
+    .filter(finding => finding.is_standing())
+    .map(finding => Rule.against(finding.suspects.choices()))
 }

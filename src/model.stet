@@ -24,7 +24,7 @@ pub fn Model.possible(self) -> Space {
 }
 
 // The setups that can be tried today.
-pub fn Model.runnable(self) -> Space { Space { ..@possible(), rules: @forbidden + @unavailable } }
+pub fn Model.runnable(self) -> Space { @possible().with_rules(@unavailable) }
 
 // Looks up a saved setup. It has no value for a factor that was added since, or whose value is no
 // longer listed.

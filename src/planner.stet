@@ -2,31 +2,43 @@
 import random { Rng }
 import ./audit
 import ./coverage
+import ./failures
 import ./greedy
-import ./history { Assignment, History }
+import ./history { Assignment, History, Purpose }
 import ./model { Model }
-import ./setups { Pair, Setup, Space }
+import ./probes { Probe }
+import ./search
+import ./setups { Pair, Rule, Setup, Space }
 
 // Keeps the open assignments that are still worth trying, withdraws the others, and adds new ones
 // until there are `size` or nothing is left to try. So a second call changes nothing.
 pub fn plan(model: Model, edit history: History, size: Size) {
+  possible = model.possible()
+  trials = failures.trials_of(model, history)
+  findings = failures.findings(possible, trials)
   var planner = Planner {
     space: model.runnable(),
     size,
     wanted: coverage.measure(model, history).missing,
-    rng: random.new(history.assignments.size),
+    probes: findings.flat_map(finding => probes.probes_for(finding, possible)),
+    cautions: failures.suspect_rules(findings),
+    rng: random.new(trials.size),
   }
 
-  for edit assignment in history.assignments {
-    if assignment.state is :open and not planner.keep(assignment.unchanged_part(model)) {
-      assignment.state = :withdrawn
+  for trial in trials {
+    if trial.state is :open
+        and not planner.keep(Task { setup: trial.unchanged, purpose: trial.purpose }) {
+      history.assignments[trial.number - 1].state = :withdrawn
     }
   }
 
   kept_count = planner.sheet.size
-  planner.cover()
-  for setup in planner.sheet[kept_count..] {
-    history.assignments.push(Assignment { setup: model.names_of(setup) })
+  planner.fill_sheet()
+  for task in planner.sheet[kept_count..] {
+    history.assignments.push(Assignment {
+      setup: model.names_of(task.setup),
+      purpose: task.purpose,
+    })
   }
 
   if not audit.is_sound(model, history, size) {
@@ -34,36 +46,91 @@ pub fn plan(model: Model, edit history: History, size: Size) {
   }
 }
 
+data Task { setup: Setup, purpose: Purpose }
+
 type Planner {
   space: Space,
   size: Size,
   wanted: Set<Pair>,  // The missing pairs that aren't on the sheet yet.
+  probes: List<Probe>,
+  cautions: List<Rule>,  // What to keep out of a setup if it can do without, most important first.
   rng: Rng,
-  sheet: List<Setup> = [],
+  sheet: List<Task> = [],
 }
 
-fn Planner.add(edit self, setup: Setup) {
-  for pair in setup.pairs() { @wanted.swap_remove(pair) }
-  @sheet.push(setup)
+fn Planner.add(edit self, task: Task) {
+  for pair in task.setup.pairs() { @wanted.swap_remove(pair) }
+  @sheet.push(task)
 }
 
-// Puts an open assignment on the new sheet, if it still belongs there. It doesn't if a change
-// has taken values from its setup, since its outcome would no longer count for them.
-fn Planner.keep(edit self, setup: Setup) -> Bool {
-  is_useful = setup.pairs().any(pair => @wanted.has(pair))
-  if @sheet.size >= @size or not @space.allows(setup) or not is_useful { return false }
-  @add(setup)
-  true
+fn Planner.needs(self, probe: Probe) -> Bool {
+  not @sheet.any(task => probe.is_met_by(task.purpose, task.setup))
+}
+
+// Puts an open assignment on the new sheet, if it still belongs there. It doesn't if a change has
+// taken values from its setup, since its outcome would no longer count for them.
+fn Planner.keep(edit self, task: Task) -> Bool {
+  if @sheet.size >= @size or not @space.allows(task.setup) { return false }
+  if @sheet.any(other => other.setup == task.setup) { return false }
+  is_useful = match task.purpose {
+    :cover => task.setup.pairs().any(pair => @wanted.has(pair))
+    :variation(_) | :retest(_) =>
+      @probes.any(probe => probe.is_met_by(task.purpose, task.setup) and @needs(probe))
+  }
+
+  if is_useful { @add(task) }
+  is_useful
+}
+
+// Failures get half of the sheet, so that a bad day doesn't stop the coverage from growing. Either
+// side can use what the other leaves.
+fn Planner.fill_sheet(edit self) {
+  @investigate(@size / 2)
+  @cover()
+  @investigate(@size)
+}
+
+// Adds retests and variations, until the sheet has `limit` of them or is full.
+fn Planner.investigate(edit self, limit: Int) {
+  for probe in copy @probes {
+    if @sheet.size >= @size or @sheet.count(task => task.purpose is not :cover) >= limit { return }
+    if not @needs(probe) { continue }
+    var rules = @sheet.map(task => Rule.against(task.setup.choices()))
+    if probe.dropped is some(choice) { rules.push(Rule.against([choice])) }
+    @build(probe.kept, probe.purpose, rules)
+  }
 }
 
 // Builds setups around the wanted pairs, until the sheet is full.
 fn Planner.cover(edit self) {
   for seed in @seeds() {
     if @sheet.size >= @size { return }
-    if not @wanted.has(seed) { continue }
-    start = @space.blank().with_pair(seed)
-    if greedy.fill(@space, start, @wanted, edit @rng) is some(setup) { @add(setup) }
+    if @wanted.has(seed) { @build(@space.blank().with_pair(seed), :cover) }
   }
+}
+
+// Adds a setup that includes `start` and keeps these rules too, if there is one.
+fn Planner.build(edit self, start: Setup, purpose: Purpose, rules: [Rule] = []) {
+  space = @space.with_rules(rules)
+  if not search.can_complete(space, start) { return }
+  setup = greedy.fill(with_cautions(space, start, @cautions), start, @wanted, edit @rng)
+    else panic("the cautions leave a way to complete the setup")
+  @add(Task { setup, purpose })
+}
+
+// Narrows the space by each caution that still leaves a setup with `start` in it.
+fn with_cautions(space: Space, start: Setup, cautions: [Rule]) -> Space {
+  narrowest = space.with_rules(cautions)
+  if search.can_complete(narrowest, start) { return narrowest }
+
+  var narrowed = copy space
+  for caution in cautions {
+    if caution.is_escaped_by(start) { continue }
+    narrowed.rules.push(caution)
+    if not search.can_complete(narrowed, start) { _ = narrowed.rules.pop() }
+  }
+
+  narrowed
 }
 
 // Returns the wanted pairs, in the order to build setups around them. Those of the largest factors

@@ -1,5 +1,6 @@
 import ./helpers { cube, digits_of, history_of, sheet_of }
 import ./history { State }
+import ./model { Target }
 
 // Plans a day, and gives each assignment the outcome that `outcome_of` picks for its setup.
 fn run_day(model: Model, edit history: History, size: Size, outcome_of: fn(Str) -> State) {
@@ -42,4 +43,49 @@ test "pairs that need unavailable equipment wait for it" {
 
   plan(cube(), edit history, 100)
   expect sheet_of(history).size == 3 and sheet_of(history).all(digits => digits.starts_with("0"))
+}
+
+fn variations_in(history: History) -> List<Text> {
+  history.assignments.filter(row => row.purpose is :variation(_)).map(row => digits_of(row))
+}
+
+test "a failure gets one variation for each factor, in half of the sheet" {
+  var history = history_of([("000", :failed)])
+  model = cube("forbid: a=2\nunavailable: b=2, c=2")
+  run_day(model, edit history, 2, _ => :passed)
+  expect history.assignments.size == 3 and variations_in(history) == ["100"]
+  run_day(model, edit history, 100, _ => :passed)
+  expect variations_in(history) == ["100", "010", "001"]
+}
+
+test "values that the rules tie together are varied together, once" {
+  var history = history_of([("000", :failed)])
+  plan(cube("forbid: a=0, b!=0\nforbid: a!=0, b=0\nunavailable: a=2, b=2, c=2"), edit history, 100)
+  expect variations_in(history) == ["110", "001"]
+}
+
+test "a blocked variation is assigned again" {
+  var history = history_of([("000", :failed)])
+  for _ in 0..2 {
+    run_day(cube("unavailable: a=2"), edit history, 2, _ => :blocked)
+  }
+
+  expect variations_in(history) == ["100", "100"]
+}
+
+test "after a change a failure is retested, and not varied unless it fails again" {
+  var history = history_of([("000", :failed)])
+  history.note_change([Target { factor: "a" }])
+  run_day(cube(), edit history, 2, digits => if digits == "000" { :failed } else { :passed })
+  expect history.assignments[1].purpose == :retest(1) and variations_in(history).is_empty()
+  plan(cube(), edit history, 100)
+  expect variations_in(history).size == 3
+}
+
+test "the variations of a failure that's amended to a pass are withdrawn" {
+  var history = history_of([("000", :failed)])
+  plan(cube(), edit history, 2)
+  history.assignments[0].state = :passed
+  plan(cube(), edit history, 2)
+  expect history.assignments[1].state is :withdrawn
 }

@@ -13,7 +13,16 @@ pub fn sheet(model: Model, history: History) -> Text {
     setup = model.setup_of(assignment.setup)
     missing_before = missing.size
     for pair in setup.pairs() { missing.swap_remove(pair) }
-    reason = "adds {pair_count(missing_before - missing.size)}"
+    reason = match assignment.purpose {
+      :cover => "adds {pair_count(missing_before - missing.size)}"
+      :retest(number) => "retests #{number}"
+      :variation(number) => {
+        failed = model.setup_of(history.assignments[number - 1].setup)
+        dropped = failed.choices().filter(choice => not setup.has(choice))
+        "varies #{number}: {dropped.map(choice => model.factors[choice.factor].name).join(", ")}"
+      }
+    }
+
     rows.push(["{index + 1}"] + model.names_of(setup).values() + [reason])
   }
 

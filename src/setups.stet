@@ -54,6 +54,12 @@ pub fn Setup.with_choice(self, choice: Choice) -> Setup {
   Setup { values }
 }
 
+pub fn Setup.without(self, factor: Size) -> Setup {
+  var values = copy @values
+  values[factor] = none
+  Setup { values }
+}
+
 pub fn Setup.with_pair(self, pair: Pair) -> Setup {
   @with_choice(pair.first).with_choice(pair.second)
 }
@@ -87,6 +93,13 @@ pub data Condition { factor: Size, values: List<Size> }
 // Excludes the setups that meet all of its conditions.
 pub data Rule { conditions: List<Condition> }
 
+// Returns the rule that excludes any setup with all of these choices.
+pub fn Rule.against(choices: [Choice]) -> Rule {
+  Rule {
+    conditions: choices.map(choice => Condition { factor: choice.factor, values: [choice.value] }),
+  }
+}
+
 pub fn Rule.excludes(self, setup: Setup) -> Bool {
   @conditions.all(condition => {
     setup.value_of(condition.factor) is some(value) and condition.values.has(value)
@@ -106,6 +119,8 @@ pub type ValueCount = Size where it >= 1
 pub data Space { value_counts: List<ValueCount>, rules: List<Rule> }
 
 pub fn Space.blank(self) -> Setup { Setup.blank(@value_counts.size) }
+
+pub fn Space.with_rules(self, more: [Rule]) -> Space { Space { ..self, rules: @rules + more } }
 
 // Returns every value of every factor, whatever the rules say.
 pub fn Space.choices(self) -> List<Choice> {

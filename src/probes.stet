@@ -1,0 +1,51 @@
+// The tests that a finding still calls for.
+import ./failures { Finding }
+import ./history { Purpose }
+import ./search
+import ./setups { Choice, Rule, Setup, Space }
+
+// Asks for a setup that has all of `kept`, and doesn't have `dropped`.
+pub data Probe { purpose: Purpose, kept: Setup, dropped: Choice? = none }
+
+pub fn Probe.is_met_by(self, purpose: Purpose, setup: Setup) -> Bool {
+  purpose == @purpose
+    and setup.includes(@kept)
+    and not (@dropped is some(choice) and setup.has(choice))
+}
+
+pub fn probes_for(finding: Finding, possible: Space) -> List<Probe> {
+  var probes = List<Probe>()
+  failure = finding.failure
+  if finding.needs_retest() {
+    probes.push(Probe { purpose: :retest(failure.number), kept: failure.setup })
+  }
+
+  // What may have been fixed isn't varied until it has failed again.
+  if not finding.is_standing() and finding.latest.number == failure.number { return probes }
+
+  for dropped in finding.suspects.choices() {
+    kept = most_without(possible, failure.setup, dropped) else continue
+    probe = Probe { purpose: :variation(failure.number), kept, dropped }
+    if not finding.variations.any(trial => probe.is_met_by(trial.purpose, trial.setup)) {
+      probes.push(probe)
+    }
+  }
+
+  probes
+}
+
+// Returns as much of the setup as can stay when one value is dropped. That's all of the rest,
+// unless the rules tie others to it, as an iPhone is tied to iOS. Returns none if nothing can stay.
+fn most_without(possible: Space, setup: Setup, dropped: Choice) -> Setup? {
+  space = possible.with_rules([Rule.against([dropped])])
+  rest = setup.without(dropped.factor)
+  if search.can_complete(space, rest) { return rest }
+
+  var kept = space.blank()
+  for choice in rest.choices() {
+    more = kept.with_choice(choice)
+    if search.can_complete(space, more) { kept = more }
+  }
+
+  if kept.choices().is_empty() { none } else { kept }
+}
