@@ -1,7 +1,6 @@
 // Makes a day's sheet. The sheet is the history's open assignments.
 import random { Rng }
 import ./audit
-import ./coverage
 import ./failures
 import ./greedy
 import ./history { Assignment, History, Purpose }
@@ -9,23 +8,27 @@ import ./model { Model }
 import ./probes { Probe }
 import ./search
 import ./setups { Pair, Rule, Setup, Space }
+import ./survey { Gap, Survey }
 
 // Keeps the open assignments that are still worth trying, withdraws the others, and adds new ones
 // until there are `size` or nothing is left to try. So a second call changes nothing.
 pub fn plan(model: Model, edit history: History, size: Size) {
   possible = model.possible()
-  trials = failures.trials_of(model, history)
-  findings = failures.findings(possible, trials)
+  survey = Survey.of(model, history)
   var planner = Planner {
     space: model.runnable(),
     size,
-    wanted: coverage.measure(model, history).missing,
-    probes: findings.flat_map(finding => probes.probes_for(finding, possible)),
-    cautions: failures.suspect_rules(findings),
-    rng: random.new(trials.size),
+    wanted: Set.of(survey.gaps.filter_map((pair, gap) => if gap.reason.is_ready {
+      pair
+    } else {
+      none
+    })),
+    probes: survey.findings.flat_map(finding => probes.probes_for(finding, possible)),
+    cautions: failures.suspect_rules(survey.findings),
+    rng: random.new(history.assignments.size),
   }
 
-  for trial in trials {
+  for trial in survey.trials {
     if trial.state is :open
         and not planner.keep(Task { setup: trial.unchanged, purpose: trial.purpose }) {
       history.assignments[trial.number - 1].state = :withdrawn
@@ -33,7 +36,7 @@ pub fn plan(model: Model, edit history: History, size: Size) {
   }
 
   kept_count = planner.sheet.size
-  planner.fill_sheet()
+  planner.fill_sheet(survey.gaps)
   for task in planner.sheet[kept_count..] {
     history.assignments.push(Assignment {
       setup: model.names_of(task.setup),
@@ -84,9 +87,10 @@ fn Planner.keep(edit self, task: Task) -> Bool {
 
 // Failures get half of the sheet, so that a bad day doesn't stop the coverage from growing. Either
 // side can use what the other leaves.
-fn Planner.fill_sheet(edit self) {
+fn Planner.fill_sheet(edit self, gaps: Map<Pair, Gap>) {
+  seeds = @seeds(gaps)
   @investigate(@size / 2)
-  @cover()
+  @cover(seeds)
   @investigate(@size)
 }
 
@@ -102,8 +106,8 @@ fn Planner.investigate(edit self, limit: Int) {
 }
 
 // Builds setups around the wanted pairs, until the sheet is full.
-fn Planner.cover(edit self) {
-  for seed in @seeds() {
+fn Planner.cover(edit self, seeds: [Pair]) {
+  for seed in seeds {
     if @sheet.size >= @size { return }
     if @wanted.has(seed) { @build(@space.blank().with_pair(seed), :cover) }
   }
@@ -133,12 +137,15 @@ fn with_cautions(space: Space, start: Setup, cautions: [Rule]) -> Space {
   narrowed
 }
 
-// Returns the wanted pairs, in the order to build setups around them. Those of the largest factors
-// come first, since they take the most setups, and the others can ride along.
-fn Planner.seeds(edit self) -> List<Pair> {
+// Returns the wanted pairs, in the order to build setups around them. Those that have waited
+// longest come first, so that frequent changes can't keep a pair from ever being tried. Among
+// equals, those of the largest factors come first, since they take the most setups and the others
+// can ride along.
+fn Planner.seeds(edit self, gaps: Map<Pair, Gap>) -> List<Pair> {
   var seeds = @wanted.keys()
   @rng.shuffle(edit seeds)
   counts = @space.value_counts
-  seeds.sort_by(pair => -counts[pair.first.factor] * counts[pair.second.factor])
+  seeds.sort_by_int(pair => -counts[pair.first.factor] * counts[pair.second.factor])
+  seeds.sort_by_int(pair => gaps[pair].last_tried else 0)
   seeds
 }

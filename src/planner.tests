@@ -1,3 +1,4 @@
+import ./coverage
 import ./helpers { cube, digits_of, history_of, sheet_of }
 import ./history { State }
 import ./model { Target }
@@ -88,4 +89,37 @@ test "the variations of a failure that's amended to a pass are withdrawn" {
   history.assignments[0].state = :passed
   plan(cube(), edit history, 2)
   expect history.assignments[1].state is :withdrawn
+}
+
+test "a broken pair is found and left alone, and is covered once it's fixed" {
+  model = cube("factor d: 0, 1, 2")
+  var history = History {}
+  for _ in 0..10 {
+    run_day(model, edit history, 6, digits => if digits.starts_with("12") {
+      :failed
+    } else {
+      :passed
+    })
+  }
+
+  survey = Survey.of(model, history)
+  expect survey.gaps.values() is [gap] and gap.reason is :held
+  expect survey.findings is [finding] and finding.suspects == Setup { values: [1, 2, none, none] }
+  plan(model, edit history, 6)
+  expect sheet_of(history).is_empty()
+
+  history.note_change([Target { factor: "b", value: "2" }])
+  for _ in 0..3 { run_day(model, edit history, 6, _ => :passed) }
+  fixed = Survey.of(model, history)
+  expect fixed.gaps.is_empty() and fixed.findings.is_empty()
+}
+
+test "every pair gets its turn, even if everything changes every day" {
+  var history = History {}
+  for _ in 0..27 {
+    run_day(cube(), edit history, 1, _ => :passed)
+    history.note_change([Target { factor: "a" }, Target { factor: "b" }])
+  }
+
+  expect Survey.of(cube(), history).gaps.all((_, gap) => gap.reason is :lapsed)
 }
