@@ -1,6 +1,7 @@
 // Makes a day's sheet. The sheet is the history's open assignments.
 import random { Rng }
 import ./audit
+import ./blockages
 import ./failures
 import ./greedy
 import ./history { Assignment, History, Purpose }
@@ -24,7 +25,8 @@ pub fn plan(model: Model, edit history: History, size: Size) {
       none
     })),
     probes: survey.findings.flat_map(finding => probes.probes_for(finding, possible)),
-    cautions: failures.suspect_rules(survey.findings),
+    cautions: failures.suspect_rules(survey.findings)
+      + blockages.often_blocked(survey.trials).map(choice => Rule.against([choice])),
     rng: random.new(history.assignments.size),
   }
 
@@ -85,13 +87,21 @@ fn Planner.keep(edit self, task: Task) -> Bool {
   is_useful
 }
 
-// Failures get half of the sheet, so that a bad day doesn't stop the coverage from growing. Either
-// side can use what the other leaves.
+// Failures get half of the sheet, so that a bad day doesn't stop the coverage from growing. A tenth
+// is kept for pairs that can't avoid a caution, to find out whether it still applies. Each kind can
+// use what the others leave.
 fn Planner.fill_sheet(edit self, gaps: Map<Pair, Gap>) {
   seeds = @seeds(gaps)
+  safe_pairs = search.possible_pairs(@space.with_rules(@cautions))
+  safe = seeds.filter(pair => safe_pairs.has(pair))
+  risky = seeds.filter(pair => not safe_pairs.has(pair))
+
   @investigate(@size / 2)
-  @cover(seeds)
+  @cover(safe, @size - @size / 10)
+  @cover(risky, min(@sheet.size + @size / 10, @size))
+  @cover(safe, @size)
   @investigate(@size)
+  @cover(risky, @size)
 }
 
 // Adds retests and variations, until the sheet has `limit` of them or is full.
@@ -105,10 +115,10 @@ fn Planner.investigate(edit self, limit: Int) {
   }
 }
 
-// Builds setups around the wanted pairs, until the sheet is full.
-fn Planner.cover(edit self, seeds: [Pair]) {
+// Builds setups around the wanted pairs, until the sheet has `limit` in all.
+fn Planner.cover(edit self, seeds: [Pair], limit: Int) {
   for seed in seeds {
-    if @sheet.size >= @size { return }
+    if @sheet.size >= limit { return }
     if @wanted.has(seed) { @build(@space.blank().with_pair(seed), :cover) }
   }
 }

@@ -123,3 +123,20 @@ test "every pair gets its turn, even if everything changes every day" {
 
   expect Survey.of(cube(), history).gaps.all((_, gap) => gap.reason is :lapsed)
 }
+
+test "a value that's always blocked doesn't hold up the others, and is still tried" {
+  size = Size(each(1, 3, 10))
+  model = cube("factor d: 0, 1, 2, 3, 4, 5")
+  var history = History {}
+  while history.assignments.size < 60 {
+    run_day(model, edit history, size, digits => if digits.starts_with("0") {
+      :blocked
+    } else {
+      :passed
+    })
+  }
+
+  expect coverage.measure(model, history).missing.size == 3 + 3 + 6
+  for _ in 0..10 { run_day(model, edit history, size, _ => :passed) }
+  expect coverage.measure(model, history).missing.is_empty()
+}
