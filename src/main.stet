@@ -16,7 +16,8 @@ type Command =
   | plan(PlanOptions)         // make the day's sheet of setups
   | record(Outcomes)          // enter outcomes, by their numbers on a sheet, as in 1-15,18
   | changed(features: Names)  // let evidence lapse, for each FEATURE, FACTOR or FACTOR=VALUE
-  | status                    // sum up the coverage
+  | status                    // sum up the coverage and the open failures
+  | missing                   // list each pair that isn't covered, and why
 
 type Names = List<Text> where it.size > 0
 type SheetSize = Size where it >= 1
@@ -140,6 +141,7 @@ fn run(command: Command) -> Text {
     :plan(options) => plan(options.size)
     :record(outcomes) => record(outcomes)
     :changed(names) => note_change(names)
+    :missing => report.missing(load_model(), load_history())
     :status => report.status(load_model(), load_history())
   }
 }

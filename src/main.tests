@@ -29,7 +29,8 @@ fn refused(message: Str) -> CommandResult {
 
 test "a forbidden pair isn't counted" with scenarios {
   with_shop(
-    () => expect output_of("status") == "Covered 0 of 11 pairs.\nNo outcomes are awaited.\n"
+    () => expect output_of("status")
+      == "Covered 0 of 11 pairs, with 11 missing.\n  11 not tried\n\nNo outcomes are awaited.\n"
   )
 }
 
@@ -57,7 +58,7 @@ test "outcomes carry over from one day's plan to the next" with scenarios {
     sheet = output_of("plan -n 3")
     expect sheet.lines().size == 6 and output_of("plan -n 3") == sheet
     expect output_of("record --passed 1 --blocked 2") == "Recorded. Awaiting outcomes: 3.\n"
-    expect output_of("status").starts_with("Covered 3 of 11 pairs.")
+    expect output_of("status").starts_with("Covered 3 of 11 pairs, with 8 missing.")
     expect output_of("plan").ends_with("If these all pass, 0 pairs will be missing.\n")
     expect output_of("plan -n 1").starts_with("Withdrawn: 4-")
   })
@@ -124,15 +125,69 @@ test "a change lets evidence lapse, and the next plan makes up for it" with scen
   with_shop(() => {
     count = output_of("plan").lines().size - 3
     _ = output_of("record --passed 1-{count}")
-    expect output_of("plan") == "Nothing to assign, with 0 pairs missing.\n"
+    expect output_of("plan") == "Nothing to assign: every pair is covered.\n"
     expect run_command("changed checkout login") == refused("there's no feature or factor 'login'")
-    expect output_of("changed checkout") == "Evidence lapsed for 7 pairs. Covered 4 of 11 pairs.\n"
+    expect output_of("changed checkout")
+      == "Evidence lapsed for 7 pairs. Covered 4 of 11 pairs, with 7 missing.\n"
     expect output_of("changed 'device = Pixel' payment")
-      == "Evidence lapsed for 2 pairs. Covered 2 of 11 pairs.\n"
+      == "Evidence lapsed for 2 pairs. Covered 2 of 11 pairs, with 9 missing.\n"
     expect output_of("plan").ends_with("If these all pass, 0 pairs will be missing.\n")
 
     // What was planned before a change is planned afresh.
     _ = output_of("changed language")
     expect output_of("plan").starts_with("Withdrawn: {count + 1}-")
+  })
+}
+
+const past_week: [u8] = embed "../test/past_week.json"
+
+test "the reports say what's missing and why, and what a failure points to" with scenarios {
+  with_shop(() => {
+    write_file("history.json", past_week)
+    expect output_of("status") == """
+      Covered 1 of 11 pairs, with 10 missing.
+        2 not tried
+        1 lapsed after a change
+        3 blocked when last tried
+        2 failed when last tried
+        2 waiting for a fix
+
+      Failure #1: device=iPhone, language=Telugu, payment=UPI
+        #2 passed with device=Pixel
+        #3 failed with payment=Apple Pay
+        Suspects: device=iPhone, language=Telugu
+        There are variations still to try.
+
+      Blocked again and again: payment=UPI, device=Pixel, language=Hindi.
+        If that's missing equipment, mark it unavailable in factors.txt.
+
+      No outcomes are awaited.
+
+      """
+
+    write_file("factors.txt", "{shop}unavailable: device=Pixel")
+    expect output_of("missing") == """
+      device=Pixel     language=Hindi     waiting for equipment (#6)
+      device=iPhone    language=Hindi     not tried
+      device=iPhone    language=Telugu    waiting for a fix (#3)
+      device=Pixel     payment=UPI        waiting for equipment (#6)
+      device=iPhone    payment=UPI        failed when last tried (#1)
+      device=iPhone    payment=Apple Pay  failed when last tried (#3)
+      language=Hindi   payment=UPI        blocked when last tried (#6)
+      language=Hindi   payment=Apple Pay  not tried
+      language=Telugu  payment=UPI        lapsed after a change (#2)
+      language=Telugu  payment=Apple Pay  waiting for a fix (#3)
+
+      """
+
+    expect output_of("plan") == """
+      #  device  language  payment    why
+      7  iPhone  Hindi     UPI        varies #1: language
+      8  iPhone  Hindi     Apple Pay  adds 2 pairs
+      9  iPhone  Telugu    UPI        adds 2 pairs
+
+      If these all pass, 3 pairs will be missing.
+
+      """
   })
 }

@@ -1,8 +1,13 @@
 // The text that the commands print.
 import unicode
-import ./coverage { Coverage }
+import ./blockages
+import ./coverage
+import ./failures { Finding }
 import ./history { History }
 import ./model { Model }
+import ./probes
+import ./setups { Choice, Setup }
+import ./survey { Reason, Survey }
 
 // Lists the open assignments, each with the reason to try it.
 pub fn sheet(model: Model, history: History) -> Text {
@@ -26,12 +31,15 @@ pub fn sheet(model: Model, history: History) -> Text {
     rows.push(["{index + 1}"] + model.names_of(setup).values() + [reason])
   }
 
-  if rows.size == 1 {
-    return "Nothing to assign, with {pair_count(missing.size)} missing.\n"
-  }
+  if rows.size == 1 { return nothing_to_assign(missing.size) }
 
   unicode.format_table(rows, [:right])
     + "\nIf these all pass, {pair_count(missing.size)} will be missing.\n"
+}
+
+fn nothing_to_assign(missing_count: Int) -> Text {
+  if missing_count == 0 { return "Nothing to assign: every pair is covered.\n" }
+  "Nothing to assign: {pair_count(missing_count)} must wait for equipment or a fix.\n"
 }
 
 // Names the assignments that were open before a plan, and that it withdrew.
@@ -51,15 +59,94 @@ pub fn awaited(history: History) -> Text {
 
 pub fn lapse(covered_before: Int, model: Model, history: History) -> Text {
   measured = coverage.measure(model, history)
-  "Evidence lapsed for {pair_count(covered_before - measured.covered.size)}. {headline(measured)}"
+  lapsed_count = covered_before - measured.covered.size
+  "Evidence lapsed for {pair_count(lapsed_count)}. {headline(measured.covered.size, measured.missing.size)}"
 }
 
 pub fn status(model: Model, history: History) -> Text {
-  headline(coverage.measure(model, history)) + awaited(history)
+  survey = Survey.of(model, history)
+  var sections: List<Text> = [
+    headline(survey.covered_count, survey.gaps.size) + reason_counts(survey),
+  ]
+  for finding in survey.findings { sections.push(failure(model, finding)) }
+  often_blocked =
+    blockages.often_blocked(survey.trials).filter(choice => is_available(model, choice))
+  if not often_blocked.is_empty() {
+    sections.push(
+      "Blocked again and again: {describe(model, often_blocked)}.\n"
+        + "  If that's missing equipment, mark it unavailable in factors.txt.\n"
+    )
+  }
+
+  sections.push(awaited(history))
+  sections.join("\n")
 }
 
-fn headline(measured: Coverage) -> Text {
-  "Covered {measured.covered.size} of {pair_count(measured.covered.size + measured.missing.size)}.\n"
+fn is_available(model: Model, choice: Choice) -> Bool {
+  alone = Setup.blank(model.factors.size).with_choice(choice)
+  not model.unavailable.any(rule => rule.excludes(alone))
+}
+
+fn headline(covered_count: Int, missing_count: Int) -> Text {
+  "Covered {covered_count} of {pair_count(covered_count + missing_count)}, with {missing_count} missing.\n"
+}
+
+fn reason_counts(survey: Survey) -> Text {
+  var text = ""
+  for reason in Reason.all {
+    count = survey.gaps.count((_, gap) => gap.reason == reason)
+    if count > 0 { text += "  {count} {reason.label}\n" }
+  }
+
+  text
+}
+
+fn failure(model: Model, finding: Finding) -> Text {
+  setup = finding.failure.setup
+  var text = "Failure #{finding.failure.number}: {describe(model, setup.choices())}\n"
+  for trial in finding.variations {
+    differences = trial.setup.choices().filter(choice => not setup.has(choice))
+    text += "  #{trial.number} {trial.state.name} with {describe(model, differences)}\n"
+  }
+
+  if finding.suspects != setup {
+    text += "  Suspects: {describe(model, finding.suspects.choices())}\n"
+  }
+
+  if not finding.similar.is_empty() {
+    text += "  Failed alike: {number_ranges(finding.similar.sorted())}\n"
+  }
+
+  if finding.needs_retest() {
+    text + "  Due for a retest, after a change.\n"
+  } else if probes.probes_for(finding, model.possible()).is_empty() {
+    text + "  No variations are left. It will be retested after a change.\n"
+  } else {
+    text + "  There are variations still to try.\n"
+  }
+}
+
+// Lists each missing pair, grouped by its two factors.
+pub fn missing(model: Model, history: History) -> Text {
+  gaps = Survey.of(model, history).gaps
+  if gaps.is_empty() { return "No pairs are missing.\n" }
+  pairs = gaps.keys().sorted_by(pair => (pair.first.factor, pair.second.factor))
+  rows: List<List<Text>> = pairs.map(pair => {
+    gap = gaps[pair]
+    last = if gap.last_tried is some(number) { " (#{number})" } else { "" }
+    [describe(model, [pair.first]), describe(model, [pair.second]), "{gap.reason.label}{last}"]
+  })
+
+  unicode.format_table(rows, [])
+}
+
+fn describe(model: Model, choices: [Choice]) -> Text {
+  choices
+    .map(choice => {
+      factor = model.factors[choice.factor]
+      "{factor.name}={factor.values[choice.value]}"
+    })
+    .join(", ")
 }
 
 fn pair_count(count: Int) -> Text { count.with_noun("pair", "pairs") }
