@@ -13,7 +13,8 @@ pub fn is_sound(model: Model, history: History, size: Size) -> Bool {
   var seen = coverage.passed_pairs(model, history.assignments)
   for assignment in history.assignments {
     if assignment.state is not :open { continue }
-    setup = assignment.unchanged_part(model)
+    if not assignment.is_up_to_date(model) { return false }
+    setup = model.setup_of(assignment.setup)
     pairs = setup.pairs()
     is_useful = investigates(model, history, assignment.purpose, setup)
       or pairs.any(pair => not seen.has(pair))

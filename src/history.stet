@@ -30,6 +30,12 @@ pub fn Assignment.unchanged_part(self, model: Model) -> Setup {
   }
 }
 
+// Returns whether it names just today's factors, and nothing that it tests has changed. Otherwise
+// its outcome would count for other pairs than a sheet shows.
+pub fn Assignment.is_up_to_date(self, model: Model) -> Bool {
+  @setup.size == model.factors.size and @unchanged_part(model).is_whole()
+}
+
 // An assignment's number is its position, counted from 1.
 pub data History { assignments: List<Assignment> = [] }
 

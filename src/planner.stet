@@ -30,10 +30,11 @@ pub fn plan(model: Model, edit history: History, size: Size) {
     rng: random.new(history.assignments.size),
   }
 
-  for trial in survey.trials {
-    if trial.state is :open
-        and not planner.keep(Task { setup: trial.unchanged, purpose: trial.purpose }) {
-      history.assignments[trial.number - 1].state = :withdrawn
+  for edit assignment in history.assignments {
+    if assignment.state is not :open { continue }
+    task = Task { setup: model.setup_of(assignment.setup), purpose: assignment.purpose }
+    if not assignment.is_up_to_date(model) or not planner.keep(task) {
+      assignment.state = :withdrawn
     }
   }
 
@@ -72,8 +73,7 @@ fn Planner.needs(self, probe: Probe) -> Bool {
   not @sheet.any(task => probe.is_met_by(task.purpose, task.setup))
 }
 
-// Puts an open assignment on the new sheet, if it still belongs there. It doesn't if a change has
-// taken values from its setup, since its outcome would no longer count for them.
+// Puts an open assignment on the new sheet, if it still belongs there.
 fn Planner.keep(edit self, task: Task) -> Bool {
   if @sheet.size >= @size or not @space.allows(task.setup) { return false }
   if @sheet.any(other => other.setup == task.setup) { return false }

@@ -37,6 +37,12 @@ test "an open assignment is withdrawn when it can't be run, adds nothing or does
     == [State.withdrawn, :withdrawn, :passed, :open, :withdrawn]
 }
 
+test "an open assignment is withdrawn when one of its factors is removed" {
+  var history = history_of([("0000", :open)])
+  plan(cube(), edit history, 1)
+  expect history.assignments[0].state is :withdrawn
+}
+
 test "pairs that need unavailable equipment wait for it" {
   var history = History {}
   run_day(cube("unavailable: a=0"), edit history, 100, _ => :passed)
