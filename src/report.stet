@@ -88,14 +88,14 @@ fn is_available(model: Model, choice: Choice) -> Bool {
 }
 
 fn headline(covered_count: Int, missing_count: Int) -> Text {
-  "Covered {covered_count} of {pair_count(covered_count + missing_count)}, with {missing_count} missing.\n"
+  "Covered {covered_count.with_commas()} of {pair_count(covered_count + missing_count)}, with {missing_count.with_commas()} missing.\n"
 }
 
 fn reason_counts(survey: Survey) -> Text {
   var text = ""
   for reason in Reason.all {
     count = survey.gaps.count((_, gap) => gap.reason == reason)
-    if count > 0 { text += "  {count} {reason.label}\n" }
+    if count > 0 { text += "  {count.with_commas()} {reason.label}\n" }
   }
 
   text

@@ -1,0 +1,67 @@
+#!/usr/bin/env python3
+# Runs each command of the built program, $PROGRAM, on far more than the spec speaks of: 20 factors
+# of 10 values with 100 rules, and five years of assignments. It checks the answers by itself.
+import itertools
+import json
+import os
+import random
+import subprocess
+import time
+
+rng = random.Random(1)
+factors = [f"f{number}" for number in range(20)]
+values = [f"v{number}" for number in range(10)]
+
+# No rule names v9, so a pair is possible unless a rule names just that pair.
+rules = [{factor: rng.choice(values[:9]) for factor in rng.sample(factors, rng.choice([2, 3]))}
+         for _ in range(100)]
+
+
+def is_allowed(setup):
+    return not any(rule.items() <= setup.items() for rule in rules)
+
+
+def pairs_in(setup):
+    return itertools.combinations(sorted(setup.items()), 2)
+
+
+def run(*arguments):
+    started = time.monotonic()
+    output = subprocess.check_output([os.environ["PROGRAM"], *arguments], text=True)
+    print(f"{arguments[0]}: {time.monotonic() - started:.1f} s")
+    return output
+
+
+with open("factors.txt", "w") as file:
+    for factor in factors:
+        print(f"factor {factor}:", ", ".join(values), file=file)
+    for rule in rules:
+        print("forbid:", ", ".join(map("=".join, rule.items())), file=file)
+    print("unavailable: f0=v0", file=file)
+
+# All but the last 100 have lapsed, and one in 50 is a failure that was never looked into.
+past = []
+while len(past) < 5 * 250 * 20:
+    setup = {factor: rng.choice(values) for factor in factors}
+    if is_allowed(setup):
+        state = rng.choices(["passed", "blocked", "failed"], [46, 3, 1])[0]
+        past.append({"setup": setup, "state": state, "changed": factors})
+for assignment in past[-100:]:
+    assignment["changed"] = []
+with open("history.json", "w") as file:
+    json.dump({"assignments": past}, file)
+
+sheet = [line.split() for line in run("plan").splitlines()[1:21]]
+assert [int(row[0]) for row in sheet] == list(range(len(past) + 1, len(past) + 21))
+planned = [dict(zip(factors, row[1:])) for row in sheet]
+assert all(is_allowed(setup) and setup["f0"] != "v0" for setup in planned)
+
+run("record", "--passed", f"{len(past) + 1}-{len(past) + 20}")
+run("changed", "f1")
+
+passed = planned + [row["setup"] for row in past[-100:] if row["state"] == "passed"]
+covered = {pair for setup in passed for pair in pairs_in(setup) if "f1" not in dict(pair)}
+total = 190 * 100 - len({frozenset(rule.items()) for rule in rules if len(rule) == 2})
+missing = total - len(covered)
+assert run("status").startswith(f"Covered {len(covered):,} of {total:,} pairs, with {missing:,} missing.")
+assert len(run("missing").splitlines()) == missing
