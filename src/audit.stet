@@ -1,17 +1,69 @@
 // The last check of a day's sheet. It looks only at the history as it will be saved, so it holds
 // whatever the planner's heuristics do.
 import ./coverage
-import ./history { History, Purpose }
+import ./history { Assignment, History, Purpose }
 import ./model { Model }
-import ./setups { Setup }
+import ./setups { Choice, Pair, Rule, Setup }
+
+// Whether the names in an assignment meet all of a rule's conditions.
+spec fn breaks(model: Model, assignment: Assignment, rule: Rule) -> Bool {
+  every condition in rule.conditions {
+    any value in condition.values {
+      model.is_named_in(Choice { factor: condition.factor, value }, assignment.setup)
+    }
+  }
+}
+
+pub spec fn can_be_run(model: Model, assignment: Assignment) -> Bool {
+  (every rule in model.forbidden { not breaks(model, assignment, rule) })
+    and (every rule in model.unavailable { not breaks(model, assignment, rule) })
+}
+
+// Whether a pass would cover a new pair, or the assignment follows up a recorded failure.
+pub spec fn is_worth_running(model: Model, history: History, assignment: Assignment) -> Bool {
+  follows_failure = assignment.purpose is :retest(number) | :variation(number)
+    and 1 <= number <= history.assignments.size
+    and history.assignments[number - 1].state is :failed
+  follows_failure or any pair: Pair {
+    pair.first.factor < pair.second.factor
+      and assignment.counts_for(model, pair.first)
+      and assignment.counts_for(model, pair.second)
+      and not coverage.has_passed(model, history.assignments, pair)
+  }
+}
 
 // Returns whether there are at most `size` open assignments, each of which can be run, and either
 // investigates a failure or has a pair that hasn't passed and isn't in an open assignment before
 // it.
 pub fn is_sound(model: Model, history: History, size: Size) -> Bool {
+  claim if result {
+    every assignment in history.assignments {
+      if assignment.state is :open {
+        can_be_run(model, assignment) and is_worth_running(model, history, assignment)
+      }
+    }
+  }
+
+  claim if result {
+    history.assignments.count(assignment => assignment.state is :open) <= size
+  }
+
   space = model.runnable()
   var seen = coverage.passed_pairs(model, history.assignments)
-  for assignment in history.assignments {
+  for at, assignment in history.assignments {
+    invariant every pair: Pair {
+      if pair.first.factor < pair.second.factor
+          and coverage.has_passed(model, history.assignments, pair) {
+        seen.has(pair)
+      }
+    }
+
+    invariant every done in history.assignments[..at] {
+      if done.state is :open {
+        can_be_run(model, done) and is_worth_running(model, history, done)
+      }
+    }
+
     if assignment.state is not :open { continue }
     if not assignment.is_up_to_date(model) { return false }
     setup = model.setup_of(assignment.setup)
@@ -19,6 +71,9 @@ pub fn is_sound(model: Model, history: History, size: Size) -> Bool {
     is_useful = investigates(model, history, assignment.purpose, setup)
       or pairs.any(pair => not seen.has(pair))
     if not space.allows(setup) or not is_useful { return false }
+    prove every choice: Choice { setup.has(choice) == assignment.counts_for(model, choice) }
+    prove can_be_run(model, assignment)
+    prove is_worth_running(model, history, assignment)
     seen.extend(pairs)
   }
 

@@ -6,7 +6,28 @@ import ./setups { Pair }
 
 pub data Coverage { covered: Set<Pair>, missing: Set<Pair> }
 
+// Whether a test with both values has passed, and neither has been touched by a change since.
+pub spec fn has_passed(model: Model, assignments: [Assignment], pair: Pair) -> Bool {
+  any assignment in assignments {
+    assignment.state is :passed
+      and assignment.counts_for(model, pair.first)
+      and assignment.counts_for(model, pair.second)
+  }
+}
+
 pub fn measure(model: Model, history: History) -> Coverage {
+  claim every pair: Pair {
+    result.covered.has(pair)
+      == (search.is_possible(model.possible(), pair)
+        and has_passed(model, history.assignments, pair))
+  }
+
+  claim every pair: Pair {
+    result.missing.has(pair)
+      == (search.is_possible(model.possible(), pair)
+        and not has_passed(model, history.assignments, pair))
+  }
+
   possible = search.possible_pairs(model.possible())
   passed = passed_pairs(model, history.assignments)
   Coverage { covered: possible.intersection(passed), missing: possible.difference(passed) }
@@ -14,6 +35,11 @@ pub fn measure(model: Model, history: History) -> Coverage {
 
 // Returns the pairs that have passed together, with neither value touched by a change since.
 pub fn passed_pairs(model: Model, assignments: [Assignment]) -> Set<Pair> {
+  claim every pair: Pair {
+    result.has(pair)
+      == (pair.first.factor < pair.second.factor and has_passed(model, assignments, pair))
+  }
+
   var passed = Set<Pair>()
   for assignment in assignments {
     if assignment.state is :passed { passed.extend(assignment.unchanged_part(model).pairs()) }

@@ -85,7 +85,7 @@ fn parse_factor(known: Model, name: Str, listed: Str) -> Factor {
   for value in listed.split(',') { values.push(parse_new_name(value, values)) }
   Factor {
     name: parse_new_name(name, known.factors.map(factor => factor.name)),
-    values: Values.of(values) else panic("split gives at least one part"),
+    values: Values.of(values) else panic("split gives at least one part, and the names differ"),
   }
 }
 

@@ -2,7 +2,7 @@
 // has names and not positions, so that the lead can reorder and extend the factors.
 import json { Json }
 import ./model { Model, Target }
-import ./setups { Setup }
+import ./setups { Choice, Setup }
 
 pub type State = open | withdrawn | passed | failed | blocked
 
@@ -19,8 +19,15 @@ pub data Assignment {
   changed: Set<Text> = Set(),  // The factors whose value here a change has touched since.
 }
 
+// Whether the assignment has this value, and no change has touched it since.
+pub spec fn Assignment.counts_for(self, model: Model, choice: Choice) -> Bool {
+  model.is_named_in(choice, @setup) and not @changed.has(model.factors[choice.factor].name)
+}
+
 // Returns the values for which this assignment's outcome still counts.
 pub fn Assignment.unchanged_part(self, model: Model) -> Setup {
+  claim every choice: Choice { result.has(choice) == @counts_for(model, choice) }
+
   Setup {
     values: model.factors.map(factor => if @changed.has(factor.name) {
       none
@@ -53,6 +60,20 @@ pub fn History.open_numbers(self) -> List<Int> {
 // Lets the evidence about these values lapse. Open assignments are marked too, since they may have
 // been run before the change.
 pub fn History.note_change(edit self, targets: [Target]) {
+  // Just the values that a target names are marked, and nothing else changes.
+  claim @assignments.size == (old @assignments).size
+  claim every index, was in old @assignments {
+    now = @assignments[index]
+    identical(now, Assignment { ..was, changed: now.changed }) and every factor: Text {
+      now.changed.has(factor)
+        == (was.changed.has(factor) or any target in targets {
+          target.factor == factor
+            and was.setup.has(factor)
+            and (target.value is none or target.value == was.setup.get(factor))
+        })
+    }
+  }
+
   for edit assignment in @assignments {
     for target in targets {
       if target.touches(assignment.setup) { assignment.changed.add(target.factor) }
@@ -71,30 +92,64 @@ pub type EntryError =
 // Enters all of the outcomes, or none of them if it fails. Only `may_amend` lets one replace an
 // earlier outcome or go to a withdrawn assignment, since that's more often a mistyped number.
 pub fn History.record(edit self, entries: [Entry], may_amend: Bool) {
-  for entry in entries { @check_entry(entry, entries, may_amend) }
-  for index, edit assignment in @assignments {
-    if entries.first_where(entry => entry.names(index + 1)) is some(entry) {
-      assignment.state = entry.outcome
+  claim if fails { identical(self, old self) }
+  claim @assignments.size == (old @assignments).size
+  claim every index, was in old @assignments {
+    now = @assignments[index]
+    identical(now, Assignment { ..was, state: now.state })
+      and (now.state == was.state or any entry in entries { entry.names(index + 1) })
+  }
+
+  // Each outcome is entered.
+  claim if succeeds {
+    every index, now in @assignments {
+      every entry in entries {
+        if entry.first <= index + 1 <= entry.last { now.state == entry.outcome }
+      }
     }
   }
+
+  // Outcomes for open assignments are never refused, if each has one.
+  claim if every entry in entries {
+    1 <= entry.first <= entry.last <= (old @assignments).size
+      and (every index, was in old @assignments {
+        not entry.names(index + 1) or was.state is :open
+      })
+      and (every other in entries {
+        other == entry or other.last < entry.first or entry.last < other.first
+      })
+  } {
+    succeeds
+  }
+
+  // No earlier outcome is replaced by accident.
+  claim every index, was in old @assignments {
+    may_amend or was.state is :open or @assignments[index].state == was.state
+  }
+
+  for entry in entries {
+    for number in [entry.first, entry.last] {
+      if not 1 <= number <= @assignments.size { fail EntryError.no_such_assignment(number) }
+    }
+  }
+
+  @assignments = List.filled_by(@assignments.size, index => {
+    was = @assignments[index]
+    Assignment { ..was, state: state_after(was.state, index + 1, entries, may_amend) }
+  })
 }
 
 fn Entry.names(self, number: Int) -> Bool { @first <= number <= @last }
 
-fn History.check_entry(self, entry: Entry, entries: [Entry], may_amend: Bool) {
-  for number in [entry.first, entry.last] {
-    if not 1 <= number <= @assignments.size { fail EntryError.no_such_assignment(number) }
+fn state_after(state: State, number: Int, entries: [Entry], may_amend: Bool) -> State {
+  entry = entries.first_where(entry => entry.names(number)) else return state
+  if entries.any(other => other.names(number) and other.outcome != entry.outcome) {
+    fail EntryError.two_outcomes(number)
   }
 
-  for index, assignment in @assignments {
-    number = index + 1
-    if not entry.names(number) { continue }
-    if entries.any(other => other.names(number) and other.outcome != entry.outcome) {
-      fail EntryError.two_outcomes(number)
-    }
-
-    if assignment.state != :open and assignment.state != entry.outcome and not may_amend {
-      fail EntryError.already_settled(number, assignment.state)
-    }
+  if state != :open and state != entry.outcome and not may_amend {
+    fail EntryError.already_settled(number, state)
   }
+
+  entry.outcome
 }

@@ -1,7 +1,14 @@
 // What the lead has listed: the factors, the rules and the features, with their names.
-import ./setups { Rule, Setup, Space }
+import ./setups { Choice, Rule, Setup, Space }
 
-pub type Values = List<Text> where it.size >= 1
+pub type Values = List<Text> where it.size >= 1, has_no_repeats(it)
+
+fn has_no_repeats(names: [Text]) -> Bool {
+  every later in 0..names.size {
+    every earlier in 0..later { names[earlier] != names[later] }
+  }
+}
+
 pub data Factor { name: Text, values: Values }
 
 // What a change can touch: one value of a factor, or all of its values.
@@ -26,9 +33,18 @@ pub fn Model.possible(self) -> Space {
 // The setups that can be tried today.
 pub fn Model.runnable(self) -> Space { @possible().with_rules(@unavailable) }
 
+// Whether a saved setup has this value, by the names that the lead gave it.
+pub spec fn Model.is_named_in(self, choice: Choice, names: Map<Text, Text>) -> Bool {
+  choice.factor < @factors.size
+    and choice.value < @factors[choice.factor].values.size
+    and names.get(@factors[choice.factor].name) == @factors[choice.factor].values[choice.value]
+}
+
 // Looks up a saved setup. It has no value for a factor that was added since, or whose value is no
 // longer listed.
 pub fn Model.setup_of(self, names: Map<Text, Text>) -> Setup {
+  claim every choice: Choice { result.has(choice) == @is_named_in(choice, names) }
+
   Setup { values: @factors.map(factor => factor.position_in(names)) }
 }
 

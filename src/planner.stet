@@ -14,6 +14,24 @@ import ./survey { Gap, Survey }
 // Keeps the open assignments that are still worth trying, withdraws the others, and adds new ones
 // until there are `size` or nothing is left to try. So a second call changes nothing.
 pub fn plan(model: Model, edit history: History, size: Size) {
+  claim every assignment in history.assignments {
+    if assignment.state is :open {
+      audit.can_be_run(model, assignment) and audit.is_worth_running(model, history, assignment)
+    }
+  }
+
+  claim history.assignments.count(assignment => assignment.state is :open) <= size
+
+  // Planning neither loses an outcome nor makes one up.
+  claim history.assignments.size >= (old history).assignments.size
+  claim every index, now in history.assignments {
+    match (old history).assignments.get(index) {
+      some(was) => identical(now, was)
+        or (was.state is :open and identical(now, Assignment { ..was, state: :withdrawn }))
+      none => now.state is :open
+    }
+  }
+
   possible = model.possible()
   survey = Survey.of(model, history)
   var planner = Planner {

@@ -65,6 +65,8 @@ pub fn Setup.with_pair(self, pair: Pair) -> Setup {
 }
 
 pub fn Setup.choices(self) -> List<Choice> {
+  claim every choice: Choice { result.has(choice) == @has(choice) }
+
   var choices = List<Choice>()
   for factor, chosen in @values {
     if chosen is some(value) { choices.push(Choice { factor, value }) }
@@ -77,6 +79,13 @@ pub fn Setup.pairs(self) -> List<Pair> { pairs_among(@choices()) }
 
 // Returns each way to take two of these choices from different factors.
 pub fn pairs_among(choices: [Choice]) -> List<Pair> {
+  claim every pair: Pair {
+    result.has(pair)
+      == (pair.first.factor < pair.second.factor
+        and choices.has(pair.first)
+        and choices.has(pair.second))
+  }
+
   var pairs = List<Pair>()
   for first in choices {
     for second in choices {
@@ -124,9 +133,27 @@ pub fn Space.with_rules(self, more: [Rule]) -> Space { Space { ..self, rules: @r
 
 // Returns every value of every factor, whatever the rules say.
 pub fn Space.choices(self) -> List<Choice> {
+  claim every choice: Choice {
+    result.has(choice)
+      == (choice.factor < @value_counts.size and choice.value < @value_counts[choice.factor])
+  }
+
   var choices = List<Choice>()
   for factor, count in @value_counts {
-    for value in 0..count { choices.push(Choice { factor, value }) }
+    invariant every choice: Choice {
+      choices.has(choice)
+        == (choice.factor < factor and choice.value < @value_counts[choice.factor])
+    }
+
+    for value in 0..count {
+      invariant every choice: Choice {
+        choices.has(choice)
+          == ((choice.factor < factor and choice.value < @value_counts[choice.factor])
+            or (choice.factor == factor and choice.value < value))
+      }
+
+      choices.push(Choice { factor, value })
+    }
   }
 
   choices

@@ -28,6 +28,12 @@ pub data Survey {
 }
 
 pub fn Survey.of(model: Model, history: History) -> Survey {
+  claim result.covered_count == coverage.measure(model, history).covered.size
+  claim result.gaps.size == coverage.measure(model, history).missing.size
+  claim every pair: Pair {
+    result.gaps.has(pair) == coverage.measure(model, history).missing.has(pair)
+  }
+
   measured = coverage.measure(model, history)
   trials = failures.trials_of(model, history)
   findings = failures.findings(model.possible(), trials)
@@ -42,7 +48,10 @@ pub fn Survey.of(model: Model, history: History) -> Survey {
   promising = runnable.with_rules(failures.suspect_rules(findings))
 
   var gaps = Map<Pair, Gap>()
-  for pair in measured.missing {
+  missing = measured.missing.keys()
+  for at, pair in missing {
+    invariant gaps.keys() == missing[..at]
+
     number = last_tried.get(pair)
     reason = if not runnable_pairs.has(pair) {
       Reason.no_equipment
