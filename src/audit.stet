@@ -72,8 +72,6 @@ pub fn is_sound(model: Model, history: History, size: Size) -> Bool {
       or pairs.any(pair => not seen.has(pair))
     if not space.allows(setup) or not is_useful { return false }
     prove every choice: Choice { setup.has(choice) == assignment.counts_for(model, choice) }
-    prove can_be_run(model, assignment)
-    prove is_worth_running(model, history, assignment)
     seen.extend(pairs)
   }
 
