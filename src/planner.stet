@@ -32,22 +32,8 @@ pub fn plan(model: Model, edit history: History, size: Size) {
     }
   }
 
-  possible = model.possible()
   survey = Survey.of(model, history)
-  var planner = Planner {
-    space: model.runnable(),
-    size,
-    wanted: Set.of(survey.gaps.filter_map((pair, gap) => if gap.reason.is_ready {
-      pair
-    } else {
-      none
-    })),
-    probes: survey.findings.flat_map(finding => probes.probes_for(finding, possible)),
-    cautions: failures.suspect_rules(survey.findings)
-      + blockages.often_blocked(survey.trials).map(choice => Rule.against([choice])),
-    rng: random.new(history.assignments.size),
-  }
-
+  var planner = Planner.new(model, survey, size)
   for edit assignment in history.assignments {
     if assignment.state is not :open { continue }
     task = Task { setup: model.setup_of(assignment.setup), purpose: assignment.purpose }
@@ -80,6 +66,23 @@ type Planner {
   cautions: List<Rule>,  // What to keep out of a setup if it can do without, most important first.
   rng: Rng,
   sheet: List<Task> = [],
+}
+
+fn Planner.new(model: Model, survey: Survey, size: Size) -> Planner {
+  possible = model.possible()
+  ready = survey.gaps.keys().filter(pair => survey.gaps[pair].reason.is_ready)
+  often_blocked = blockages.often_blocked(survey.trials).map(choice => Rule.against([choice]))
+
+  // A failure that fails its retest goes to the back, so that the others get their turn.
+  findings = survey.findings.sorted_by(finding => finding.latest.number)
+  Planner {
+    space: model.runnable(),
+    size,
+    wanted: Set.of(ready),
+    probes: findings.flat_map(finding => probes.probes_for(finding, possible)),
+    cautions: failures.suspect_rules(findings) + often_blocked,
+    rng: random.new(survey.trials.size),
+  }
 }
 
 fn Planner.add(edit self, task: Task) {

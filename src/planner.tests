@@ -146,3 +146,17 @@ test "a value that's always blocked doesn't hold up the others, and is still tri
   for _ in 0..10 { run_day(model, edit history, size, _ => :passed) }
   expect coverage.measure(model, history).missing.is_empty()
 }
+
+test "failures take turns when daily changes call for more retests than there's room for" {
+  var history = history_of([("000", :failed), ("111", :failed)])
+  for _ in 0..2 {
+    history.note_change([Target { factor: "a" }])
+    run_day(cube(), edit history, 2, digits => if digits is "000" | "111" {
+      :failed
+    } else {
+      :passed
+    })
+  }
+
+  expect history.assignments.any(row => row.purpose == :retest(2))
+}
