@@ -17,3 +17,26 @@
 4. Every assignment adds an uncovered pair or investigates a recorded failure.
 5. A day's sheet is never longer than the team can try, and isn't short while a pair is ready to try.
 6. An outcome that was entered is never lost or changed by accident.
+
+## Other rules that a user would notice
+- A pair that has since been forbidden is neither covered nor missing.
+- A change lapses only the pairs that have a value it touches, and not the rest of those tests.
+- An open assignment is withdrawn at the next plan if a change touched it, or the factors no longer
+  match it.
+- The pairs that have waited longest since they were last tried are planned first.
+- Retests and variations get half of a sheet, and more if there's nothing else to put on it.
+- A variation changes more than one value only where the forbidden combinations tie them together.
+  One that needs unavailable equipment waits for it.
+- A failure stays open until the same setup passes, is forbidden, or has its outcome amended. It's
+  retested after a change to any of its values, and isn't varied further until it has failed again.
+- If the factors are edited so that a failed setup is no longer whole, what's left of it is retested.
+- A failed variation, or another failure with the same suspects, isn't investigated separately while
+  the original accounts for it.
+- If the suspects have passed together, or none are left, the whole setup is the suspect.
+- A pair that can't be tried without a failure's suspects waits for a fix once it has failed itself.
+- A value whose last three outcomes were all blocked is kept out of other pairs' setups. Pairs that
+  need such a value, or a failure's suspects, get a tenth of a sheet and any room that's left.
+- Names are matched exactly, but two that differ only in case can't both be listed. A name can't
+  have `,`, `=`, `|` or a control character, or end with `!`.
+- There have to be at least two factors, and at least one setup that isn't forbidden.
+- The same files always give the same sheet.
