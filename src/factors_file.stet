@@ -159,6 +159,17 @@ pub fn parse_change(known: Model, text: Str) -> List<Target> {
   parse_targets(known, name)
 }
 
+// Reads several changes at once.
+pub fn parse_changes(known: Model, names: [Text]) -> List<Target> {
+  claim if succeeds {
+    every target: Target {
+      result.has(target) == any name in names { parse_change(known, name).has(target) }
+    }
+  }
+
+  names.flat_map(name => parse_change(known, name))
+}
+
 fn add_feature(edit known: Model, name: Str, listed: Str) {
   // A change is entered by the name of a feature or of a factor, so those can't be the same.
   feature = parse_new_name(name, known.features.keys() + known.factors.map(factor => factor.name))

@@ -123,10 +123,14 @@ fn record(outcomes: Outcomes) -> Text {
 }
 
 fn note_change(names: [Text]) -> Text {
-  model = load_model()
-  targets = names.flat_map(name => factors_file.parse_change(model, name)) catch e {
-    fail Refusal { message: e.message }
+  // The change is noted for all that the names stand for, and for nothing else.
+  claim if succeeds { History.note_change called }
+  claim before History.note_change(_, targets) {
+    any factors_file.parse_changes(_, asked) returned named { asked == names and targets == named }
   }
+
+  model = load_model()
+  targets = factors_file.parse_changes(model, names) catch e { fail Refusal { message: e.message } }
 
   change_history((edit history) => {
     covered_before = coverage.measure(model, history).covered.size

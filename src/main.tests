@@ -139,6 +139,20 @@ test "a change lets evidence lapse, and the next plan makes up for it" with scen
   })
 }
 
+test "a change acts on each name that it's given, and each value of a feature" with scenarios {
+  // Both have one value of each factor, which leaves just 3 pairs untouched.
+  change = each("changed app", "changed device=Pixel language=Hindi 'payment=Apple Pay'")
+  with_shop(() => {
+    write_file("factors.txt", "{shop}feature app: device=Pixel, language=Hindi, payment!=UPI")
+    count = output_of("plan").lines().size - 3
+    _ = output_of("record --passed 1-{count}")
+    expect output_of(change)
+      == "Evidence lapsed for 8 pairs. Covered 3 of 11 pairs, with 8 missing.\n"
+    expect output_of("status")
+      .starts_with("Covered 3 of 11 pairs, with 8 missing.\n  8 lapsed after a change\n")
+  })
+}
+
 const past_week: [u8] = embed "../test/past_week.json"
 
 test "the reports say what's missing and why, and what a failure points to" with scenarios {
