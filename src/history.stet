@@ -6,6 +6,9 @@ import ./setups { Choice, Setup }
 
 pub type State = open | withdrawn | passed | failed | blocked
 
+// The states that the lead can enter. Only a plan opens or withdraws an assignment.
+pub type Outcome = State where it is :passed | :failed | :blocked
+
 // Blocked and withdrawn tests were never run to the end, so they say nothing about their setups.
 pub fn State.is_completed(self) -> Bool { self is :passed | :failed }
 
@@ -82,7 +85,7 @@ pub fn History.note_change(edit self, targets: [Target]) {
 }
 
 // The numbers from `first` to `last`, with the outcome to enter for them.
-pub data Entry { first: Int, last: Int, outcome: State }
+pub data Entry { first: Int, last: Int, outcome: Outcome }
 
 pub type EntryError =
   | no_such_assignment(Int)
@@ -97,10 +100,15 @@ pub fn History.record(edit self, entries: [Entry], may_amend: Bool) {
   claim every index, was in old @assignments {
     now = @assignments[index]
     identical(now, Assignment { ..was, state: now.state })
-      and (now.state == was.state or any entry in entries { entry.names(index + 1) })
+      and (now.state == was.state
+        or any entry in entries { entry.first <= index + 1 <= entry.last })
   }
 
   // Each outcome is entered.
+  claim if succeeds {
+    every entry in entries { 1 <= entry.first and entry.last <= @assignments.size }
+  }
+
   claim if succeeds {
     every index, now in @assignments {
       every entry in entries {
@@ -109,11 +117,11 @@ pub fn History.record(edit self, entries: [Entry], may_amend: Bool) {
     }
   }
 
-  // Outcomes for open assignments are never refused, if each has one.
+  // Amendments, and outcomes for open assignments, are never refused if each number has just one.
   claim if every entry in entries {
     1 <= entry.first <= entry.last <= (old @assignments).size
       and (every index, was in old @assignments {
-        not entry.names(index + 1) or was.state is :open
+        may_amend or was.state is :open or not entry.first <= index + 1 <= entry.last
       })
       and (every other in entries {
         other == entry or other.last < entry.first or entry.last < other.first

@@ -2,7 +2,7 @@ fn history_of(states: [State]) -> History {
   History { assignments: states.map(state => Assignment { setup: Map(), state }) }
 }
 
-fn entry(first: Int, last: Int, outcome: State) -> Entry { Entry { first, last, outcome } }
+fn entry(first: Int, last: Int, outcome: Outcome) -> Entry { Entry { first, last, outcome } }
 
 test "outcomes go to the numbers that they name, and can be repeated" {
   var history = history_of([:open, :open, :open, :open])

@@ -5,7 +5,7 @@ import json
 import system
 import ./coverage
 import ./factors_file
-import ./history { Entry, EntryError, History, State }
+import ./history { Entry, EntryError, History, Outcome }
 import ./model { Model }
 import ./planner
 import ./report
@@ -89,7 +89,7 @@ fn plan(size: Size) -> Text {
 }
 
 // Reads lists of numbers and ranges, such as "1-15,18".
-fn parse_entries(lists: [Text], outcome: State) -> List<Entry> {
+fn parse_entries(lists: [Text], outcome: Outcome) -> List<Entry> {
   lists.flat_map(list => list.split(',').list().map(range => {
     (low, high) = range.trim().cut('-')
     if low.to_int() is some(first) and (high else low).to_int() is some(last) and first <= last {

@@ -2,6 +2,7 @@
 import server/scenarios {
   CommandResult, check_all_or_nothing, check_concurrent, read_file, run_command, write_file,
 }
+import ./history { State }
 
 const shop = """
   factor device: Pixel, iPhone
@@ -21,6 +22,11 @@ fn output_of(arguments: Str) -> Text {
   result = run_command(arguments)
   expect result.stderr == "" and result.exit_code == 0
   result.stdout
+}
+
+fn saved_states() -> List<State> {
+  saved = read_file("history.json") else panic("a plan was saved")
+  decode_history(saved).assignments.map(assignment => assignment.state)
 }
 
 fn refused(message: Str) -> CommandResult {
@@ -61,6 +67,17 @@ test "outcomes carry over from one day's plan to the next" with scenarios {
     expect output_of("status").starts_with("Covered 3 of 11 pairs, with 8 missing.")
     expect output_of("plan").ends_with("If these all pass, 0 pairs will be missing.\n")
     expect output_of("plan -n 1").starts_with("Withdrawn: 4-")
+  })
+}
+
+test "each option saves its own outcome, for every number that it lists" with scenarios {
+  with_shop(() => {
+    _ = output_of("plan -n 5")
+    expect output_of("record --blocked 1,4 --failed 2 --passed 3 --blocked 5")
+      == "Recorded. No outcomes are awaited.\n"
+    expect saved_states() == [State.blocked, :failed, :passed, :blocked, :blocked]
+    _ = output_of("record --amend --failed 1,5 --blocked 2-3 --passed 4")
+    expect saved_states() == [State.failed, :blocked, :blocked, :passed, :failed]
   })
 }
 
