@@ -51,6 +51,25 @@ pub data History { assignments: List<Assignment> = [] }
 
 pub History is Json { is_saved = true }
 
+// Whether each earlier assignment still has its number, setup and purpose, and its marks of
+// changes.
+pub spec fn History.extends(self, earlier: History) -> Bool {
+  @assignments.size >= earlier.assignments.size and every index, was in earlier.assignments {
+    now = @assignments[index]
+    identical(now.setup, was.setup)
+      and now.purpose == was.purpose
+      and every factor in was.changed { now.changed.has(factor) }
+  }
+}
+
+// Whether every outcome in `other` is here too, for the same number.
+pub spec fn History.has_outcomes_of(self, other: History) -> Bool {
+  every index, assignment in other.assignments {
+    assignment.state is :open | :withdrawn
+      or (index < @assignments.size and @assignments[index].state == assignment.state)
+  }
+}
+
 pub fn History.open_numbers(self) -> List<Int> {
   var numbers = List<Int>()
   for index, assignment in @assignments {

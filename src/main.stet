@@ -43,6 +43,8 @@ Outcomes is cli.Cli {
 // Stops the command with a message for the user.
 data Refusal { message: Text }
 
+claim never uses files except [files.read, change_history]
+
 fn load_model() -> Model {
   model = factors_file.parse(io.read_text("factors.txt")) catch factors_file.InvalidFile(e) {
     place = if e.line_number is some(number) { ", line {number}" } else { "" }
@@ -57,8 +59,14 @@ fn load_model() -> Model {
   model
 }
 
-fn decode_history(saved: [u8]) -> History {
+// `contents` is none if there's no file yet.
+fn decode_history(contents: [u8]?) -> History {
+  saved = contents else return History {}
   json.decode_saved<History>(saved) catch e { fail Refusal { message: "history.json: {e}" } }
+}
+
+fn encode_history(history: History) -> List<u8> {
+  "{json.pretty(json.encode(history))}\n".into_bytes()
 }
 
 fn load_history() -> History {
@@ -71,9 +79,9 @@ fn load_history() -> History {
 fn change_history(change: pure fn(edit History) -> Text fails Refusal) -> Text {
   var output = ""
   io.update("history.json", contents => {
-    var history = if contents is some(saved) { decode_history(saved) } else { History {} }
+    var history = decode_history(contents)
     output = change(edit history)
-    "{json.pretty(json.encode(history))}\n".into_bytes()
+    encode_history(history)
   })
 
   output
@@ -141,6 +149,15 @@ fn note_change(names: [Text]) -> Text {
 
 // Carries out a command, and returns what to print.
 fn run(command: Command) -> Text {
+  // No command loses an assignment or rewrites its setup. Only `record` gives one an outcome, and
+  // only with --amend does that replace another.
+  claim before encode_history(now) {
+    last decode_history returned was and now.extends(was) and match command {
+      :record(outcomes) => outcomes.amend or now.has_outcomes_of(was)
+      else => now.has_outcomes_of(was) and was.has_outcomes_of(now)
+    }
+  }
+
   match command {
     :plan(options) => plan(options.size)
     :record(outcomes) => record(outcomes)
