@@ -14,7 +14,8 @@
 1. Nobody is given a setup that has a forbidden combination or unavailable equipment.
 2. A pair is covered only by a completed test that passed, with nothing related changed since.
 3. The counts are exact: each pair that some allowed setup has is counted once, and no other is.
-4. Every assignment adds an uncovered pair or investigates a recorded failure.
+4. Every assignment adds an uncovered pair or investigates a recorded failure, and no setup is on a
+   sheet twice.
 5. A day's sheet is never longer than the team can try, and isn't short while a pair is ready to try.
 6. An outcome that was entered is never lost or changed by accident.
 

@@ -1,7 +1,7 @@
 // The last check of a day's sheet. It looks only at the history as it will be saved, so it holds
 // whatever the planner's heuristics do.
 import ./coverage
-import ./history { Assignment, History, Purpose }
+import ./history { Assignment, History }
 import ./model { Model }
 import ./setups { Choice, Pair, Rule, Setup }
 
@@ -32,9 +32,8 @@ pub spec fn is_worth_running(model: Model, history: History, assignment: Assignm
   }
 }
 
-// Returns whether there are at most `size` open assignments, each of which can be run, and either
-// investigates a failure or has a pair that hasn't passed and isn't in an open assignment before
-// it.
+// Returns whether there are at most `size` open assignments, each of which can be run, isn't a
+// repeat, and does what its purpose says.
 pub fn is_sound(model: Model, history: History, size: Size) -> Bool {
   claim if result {
     every assignment in history.assignments {
@@ -66,10 +65,22 @@ pub fn is_sound(model: Model, history: History, size: Size) -> Bool {
 
     if assignment.state is not :open { continue }
     if not assignment.is_up_to_date(model) { return false }
+    if history.assignments[..at].any(
+      other => other.state is :open and other.setup == assignment.setup
+    ) {
+      return false
+    }
+
     setup = model.setup_of(assignment.setup)
     pairs = setup.pairs()
-    is_useful = investigates(model, history, assignment.purpose, setup)
-      or pairs.any(pair => not seen.has(pair))
+    is_useful = match assignment.purpose {
+      :cover => pairs.any(pair => not seen.has(pair))
+      :retest(number) =>
+        related_failure(model, history, number, setup) is some(failed) and setup.includes(failed)
+      :variation(number) => related_failure(model, history, number, setup) is some(failed)
+        and not setup.includes(failed)
+    }
+
     if not space.allows(setup) or not is_useful { return false }
     prove every choice: Choice { setup.has(choice) == assignment.counts_for(model, choice) }
     seen.extend(pairs)
@@ -78,20 +89,12 @@ pub fn is_sound(model: Model, history: History, size: Size) -> Bool {
   history.assignments.count(assignment => assignment.state is :open) <= size
 }
 
-// A retest has all of a failed setup's values, and a variation has some but not all.
-fn investigates(model: Model, history: History, purpose: Purpose, setup: Setup) -> Bool {
-  match purpose {
-    :cover => false
-    :retest(number) =>
-      failed_setup(model, history, number) is some(failed) and setup.includes(failed)
-    :variation(number) => failed_setup(model, history, number) is some(failed)
-      and not setup.includes(failed)
-      and failed.choices().any(choice => setup.has(choice))
-  }
-}
-
-fn failed_setup(model: Model, history: History, number: Int) -> Setup? {
+// Returns the setup of the assignment with this number, if it failed and shares a value with
+// `setup`.
+fn related_failure(model: Model, history: History, number: Int, setup: Setup) -> Setup? {
   if not 1 <= number <= history.assignments.size { return none }
   assignment = history.assignments[number - 1]
-  if assignment.state is :failed { model.setup_of(assignment.setup) } else { none }
+  if assignment.state is not :failed { return none }
+  failed = model.setup_of(assignment.setup)
+  if failed.choices().any(choice => setup.has(choice)) { failed } else { none }
 }

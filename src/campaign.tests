@@ -107,6 +107,7 @@ fn World.check_sheet(self, history: History, size: Size) {
     if run.state is not :open { continue }
     count += 1
     expect runnable.has(run.setup)
+    expect @runs.count(other => other.state is :open and other.setup == run.setup) == 1
     match history.assignments[index].purpose {
       :cover => expect pairs_in(run.setup).any(pair => not settled.has(pair))
       :variation(number) | :retest(number) => {

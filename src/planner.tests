@@ -37,6 +37,21 @@ test "an open assignment is withdrawn when it can't be run, adds nothing or does
     == [State.withdrawn, :withdrawn, :passed, :open, :withdrawn]
 }
 
+test "a setup that's open twice, for two good reasons, is kept only once" {
+  var history = history_of([("000", :failed), ("110", :failed), ("100", :open), ("100", :open)])
+  history.assignments[2].purpose = each(Purpose.cover, Purpose.variation(1))
+  history.assignments[3].purpose = :variation(2)
+  plan(cube(), edit history, 100)
+  expect history.assignments[2].state is :open and history.assignments[3].state is :withdrawn
+  expect sheet_of(history).count(digits => digits == "100") == 1
+}
+
+test "a variation isn't added if its setup is on the sheet already" {
+  var history = history_of([("000", :failed), ("100", :open)])
+  plan(cube("unavailable: a=2"), edit history, 100)
+  expect sheet_of(history).count(digits => digits == "100") == 1
+}
+
 test "an open assignment is withdrawn when one of its factors is removed" {
   var history = history_of([("0000", :open)])
   plan(cube(), edit history, 1)
