@@ -25,13 +25,39 @@ pub data Model {
   features: Map<Text, List<Target>> = Map(),
 }
 
+// Whether the setup has one of the listed values for each factor, and nothing else.
+spec fn Model.lists(self, setup: Setup) -> Bool {
+  setup.values.size == @factors.size and every at, factor in @factors {
+    setup.values[at] is some(value) and value < factor.values.size
+  }
+}
+
+// Whether the setup meets all of the conditions of any of these rules.
+pub spec fn breaks_any(setup: Setup, rules: [Rule]) -> Bool {
+  any rule in rules {
+    every condition in rule.conditions {
+      any value in condition.values { setup.has(Choice { factor: condition.factor, value }) }
+    }
+  }
+}
+
 // The setups that aren't forbidden. Their pairs are the ones to cover.
 pub fn Model.possible(self) -> Space {
+  claim every setup: Setup {
+    result.allows(setup) == (@lists(setup) and not breaks_any(setup, @forbidden))
+  }
+
   Space { value_counts: @factors.map(factor => factor.values.size), rules: @forbidden }
 }
 
 // The setups that can be tried today.
-pub fn Model.runnable(self) -> Space { @possible().with_rules(@unavailable) }
+pub fn Model.runnable(self) -> Space {
+  claim every setup: Setup {
+    result.allows(setup) == (@possible().allows(setup) and not breaks_any(setup, @unavailable))
+  }
+
+  @possible().with_rules(@unavailable)
+}
 
 // Whether a saved setup has this value, by the names that the lead gave it.
 pub spec fn Model.is_named_in(self, choice: Choice, names: Map<Text, Text>) -> Bool {
