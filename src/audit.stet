@@ -3,7 +3,7 @@
 import ./coverage
 import ./history { Assignment, History }
 import ./model { Model }
-import ./setups { Choice, Pair, Rule, Setup }
+import ./setups { Choice, Pair, Rule }
 
 // Whether the names in an assignment meet all of a rule's conditions.
 spec fn breaks(model: Model, assignment: Assignment, rule: Rule) -> Bool {
@@ -14,87 +14,143 @@ spec fn breaks(model: Model, assignment: Assignment, rule: Rule) -> Bool {
   }
 }
 
-pub spec fn can_be_run(model: Model, assignment: Assignment) -> Bool {
-  (every rule in model.forbidden { not breaks(model, assignment, rule) })
+// Whether it names one of today's values for each factor and nothing else, with no change since.
+spec fn is_whole(model: Model, assignment: Assignment) -> Bool {
+  assignment.setup.size == model.factors.size and every factor in 0..model.factors.size {
+    any value: Size { assignment.counts_for(model, Choice { factor, value }) }
+  }
+}
+
+spec fn can_be_run(model: Model, assignment: Assignment) -> Bool {
+  is_whole(model, assignment)
+    and (every rule in model.forbidden { not breaks(model, assignment, rule) })
     and (every rule in model.unavailable { not breaks(model, assignment, rule) })
 }
 
-// Whether a pass would cover a new pair, or the assignment follows up a recorded failure.
-pub spec fn is_worth_running(model: Model, history: History, assignment: Assignment) -> Bool {
-  follows_failure = assignment.purpose is :retest(number) | :variation(number)
-    and 1 <= number <= history.assignments.size
-    and history.assignments[number - 1].state is :failed
-  follows_failure or any pair: Pair {
-    pair.first.factor < pair.second.factor
-      and assignment.counts_for(model, pair.first)
-      and assignment.counts_for(model, pair.second)
-      and not coverage.has_passed(model, history.assignments, pair)
+// Whether any of these assignments is open and has both values.
+pub spec fn is_planned(model: Model, assignments: [Assignment], pair: Pair) -> Bool {
+  any assignment in assignments {
+    assignment.state is :open
+      and model.is_named_in(pair.first, assignment.setup)
+      and model.is_named_in(pair.second, assignment.setup)
   }
 }
 
-// Returns whether there are at most `size` open assignments, each of which can be run, isn't a
-// repeat, and does what its purpose says.
-pub fn is_sound(model: Model, history: History, size: Size) -> Bool {
-  claim if result {
-    every assignment in history.assignments {
-      if assignment.state is :open {
-        can_be_run(model, assignment) and is_worth_running(model, history, assignment)
-      }
+spec fn shares_a_value(model: Model, assignment: Assignment, failure: Assignment) -> Bool {
+  any choice: Choice {
+    model.is_named_in(choice, failure.setup) and model.is_named_in(choice, assignment.setup)
+  }
+}
+
+spec fn drops_a_value(model: Model, assignment: Assignment, failure: Assignment) -> Bool {
+  any choice: Choice {
+    model.is_named_in(choice, failure.setup) and not model.is_named_in(choice, assignment.setup)
+  }
+}
+
+// A retest has all of a failure's values that are still listed, and a variation has some but not
+// all.
+spec fn follows_up(model: Model, history: History, number: Int, assignment: Assignment) -> Bool {
+  if not 1 <= number <= history.assignments.size { return false }
+  failure = history.assignments[number - 1]
+  failure.state is :failed
+    and shares_a_value(model, assignment, failure)
+    and drops_a_value(model, assignment, failure) == (assignment.purpose is :variation(_))
+}
+
+// A setup for coverage needs a pair that hasn't passed, and isn't higher up the sheet.
+spec fn serves_purpose(
+  model: Model,
+  history: History,
+  above: [Assignment],
+  assignment: Assignment,
+) -> Bool {
+  match assignment.purpose {
+    :cover => any pair: Pair {
+      pair.first.factor < pair.second.factor
+        and model.is_named_in(pair.first, assignment.setup)
+        and model.is_named_in(pair.second, assignment.setup)
+        and not coverage.has_passed(model, history.assignments, pair)
+        and not is_planned(model, above, pair)
     }
+    :retest(number) | :variation(number) => follows_up(model, history, number, assignment)
   }
+}
 
-  claim if result {
-    history.assignments.count(assignment => assignment.state is :open) <= size
-  }
+spec fn is_repeat(above: [Assignment], assignment: Assignment) -> Bool {
+  any other in above { other.state is :open and other.setup == assignment.setup }
+}
 
-  space = model.runnable()
+spec fn belongs(
+  model: Model,
+  history: History,
+  above: [Assignment],
+  assignment: Assignment,
+) -> Bool {
+  can_be_run(model, assignment)
+    and not is_repeat(above, assignment)
+    and serves_purpose(model, history, above, assignment)
+}
+
+// Whether there are at most `size` open assignments, each of which can be run, isn't a repeat, and
+// does what its purpose says.
+pub spec fn keeps_the_rules(model: Model, history: History, size: Size) -> Bool {
+  history.assignments.count(assignment => assignment.state is :open) <= size
+    and every at, assignment in history.assignments {
+      assignment.state is not :open
+        or belongs(model, history, history.assignments[..at], assignment)
+    }
+}
+
+pub fn is_sound(model: Model, history: History, size: Size) -> Bool {
+  claim result == keeps_the_rules(model, history, size)
+
   var seen = coverage.passed_pairs(model, history.assignments)
   for at, assignment in history.assignments {
     invariant every pair: Pair {
-      if pair.first.factor < pair.second.factor
-          and coverage.has_passed(model, history.assignments, pair) {
-        seen.has(pair)
-      }
+      seen.has(pair)
+        == (pair.first.factor < pair.second.factor
+          and (coverage.has_passed(model, history.assignments, pair)
+            or is_planned(model, history.assignments[..at], pair)))
     }
 
-    invariant every done in history.assignments[..at] {
-      if done.state is :open {
-        can_be_run(model, done) and is_worth_running(model, history, done)
-      }
+    invariant every index in 0..at {
+      done = history.assignments[index]
+      done.state is not :open or belongs(model, history, history.assignments[..index], done)
     }
 
     if assignment.state is not :open { continue }
-    if not assignment.is_up_to_date(model) { return false }
-    if history.assignments[..at].any(
-      other => other.state is :open and other.setup == assignment.setup
-    ) {
-      return false
-    }
-
     setup = model.setup_of(assignment.setup)
     pairs = setup.pairs()
     is_useful = match assignment.purpose {
       :cover => pairs.any(pair => not seen.has(pair))
-      :retest(number) =>
-        related_failure(model, history, number, setup) is some(failed) and setup.includes(failed)
-      :variation(number) => related_failure(model, history, number, setup) is some(failed)
-        and not setup.includes(failed)
+      :retest(number) | :variation(number) => investigates(model, history, number, assignment)
     }
 
-    if not space.allows(setup) or not is_useful { return false }
-    prove every choice: Choice { setup.has(choice) == assignment.counts_for(model, choice) }
+    is_new = not history.assignments[..at].any(
+      other => other.state is :open and other.setup == assignment.setup
+    )
+    if not is_runnable(model, assignment) or not is_new or not is_useful { return false }
     seen.extend(pairs)
   }
 
   history.assignments.count(assignment => assignment.state is :open) <= size
 }
 
-// Returns the setup of the assignment with this number, if it failed and shares a value with
-// `setup`.
-fn related_failure(model: Model, history: History, number: Int, setup: Setup) -> Setup? {
-  if not 1 <= number <= history.assignments.size { return none }
-  assignment = history.assignments[number - 1]
-  if assignment.state is not :failed { return none }
-  failed = model.setup_of(assignment.setup)
-  if failed.choices().any(choice => setup.has(choice)) { failed } else { none }
+fn is_runnable(model: Model, assignment: Assignment) -> Bool {
+  claim result == can_be_run(model, assignment)
+
+  assignment.is_up_to_date(model) and model.runnable().allows(model.setup_of(assignment.setup))
+}
+
+fn investigates(model: Model, history: History, number: Int, assignment: Assignment) -> Bool {
+  claim result == follows_up(model, history, number, assignment)
+
+  if not 1 <= number <= history.assignments.size { return false }
+  failure = history.assignments[number - 1]
+  failed = model.setup_of(failure.setup).choices()
+  setup = model.setup_of(assignment.setup)
+  failure.state is :failed
+    and failed.any(choice => setup.has(choice))
+    and failed.any(choice => not setup.has(choice)) == (assignment.purpose is :variation(_))
 }

@@ -14,13 +14,7 @@ import ./survey { Gap, Survey }
 // Keeps the open assignments that are still worth trying, withdraws the others, and adds new ones
 // until there are `size` or nothing is left to try. So a second call changes nothing.
 pub fn plan(model: Model, edit history: History, size: Size) {
-  claim every assignment in history.assignments {
-    if assignment.state is :open {
-      audit.can_be_run(model, assignment) and audit.is_worth_running(model, history, assignment)
-    }
-  }
-
-  claim history.assignments.count(assignment => assignment.state is :open) <= size
+  claim audit.keeps_the_rules(model, history, size)
 
   // Planning neither loses an outcome nor makes one up.
   claim history.assignments.size >= (old history).assignments.size
