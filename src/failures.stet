@@ -3,12 +3,21 @@
 import ./history { History, Purpose, State }
 import ./model { Model }
 import ./search
-import ./setups { Rule, Setup, Space }
+import ./setups { Choice, Rule, Setup, Space }
 
 // An assignment, with its names looked up in today's factors.
 pub data Trial { number: Int, setup: Setup, unchanged: Setup, state: State, purpose: Purpose }
 
 pub fn trials_of(model: Model, history: History) -> List<Trial> {
+  claim result.size == history.assignments.size
+  claim every index, trial in result {
+    assignment = history.assignments[index]
+    trial.number == index + 1 and trial.state == assignment.state and every choice: Choice {
+      trial.setup.has(choice) == model.is_named_in(choice, assignment.setup)
+        and trial.unchanged.has(choice) == assignment.counts_for(model, choice)
+    }
+  }
+
   List.filled_by(history.assignments.size, index => {
     assignment = history.assignments[index]
     Trial {

@@ -1,7 +1,7 @@
 // Where the testing stands: the open failures, and why each missing pair is missing.
 import ./coverage
 import ./failures { Finding, Trial }
-import ./history { History }
+import ./history { Assignment, History }
 import ./model { Model }
 import ./search
 import ./setups { Pair, Space }
@@ -27,11 +27,58 @@ pub data Survey {
   findings: List<Finding>,
 }
 
+spec fn has_outcome_for(model: Model, assignment: Assignment, pair: Pair) -> Bool {
+  assignment.state is :passed | :failed | :blocked
+    and model.is_named_in(pair.first, assignment.setup)
+    and model.is_named_in(pair.second, assignment.setup)
+}
+
+// Whether this is the number of the last assignment with an outcome for the pair, or none if
+// there's no such assignment.
+spec fn is_last_try(model: Model, assignments: [Assignment], pair: Pair, number: Int?) -> Bool {
+  (number is not some(last)
+      or (1 <= last <= assignments.size and has_outcome_for(model, assignments[last - 1], pair)))
+    and every index, assignment in assignments {
+      index < (number else 0) or not has_outcome_for(model, assignment, pair)
+    }
+}
+
+// Whether the pair's last outcome was a failure, and neither value has changed since.
+pub spec fn failed_last(model: Model, assignments: [Assignment], pair: Pair) -> Bool {
+  any index, assignment in assignments {
+    is_last_try(model, assignments, pair, index + 1)
+      and assignment.state is :failed
+      and assignment.counts_for(model, pair.first)
+      and assignment.counts_for(model, pair.second)
+  }
+}
+
 pub fn Survey.of(model: Model, history: History) -> Survey {
   claim result.covered_count == coverage.measure(model, history).covered.size
   claim result.gaps.size == coverage.measure(model, history).missing.size
   claim every pair: Pair {
     result.gaps.has(pair) == coverage.measure(model, history).missing.has(pair)
+  }
+
+  claim every pair, gap in result.gaps {
+    is_last_try(model, history.assignments, pair, gap.last_tried)
+  }
+
+  // A pair waits for equipment exactly when no setup that can be run today has it.
+  claim every pair, gap in result.gaps {
+    (gap.reason is :no_equipment) == not search.is_possible(model.runnable(), pair)
+  }
+
+  // It waits for a fix exactly when it has failed itself, and all such setups have suspects in
+  // them.
+  claim every pair, gap in result.gaps {
+    (gap.reason is :held)
+      == (search.is_possible(model.runnable(), pair)
+        and failed_last(model, history.assignments, pair)
+        and not search.is_possible(
+          model.runnable().with_rules(failures.suspect_rules(result.findings)),
+          pair,
+        ))
   }
 
   measured = coverage.measure(model, history)
@@ -51,6 +98,20 @@ pub fn Survey.of(model: Model, history: History) -> Survey {
   missing = measured.missing.keys()
   for at, pair in missing {
     invariant gaps.keys() == missing[..at]
+    invariant every done, gap in gaps {
+      is_last_try(model, history.assignments, done, gap.last_tried)
+    }
+
+    invariant every done, gap in gaps {
+      (gap.reason is :no_equipment) == not search.is_possible(runnable, done)
+    }
+
+    invariant every done, gap in gaps {
+      (gap.reason is :held)
+        == (search.is_possible(runnable, done)
+          and failed_last(model, history.assignments, done)
+          and not search.is_possible(promising, done))
+    }
 
     number = last_tried.get(pair)
     reason = if not runnable_pairs.has(pair) {
@@ -67,11 +128,46 @@ pub fn Survey.of(model: Model, history: History) -> Survey {
   Survey { covered_count: measured.covered.size, gaps, trials, findings }
 }
 
+spec fn is_last_trial(trials: [Trial], pair: Pair, number: Int?) -> Bool {
+  (number is not some(last)
+      or (1 <= last <= trials.size
+        and trials[last - 1].state is :passed | :failed | :blocked
+        and trials[last - 1].setup.has_pair(pair)))
+    and every index, trial in trials {
+      index < (number else 0)
+        or not (trial.state is :passed | :failed | :blocked and trial.setup.has_pair(pair))
+    }
+}
+
 fn last_outcomes(trials: [Trial], pairs: Set<Pair>) -> Map<Pair, Int> {
+  proved require every index, trial in trials { trial.number == index + 1 }
+  claim every pair: Pair {
+    if pairs.has(pair) and pair.first.factor < pair.second.factor {
+      is_last_trial(trials, pair, result.get(pair))
+    }
+  }
+
   var last = Map<Pair, Int>()
-  for trial in trials {
+  for at, trial in trials {
+    invariant every pair: Pair {
+      if pairs.has(pair) and pair.first.factor < pair.second.factor {
+        is_last_trial(trials[..at], pair, last.get(pair))
+      }
+    }
+
     if trial.state is :open | :withdrawn { continue }
-    for pair in trial.setup.pairs() {
+    tried = trial.setup.pairs()
+    spec before_trial = last
+    for done, pair in tried {
+      invariant every other: Pair {
+        last.get(other)
+          == if pairs.has(other) and tried[..done].has(other) {
+            some(trial.number)
+          } else {
+            before_trial.get(other)
+          }
+      }
+
       if pairs.has(pair) { last[pair] = trial.number }
     }
   }
