@@ -1,6 +1,6 @@
 // Reads factors.txt into a Model. README.md describes its lines.
 import unicode
-import ./model { Factor, Model, Target, Values }
+import ./model { Factor, Factors, Model, Target, Values }
 import ./setups { Condition, Rule }
 
 // A mistake in one line, or in a name on the command line.
@@ -15,19 +15,17 @@ type Statement =
   | feature(name: Text, targets: Text)
 
 pub fn parse(text: Str) -> Model {
-  var parsed = Model {}
-
   // The factors are read first, so that any line can name one that's listed below it.
+  var factors = List<Factor>()
   for_each_statement(text, statement => {
-    if statement is :factor(name, values) {
-      parsed.factors.push(parse_factor(parsed, name, values))
-    }
+    if statement is :factor(name, values) { factors.push(parse_factor(factors, name, values)) }
   })
 
-  if parsed.factors.size < 2 {
+  if factors.size < 2 {
     fail InvalidFile { line_number: none, message: "pairs need at least two factors" }
   }
 
+  var parsed = Model { factors: Factors.of(factors) else panic("each factor's name is new") }
   for_each_statement(text, statement => match statement {
     :factor(_, _) => {}
     :forbid(conditions) => parsed.forbidden.push(parse_forbidden(parsed, conditions))
@@ -80,11 +78,11 @@ fn parse_new_name(text: Str, taken: [Text]) -> Text {
   name
 }
 
-fn parse_factor(known: Model, name: Str, listed: Str) -> Factor {
+fn parse_factor(known: [Factor], name: Str, listed: Str) -> Factor {
   var values = List<Text>()
   for value in listed.split(',') { values.push(parse_new_name(value, values)) }
   Factor {
-    name: parse_new_name(name, known.factors.map(factor => factor.name)),
+    name: parse_new_name(name, known.map(factor => factor.name)),
     values: Values.of(values) else panic("split gives at least one part, and the names differ"),
   }
 }

@@ -11,6 +11,8 @@ fn has_no_repeats(names: [Text]) -> Bool {
 
 pub data Factor { name: Text, values: Values }
 
+pub type Factors = List<Factor> where has_no_repeats(it.map(factor => factor.name))
+
 // What a change can touch: one value of a factor, or all of its values.
 pub data Target { factor: Text, value: Text? = none }
 
@@ -19,7 +21,7 @@ pub fn Target.touches(self, names: Map<Text, Text>) -> Bool {
 }
 
 pub data Model {
-  factors: List<Factor> = [],
+  factors: Factors = [],
   forbidden: List<Rule> = [],
   unavailable: List<Rule> = [],
   features: Map<Text, List<Target>> = Map(),
@@ -75,10 +77,19 @@ pub fn Model.setup_of(self, names: Map<Text, Text>) -> Setup {
 }
 
 pub fn Model.names_of(self, setup: Setup) -> Map<Text, Text> {
-  Map.of(setup.choices(), choice => {
-    factor = @factors[choice.factor]
-    (factor.name, factor.values[choice.value])
-  })
+  // What's saved reads back as the same setup.
+  claim every choice: Choice { @is_named_in(choice, result) == setup.has(choice) }
+
+  var names = Map<Text, Text>()
+  for at, chosen in setup.values {
+    invariant every choice: Choice {
+      @is_named_in(choice, names) == (choice.factor < at and setup.has(choice))
+    }
+
+    if chosen is some(value) { names[@factors[at].name] = @factors[at].values[value] }
+  }
+
+  names
 }
 
 pub fn Factor.position_in(self, names: Map<Text, Text>) -> Size? {
