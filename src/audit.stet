@@ -95,11 +95,9 @@ spec fn belongs(
 // Whether there are at most `size` open assignments, each of which can be run, isn't a repeat, and
 // does what its purpose says.
 pub spec fn keeps_the_rules(model: Model, history: History, size: Size) -> Bool {
-  history.assignments.count(assignment => assignment.state is :open) <= size
-    and every at, assignment in history.assignments {
-      assignment.state is not :open
-        or belongs(model, history, history.assignments[..at], assignment)
-    }
+  history.open_count() <= size and every at, assignment in history.assignments {
+    assignment.state is not :open or belongs(model, history, history.assignments[..at], assignment)
+  }
 }
 
 pub fn is_sound(model: Model, history: History, size: Size) -> Bool {

@@ -8,14 +8,20 @@ const attempt_count = 20
 
 // Returns an allowed setup that includes `start`, or none if there isn't one.
 pub fn fill(space: Space, start: Setup, wanted: Set<Pair>, edit rng: Rng) -> Setup? {
+  claim if result is some(setup) { setup.includes(start) }
+
   if not search.can_complete(space, start) { return none }
   attempts = List.filled_by(attempt_count, _ => fill_once(space, start, wanted, edit rng))
   attempts.max_by(setup => setup.pairs().count(pair => wanted.has(pair)))
 }
 
 fn fill_once(space: Space, start: Setup, wanted: Set<Pair>, edit rng: Rng) -> Setup {
+  claim result.includes(start)
+
   var setup = copy start
   for factor in shuffled_below(space.value_counts.size, edit rng) {
+    invariant setup.includes(start)
+
     if setup.value_of(factor) is not none { continue }
     chosen = setup.choices()
     var options =

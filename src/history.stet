@@ -70,6 +70,10 @@ pub spec fn History.has_outcomes_of(self, other: History) -> Bool {
   }
 }
 
+pub spec fn History.open_count(self) -> Int {
+  @assignments.count(assignment => assignment.state is :open)
+}
+
 pub fn History.open_numbers(self) -> List<Int> {
   var numbers = List<Int>()
   for index, assignment in @assignments {

@@ -2,6 +2,7 @@
 import random { Rng }
 import ./audit
 import ./blockages
+import ./coverage
 import ./failures
 import ./greedy
 import ./history { Assignment, History, Purpose }
@@ -9,12 +10,29 @@ import ./model { Model }
 import ./probes { Probe }
 import ./search
 import ./setups { Pair, Rule, Setup, Space }
-import ./survey { Gap, Survey }
+import ./survey { Gap, Survey, failed_last }
 
 // Keeps the open assignments that are still worth trying, withdraws the others, and adds new ones
 // until there are `size` or nothing is left to try. So a second call changes nothing.
 pub fn plan(model: Model, edit history: History, size: Size) {
   claim audit.keeps_the_rules(model, history, size)
+
+  // A sheet is short only if it has every missing pair that isn't waiting for something.
+  claim if history.open_count() < size {
+    every pair, gap in Survey.of(model, old history).gaps {
+      gap.reason is :no_equipment | :held or audit.is_planned(model, history.assignments, pair)
+    }
+  }
+
+  // So while there's room, a pair that could be run today is left out only if it has been run.
+  claim if history.open_count() < size {
+    every pair: Pair {
+      not search.is_possible(model.runnable(), pair)
+        or audit.is_planned(model, history.assignments, pair)
+        or coverage.has_passed(model, (old history).assignments, pair)
+        or failed_last(model, (old history).assignments, pair)
+    }
+  }
 
   // Planning neither loses an outcome nor makes one up.
   claim history.assignments.size >= (old history).assignments.size
@@ -27,8 +45,19 @@ pub fn plan(model: Model, edit history: History, size: Size) {
   }
 
   survey = Survey.of(model, history)
+  prove every pair: Pair {
+    if search.is_possible(model.runnable(), pair) { search.is_possible(model.possible(), pair) }
+  }
+
   var planner = Planner.new(model, survey, size)
-  for edit assignment in history.assignments {
+  spec fresh = planner
+  for at, edit assignment in history.assignments {
+    invariant planner.follows(fresh)
+    invariant planner.sheet.size == history.assignments[..at].count(done => done.state is :open)
+    invariant every pair: Pair {
+      if has_pair(planner.sheet, pair) { audit.is_planned(model, history.assignments[..at], pair) }
+    }
+
     if assignment.state is not :open { continue }
     task = Task { setup: model.setup_of(assignment.setup), purpose: assignment.purpose }
     if not assignment.is_up_to_date(model) or not planner.keep(task) {
@@ -38,7 +67,14 @@ pub fn plan(model: Model, edit history: History, size: Size) {
 
   kept_count = planner.sheet.size
   planner.fill_sheet(survey.gaps)
-  for task in planner.sheet[kept_count..] {
+  for at, task in planner.sheet[kept_count..] {
+    invariant history.open_count() == kept_count + at
+    invariant every pair: Pair {
+      if has_pair(planner.sheet[..kept_count + at], pair) {
+        audit.is_planned(model, history.assignments, pair)
+      }
+    }
+
     history.assignments.push(Assignment {
       setup: model.names_of(task.setup),
       purpose: task.purpose,
@@ -61,8 +97,37 @@ type Planner {
   rng: Rng,
   sheet: List<Task> = [],
 }
+  claim every method { @follows(old self) }
+
+spec fn has_pair(sheet: [Task], pair: Pair) -> Bool {
+  any task in sheet { task.setup.has_pair(pair) }
+}
+
+// Whether all that has happened since `earlier` is that setups were added, and pairs of theirs
+// crossed off.
+spec fn Planner.follows(self, earlier: Planner) -> Bool {
+  @space == earlier.space
+    and @size == earlier.size
+    and earlier.sheet.is_prefix_of(@sheet)
+    and (every pair: Pair {
+      if @wanted.has(pair) { earlier.wanted.has(pair) }
+    })
+    and (every pair: Pair {
+      if earlier.wanted.has(pair) { @wanted.has(pair) or has_pair(@sheet, pair) }
+    })
+}
+
+// Whether the pair is still wanted, and a setup could be built around it.
+spec fn Planner.could_add(self, pair: Pair) -> Bool {
+  @wanted.has(pair) and search.is_possible(@space, pair)
+}
 
 fn Planner.new(model: Model, survey: Survey, size: Size) -> Planner {
+  claim result.space == model.runnable() and result.size == size and result.sheet.is_empty()
+  claim every pair, gap in survey.gaps {
+    gap.reason is :no_equipment | :held or result.wanted.has(pair)
+  }
+
   possible = model.possible()
   ready = survey.gaps.keys().filter(pair => survey.gaps[pair].reason.is_ready)
   often_blocked = blockages.often_blocked(survey.trials).map(choice => Rule.against([choice]))
@@ -80,6 +145,13 @@ fn Planner.new(model: Model, survey: Survey, size: Size) -> Planner {
 }
 
 fn Planner.add(edit self, task: Task) {
+  claim @sheet == old @sheet + [task]
+  claim every pair: Pair {
+    @wanted.has(pair)
+      == ((old @wanted).has(pair)
+        and not (pair.first.factor < pair.second.factor and task.setup.has_pair(pair)))
+  }
+
   for pair in task.setup.pairs() { @wanted.swap_remove(pair) }
   @sheet.push(task)
 }
@@ -90,6 +162,8 @@ fn Planner.needs(self, probe: Probe) -> Bool {
 
 // Puts an open assignment on the new sheet, if it still belongs there.
 fn Planner.keep(edit self, task: Task) -> Bool {
+  claim @sheet == if result { old @sheet + [task] } else { old @sheet }
+
   if @sheet.size >= @size or not @space.allows(task.setup) { return false }
   if @sheet.any(other => other.setup == task.setup) { return false }
   is_useful = match task.purpose {
@@ -106,6 +180,8 @@ fn Planner.keep(edit self, task: Task) -> Bool {
 // is kept for pairs that can't avoid a caution, to find out whether it still applies. Each kind can
 // use what the others leave.
 fn Planner.fill_sheet(edit self, gaps: Map<Pair, Gap>) {
+  claim @sheet.size >= @size or every pair: Pair { not @could_add(pair) }
+
   seeds = @seeds(gaps)
   safe_pairs = search.possible_pairs(@space.with_rules(@cautions))
   safe = seeds.filter(pair => safe_pairs.has(pair))
@@ -122,6 +198,8 @@ fn Planner.fill_sheet(edit self, gaps: Map<Pair, Gap>) {
 // Adds retests and variations, until the sheet has `limit` of them or is full.
 fn Planner.investigate(edit self, limit: Int) {
   for probe in copy @probes {
+    invariant @follows(old self)
+
     if @sheet.size >= @size or @sheet.count(task => task.purpose is not :cover) >= limit { return }
     if not @needs(probe) { continue }
     var rules = @sheet.map(task => Rule.against(task.setup.choices()))
@@ -132,7 +210,12 @@ fn Planner.investigate(edit self, limit: Int) {
 
 // Builds setups around the wanted pairs, until the sheet has `limit` in all.
 fn Planner.cover(edit self, seeds: [Pair], limit: Int) {
-  for seed in seeds {
+  claim @sheet.size >= limit or every seed in seeds { not @could_add(seed) }
+
+  for at, seed in seeds {
+    invariant @follows(old self)
+    invariant every done in seeds[..at] { not @could_add(done) }
+
     if @sheet.size >= limit { return }
     if @wanted.has(seed) { @build(@space.blank().with_pair(seed), :cover) }
   }
@@ -140,6 +223,12 @@ fn Planner.cover(edit self, seeds: [Pair], limit: Int) {
 
 // Adds a setup that includes `start` and keeps these rules too, if there is one.
 fn Planner.build(edit self, start: Setup, purpose: Purpose, rules: [Rule] = []) {
+  claim if rules.is_empty() {
+    search.is_dead_end(@space, start) or every pair: Pair {
+      not (pair.first.factor < pair.second.factor and start.has_pair(pair) and @wanted.has(pair))
+    }
+  }
+
   space = @space.with_rules(rules)
   if not search.can_complete(space, start) { return }
   setup = greedy.fill(with_cautions(space, start, @cautions), start, @wanted, edit @rng)
@@ -167,6 +256,8 @@ fn with_cautions(space: Space, start: Setup, cautions: [Rule]) -> Space {
 // equals, those of the largest factors come first, since they take the most setups and the others
 // can ride along.
 fn Planner.seeds(edit self, gaps: Map<Pair, Gap>) -> List<Pair> {
+  claim every pair: Pair { result.has(pair) == @wanted.has(pair) }
+
   var seeds = @wanted.keys()
   @rng.shuffle(edit seeds)
   counts = @space.value_counts

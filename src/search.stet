@@ -2,7 +2,7 @@
 // of them names, so only a full search can tell that there's no such setup.
 import ./setups { Choice, Pair, Setup, Space, pairs_among }
 
-spec fn is_dead_end(space: Space, start: Setup) -> Bool {
+pub spec fn is_dead_end(space: Space, start: Setup) -> Bool {
   every setup: Setup { not (space.allows(setup) and setup.includes(start)) }
 }
 

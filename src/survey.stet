@@ -57,7 +57,9 @@ pub fn Survey.of(model: Model, history: History) -> Survey {
   claim result.covered_count == coverage.measure(model, history).covered.size
   claim result.gaps.size == coverage.measure(model, history).missing.size
   claim every pair: Pair {
-    result.gaps.has(pair) == coverage.measure(model, history).missing.has(pair)
+    result.gaps.has(pair)
+      == (search.is_possible(model.possible(), pair)
+        and not coverage.has_passed(model, history.assignments, pair))
   }
 
   claim every pair, gap in result.gaps {
