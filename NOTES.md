@@ -9,6 +9,8 @@
   entering its outcome, the test is taken to be of the old build.
 - **Does a failure undo an earlier pass?** No: the pairs did pass together. The failure is listed
   and investigated all the same.
+- **Does every change hold back a failure's variations?** Only until the setup has failed a second
+  time. After that they're planned beside each retest, or daily changes would keep them out for good.
 
 ## Rules that must always hold
 1. Nobody is given a setup that has a forbidden combination or unavailable equipment.

@@ -104,6 +104,24 @@ test "after a change a failure is retested, and not varied unless it fails again
   expect variations_in(history).size == 3
 }
 
+test "a change to a value that was cleared holds back the variations too, until the retest fails" {
+  var history = history_of([("000", :failed), ("100", :failed)])
+  history.assignments[1].purpose = :variation(1)
+  history.note_change([Target { factor: "a" }])
+  run_day(cube(), edit history, 6, digits => if digits.ends_with("00") { :failed } else { :passed })
+  expect history.assignments[2].purpose == :retest(1) and variations_in(history) == ["100"]
+  plan(cube(), edit history, 6)
+  expect variations_in(history).size == 3
+}
+
+test "a failure that has failed its retest is varied, even if a change comes before each plan" {
+  var history = history_of([("000", :failed), ("000", :failed)])
+  history.assignments[1].purpose = :retest(1)
+  history.note_change([Target { factor: "a" }])
+  plan(cube(), edit history, 100)
+  expect history.assignments[2].purpose == :retest(1) and variations_in(history).size == 3
+}
+
 test "the variations of a failure that's amended to a pass are withdrawn" {
   var history = history_of([("000", :failed)])
   plan(cube(), edit history, 2)

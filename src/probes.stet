@@ -18,10 +18,11 @@ pub fn probes_for(finding: Finding, possible: Space) -> List<Probe> {
   failure = finding.failure
   if finding.needs_retest() {
     probes.push(Probe { purpose: :retest(failure.number), kept: failure.setup })
-  }
 
-  // What may have been fixed isn't varied until it has failed again.
-  if not finding.is_standing() and finding.latest.number == failure.number { return probes }
+    // What may have been fixed isn't varied until it has failed again. It waits only once, since
+    // with a change before each plan it would otherwise never be varied.
+    if finding.latest.number == failure.number { return probes }
+  }
 
   for dropped in finding.suspects.choices() {
     kept = most_without(possible, failure.setup, dropped) else continue
