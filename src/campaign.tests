@@ -74,10 +74,15 @@ fn World.runnable_setups(self) -> List<List<Text>> {
   @allowed_setups().filter(setup => not @unavailable.any(value => setup.has(value.name())))
 }
 
+// A run may have a value of a factor that has since been removed.
+fn World.listed_in(self, run: Run) -> List<Text> { copy run.setup.first_items(@factor_count) }
+
+fn World.unchanged_in(self, run: Run) -> List<Text> {
+  @listed_in(run).filter(name => (@changed_at.get(name) else 0) < run.planned_at)
+}
+
 fn World.pairs_that(self, state: State) -> Set<(Text, Text)> {
-  Set.of(@runs.filter(run => run.state == state).flat_map(run => {
-    pairs_in(run.setup.filter(name => (@changed_at.get(name) else 0) < run.planned_at))
-  }))
+  Set.of(@runs.filter(run => run.state == state).flat_map(run => pairs_in(@unchanged_in(run))))
 }
 
 fn World.plan(edit self, edit history: History, size: Size) {
@@ -106,13 +111,18 @@ fn World.check_sheet(self, history: History, size: Size) {
   for index, run in @runs {
     if run.state is not :open { continue }
     count += 1
-    expect runnable.has(run.setup)
+    expect runnable.has(run.setup) and @unchanged_in(run) == run.setup
     expect @runs.count(other => other.state is :open and other.setup == run.setup) == 1
     match history.assignments[index].purpose {
       :cover => expect pairs_in(run.setup).any(pair => not settled.has(pair))
       :variation(number) | :retest(number) => {
         original = @runs[number - 1]
         expect original.state is :failed and run.setup.any(name => original.setup.has(name))
+        if history.assignments[index].purpose is :retest(_) {
+          @check_retest(original, run)
+        } else {
+          @check_variation(original, run)
+        }
       }
     }
 
@@ -123,6 +133,23 @@ fn World.check_sheet(self, history: History, size: Size) {
   expect count <= size
   settled.add_all(@pairs_that(:failed))
   expect count == size or runnable.all(setup => pairs_in(setup).all(pair => settled.has(pair)))
+}
+
+// A retest is of the same setup, and only after a change or when a factor has been added.
+fn World.check_retest(self, original: Run, retest: Run) {
+  expect @listed_in(original).all(name => retest.setup.has(name))
+  expect @unchanged_in(original).size < @factor_count
+}
+
+// A variation drops one value, and no allowed setup without that one keeps more of the others.
+fn World.check_variation(self, original: Run, variation: Run) {
+  failed = @listed_in(original)
+  kept = failed.filter(name => variation.setup.has(name))
+  closer = @allowed_setups().filter(setup => {
+    kept.all(name => setup.has(name)) and failed.count(name => setup.has(name)) > kept.size
+  })
+
+  expect failed.any(dropped => not kept.has(dropped) and closer.all(setup => setup.has(dropped)))
 }
 
 fn World.record(edit self, edit history: History, index: Int, outcome: Outcome) {
