@@ -1,0 +1,194 @@
+// A plain model of the spec, which tries every setup and keeps a set of the pairs that have passed.
+// Each step is taken in the program too, but the model's answers use none of the program's code.
+import ./factors_file
+import ./history { Entry, History, State }
+import ./model { Model }
+import ./planner
+
+pub const factor_names: List<Text> = ["a", "b", "c", "d"]
+
+pub type FactorIndex = Size where it < 4
+pub type Digit = Size where it < 3
+pub type SheetSize = Size where 1 <= it <= 12
+pub type Outcome = passed | failed | blocked
+
+pub data Value { factor: FactorIndex, digit: Digit }
+
+pub fn Value.name(self) -> Text { "{factor_names[@factor]}={@digit}" }
+
+pub type Step =
+  | plan(SheetSize)
+  | day(SheetSize, outcomes: u64)
+  | amend(position: u8, Outcome)
+  | change_value(Value)
+  | change_factor(FactorIndex)
+  | forbid(Value, Value)
+  | lift_rule
+  | toggle_equipment(Value)
+  | toggle_last_factor
+
+// A setup is a list of names such as "a=0", and a pair is two of those.
+pub fn pairs_in(setup: [Text]) -> List<(Text, Text)> {
+  setup.flat_map(one => setup.filter(other => one < other).map(other => (one, other)))
+}
+
+pub data Run { setup: List<Text>, planned_at: Int, state: State }
+
+pub data World {
+  factor_count: Size = 4,
+  forbidden: List<(Value, Value)> = [],
+  unavailable: List<Value> = [],
+  runs: List<Run> = [],
+  changed_at: Map<Text, Int> = Map(),
+  now: Int = 0,
+}
+
+fn World.rules(self) -> List<(Value, Value)> {
+  @forbidden.filter(((one, other)) => max(one.factor, other.factor) < @factor_count)
+}
+
+pub fn World.model(self) -> Model {
+  var lines: List<Text> = factor_names[..@factor_count].map(name => "factor {name}: 0, 1, 2")
+  for (one, other) in @rules() { lines.push("forbid: {one.name()}, {other.name()}") }
+  for value in @unavailable {
+    if value.factor < @factor_count { lines.push("unavailable: {value.name()}") }
+  }
+
+  factors_file.parse(lines.join("\n"))
+}
+
+pub fn World.allowed_setups(self) -> List<List<Text>> {
+  var setups: List<List<Text>> = [[]]
+  for name in factor_names[..@factor_count] {
+    setups = setups.flat_map(start => ["0", "1", "2"].map(digit => start + ["{name}={digit}"]))
+  }
+
+  rules = @rules()
+  setups.filter(
+    setup => not rules.any(((one, other)) => setup.has(one.name()) and setup.has(other.name()))
+  )
+}
+
+fn World.runnable_setups(self) -> List<List<Text>> {
+  @allowed_setups().filter(setup => not @unavailable.any(value => setup.has(value.name())))
+}
+
+// A run may have a value of a factor that has since been removed.
+fn World.listed_in(self, run: Run) -> List<Text> { copy run.setup.first_items(@factor_count) }
+
+fn World.unchanged_in(self, run: Run) -> List<Text> {
+  @listed_in(run).filter(name => (@changed_at.get(name) else 0) < run.planned_at)
+}
+
+pub fn World.pairs_that(self, state: State) -> Set<(Text, Text)> {
+  Set.of(@runs.filter(run => run.state == state).flat_map(run => pairs_in(@unchanged_in(run))))
+}
+
+pub fn World.plan(edit self, edit history: History, size: Size) {
+  model = @model()
+  planner.plan(model, edit history, size)
+  once = copy history
+  planner.plan(model, edit history, size)
+  expect history == once
+
+  for index, assignment in history.assignments {
+    if index == @runs.size {
+      expect assignment.state is :open
+      setup: List<Text> = assignment.setup.map((factor, value) => "{factor}={value}")
+      @runs.push(Run { setup, planned_at: @now, state: :open })
+    } else if @runs[index].state is :open and assignment.state is :withdrawn {
+      @runs[index].state = :withdrawn
+    }
+  }
+
+  @check_sheet(history, size)
+}
+
+fn World.check_sheet(self, history: History, size: Size) {
+  runnable = @runnable_setups()
+  var settled = @pairs_that(:passed), count = 0
+  for index, run in @runs {
+    if run.state is not :open { continue }
+    count += 1
+    expect runnable.has(run.setup) and @unchanged_in(run) == run.setup
+    expect @runs.count(other => other.state is :open and other.setup == run.setup) == 1
+    match history.assignments[index].purpose {
+      :cover => expect pairs_in(run.setup).any(pair => not settled.has(pair))
+      :variation(number) | :retest(number) => {
+        original = @runs[number - 1]
+        expect original.state is :failed and run.setup.any(name => original.setup.has(name))
+        if history.assignments[index].purpose is :retest(_) {
+          @check_retest(original, run)
+        } else {
+          @check_variation(original, run)
+        }
+      }
+    }
+
+    settled.extend(pairs_in(run.setup))
+  }
+
+  // A short sheet leaves out only pairs that can't be run, or that have failed.
+  expect count <= size
+  settled.add_all(@pairs_that(:failed))
+  expect count == size or runnable.all(setup => pairs_in(setup).all(pair => settled.has(pair)))
+}
+
+// A retest is of the same setup, and only after a change or when a factor has been added.
+fn World.check_retest(self, original: Run, retest: Run) {
+  expect @listed_in(original).all(name => retest.setup.has(name))
+  expect @unchanged_in(original).size < @factor_count
+}
+
+// A variation drops one value, and no allowed setup without that one keeps more of the others.
+fn World.check_variation(self, original: Run, variation: Run) {
+  failed = @listed_in(original)
+  kept = failed.filter(name => variation.setup.has(name))
+  closer = @allowed_setups().filter(setup => {
+    kept.all(name => setup.has(name)) and failed.count(name => setup.has(name)) > kept.size
+  })
+
+  expect failed.any(dropped => not kept.has(dropped) and closer.all(setup => setup.has(dropped)))
+}
+
+pub fn World.record(edit self, edit history: History, index: Int, outcome: Outcome) {
+  state = State.from_name(outcome.name) else panic("each outcome is a state")
+  history.record([Entry { first: index + 1, last: index + 1, outcome: state }], may_amend: true)
+  @runs[index].state = state
+}
+
+fn World.change(edit self, edit history: History, name: Str, values: [Text]) {
+  history.note_change(factors_file.parse_change(@model(), name))
+  for value in values { @changed_at[value] = @now }
+}
+
+pub fn World.apply(edit self, edit history: History, step: Step) {
+  @now += 1
+  match step {
+    :plan(size) => @plan(edit history, size)
+    :day(size, outcomes) => {
+      @plan(edit history, size)
+      for at, number in history.open_numbers() {
+        outcome = [Outcome.passed, :failed, :blocked, :passed][outcomes >> (2 * at) & 3]
+        @record(edit history, number - 1, outcome)
+      }
+    }
+    :amend(position, outcome) => if not @runs.is_empty() {
+      @record(edit history, Int(position) % @runs.size, outcome)
+    }
+    :change_value(value) => if value.factor < @factor_count {
+      @change(edit history, value.name(), [value.name()])
+    }
+    :change_factor(factor) => if factor < @factor_count {
+      name = factor_names[factor]
+      @change(edit history, name, ["{name}=0", "{name}=1", "{name}=2"])
+    }
+    :forbid(one, other) => if one.factor != other.factor { @forbidden.push((one, other)) }
+    :lift_rule => _ = @forbidden.pop()
+    :toggle_equipment(value) => match @unavailable.find(value) {
+      some(at) => _ = @unavailable.remove(at)
+      none => @unavailable.push(value)
+    }
+    :toggle_last_factor => @factor_count = if @factor_count == 4 { 3 } else { 4 }
+  }
+}
