@@ -12,10 +12,9 @@ test "a campaign agrees with the plain model at each step" (steps: Steps) {
     world.apply(edit history, step)
     expect history.assignments.map(row => row.state) == world.runs.map(run => run.state)
 
-    possible = Set.of(world.allowed_setups().flat_map(setup => pairs_in(setup)))
-    missing = possible.difference(world.pairs_that(:passed))
+    missing = world.missing_pairs()
     survey = Survey.of(world.model(), history)
-    expect survey.covered_count == possible.size - missing.size
+    expect survey.covered_count == world.possible_pairs().size - missing.size
     expect missing == Set.of(
       survey.gaps.map(
         (pair, _) => (

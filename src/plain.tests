@@ -47,15 +47,17 @@ fn World.rules(self) -> List<(Value, Value)> {
   @forbidden.filter(((one, other)) => max(one.factor, other.factor) < @factor_count)
 }
 
-pub fn World.model(self) -> Model {
+pub fn World.factors_text(self) -> Text {
   var lines: List<Text> = factor_names[..@factor_count].map(name => "factor {name}: 0, 1, 2")
   for (one, other) in @rules() { lines.push("forbid: {one.name()}, {other.name()}") }
   for value in @unavailable {
     if value.factor < @factor_count { lines.push("unavailable: {value.name()}") }
   }
 
-  factors_file.parse(lines.join("\n"))
+  lines.join("\n")
 }
+
+pub fn World.model(self) -> Model { factors_file.parse(@factors_text()) }
 
 pub fn World.allowed_setups(self) -> List<List<Text>> {
   var setups: List<List<Text>> = [[]]
@@ -74,7 +76,7 @@ fn World.runnable_setups(self) -> List<List<Text>> {
 }
 
 // A run may have a value of a factor that has since been removed.
-fn World.listed_in(self, run: Run) -> List<Text> { copy run.setup.first_items(@factor_count) }
+pub fn World.listed_in(self, run: Run) -> List<Text> { copy run.setup.first_items(@factor_count) }
 
 fn World.unchanged_in(self, run: Run) -> List<Text> {
   @listed_in(run).filter(name => (@changed_at.get(name) else 0) < run.planned_at)
@@ -82,6 +84,35 @@ fn World.unchanged_in(self, run: Run) -> List<Text> {
 
 pub fn World.pairs_that(self, state: State) -> Set<(Text, Text)> {
   Set.of(@runs.filter(run => run.state == state).flat_map(run => pairs_in(@unchanged_in(run))))
+}
+
+pub fn World.possible_pairs(self) -> Set<(Text, Text)> {
+  Set.of(@allowed_setups().flat_map(setup => pairs_in(setup)))
+}
+
+pub fn World.missing_pairs(self) -> Set<(Text, Text)> {
+  @possible_pairs().difference(@pairs_that(:passed))
+}
+
+// Returns why each missing pair is missing, and the number of its last outcome. The model knows
+// nothing of suspects, so a pair that's waiting for a fix has just failed.
+pub fn World.gaps(self) -> Map<(Text, Text), (Text, Int?)> {
+  runnable = Set.of(@runnable_setups().flat_map(setup => pairs_in(setup)))
+  Map.of(@missing_pairs().keys(), pair => {
+    last = @runs.find_last_where(run => {
+      run.state is :passed | :failed | :blocked and run.setup.has(pair.0) and run.setup.has(pair.1)
+    })
+
+    reason: Text = match last {
+      _ if not runnable.has(pair) => "waiting for equipment"
+      none => "not tried"
+      some(at) if @runs[at].state is :blocked => "blocked when last tried"
+      some(at) if pairs_in(@unchanged_in(@runs[at])).has(pair) => "failed when last tried"
+      some(_) => "lapsed after a change"
+    }
+
+    (pair, (reason, last.map(at => at + 1)))
+  })
 }
 
 pub fn World.plan(edit self, edit history: History, size: Size) {
