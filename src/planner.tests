@@ -1,5 +1,6 @@
 import ./coverage
-import ./helpers { cube, digits_of, history_of, sheet_of }
+import ./factors_file
+import ./helpers { assignment, cube, digits_of, history_of, sheet_of }
 import ./history { State }
 import ./model { Target }
 
@@ -192,4 +193,66 @@ test "failures take turns when daily changes call for more retests than there's 
   }
 
   expect history.assignments.any(row => row.purpose == :retest(2))
+}
+
+test "failures get half of a sheet, and the rest too once there's nothing else to try" {
+  // These two failures call for six variations.
+  var history = history_of([("000", :failed), ("111", :failed)])
+  plan(cube(), edit history, 8)
+  expect sheet_of(history).size == 8 and variations_in(history).size == 4
+
+  // These nine setups have every pair.
+  var covered = history_of([("001", :failed), ("110", :failed)])
+  for digits in ["000", "011", "022", "101", "112", "120", "202", "210", "221"] {
+    covered.assignments.push(assignment(digits, :passed))
+  }
+
+  plan(cube(), edit covered, 5)
+  expect sheet_of(covered).size == 5 and variations_in(covered).size == 5
+}
+
+test "pairs that need an often blocked value get a tenth of a sheet" {
+  model = cube("factor d: 0, 1, 2, 3, 4, 5, 6, 7, 8, 9\nfactor e: 0, 1, 2, 3, 4")
+  var history = history_of([("0000", :blocked), ("0111", :blocked), ("0222", :blocked)])
+  plan(model, edit history, 20)
+  expect sheet_of(history).size == 20
+  expect sheet_of(history).count(digits => digits.starts_with("0")) == 2
+}
+
+test "a setup that needs one often blocked value still keeps out another" {
+  var history = history_of([("000", :blocked), ("001", :blocked), ("002", :blocked)])
+  plan(cube(), edit history, 100)
+
+  // The one exception is for the pair of the two.
+  expect sheet_of(history).count(digits => digits.starts_with("00")) == 1
+}
+
+test "a value that a variation has cleared isn't varied again" {
+  var history = history_of([("000", :failed), ("110", :failed)])
+  history.assignments[1].purpose = :variation(1)
+  plan(cube("unavailable: c=2"), edit history, 100)
+  expect variations_in(history) == ["110", "001"]
+}
+
+test "a variation that needs unavailable equipment waits for it" {
+  var history = history_of([("000", :failed)])
+  run_day(cube("unavailable: a=1|2, b=2, c=2"), edit history, 100, _ => :passed)
+  expect variations_in(history) == ["010", "001"]
+  plan(cube("unavailable: a=2"), edit history, 100)
+  expect variations_in(history) == ["010", "001", "100"]
+}
+
+test "a setup that shares no value with any other gets no variation" {
+  var history = history_of([("000", :failed)])
+  plan(cube("forbid: a=0, b!=0\nforbid: b=0, c!=0\nforbid: c=0, a!=0"), edit history, 100)
+  expect variations_in(history).is_empty()
+}
+
+const shopping_app: [u8] = embed "../example/factors.txt"
+
+test "the example takes few more setups than its two largest factors need" {
+  model = factors_file.parse(shopping_app.utf8_lossy())
+  var history = History {}
+  plan(model, edit history, 100)
+  expect history.assignments.size <= 32  // Five devices in five languages take 25.
 }
