@@ -38,6 +38,11 @@ test "reads a file saved on Windows, and names in any script" {
   expect parsed.factors[1].values == ["16:9", "Rig #2"]
 }
 
+test "space around a line or a change's name doesn't count" {
+  parsed = parse("{two_factors}  # A comment.\n \t\n  feature checkout: pay by \n")
+  expect parse_change(parsed, " checkout ") == [Target { factor: "pay by" }]
+}
+
 test "says what's wrong with a line" {
   expect mistake_in("factor os") == "the line needs a colon"
   expect mistake_in("os: a, b").starts_with("expected 'factor NAME:'")

@@ -68,3 +68,34 @@ test "a failure from before a factor was added needs a retest, which takes its p
   history.assignments.push(assignment("0001", :failed))
   expect findings_in(history, model) is [late] and late.failure.number == 2
 }
+
+test "the failure with the fewest suspects accounts for older ones, and the oldest is listed first" {
+  var history = history_of([("222", :failed), ("110", :failed), ("000", :failed), ("220", :failed)])
+  history.assignments[3].purpose = :variation(3)
+  expect findings_in(history).map(finding => (finding.failure.number, finding.similar))
+    == [(1, []), (3, [2])]
+}
+
+test "a pass from before a change doesn't clear the suspects" {
+  var history = history_of([("220", :passed)])
+  history.note_change([Target { factor: "c" }])
+  history.assignments.append([assignment("000", :failed), assignment("110", :failed)])
+  history.assignments[2].purpose = :variation(2)
+  expect findings_in(history) is [finding] and finding.suspects == Setup { values: [none, none, 0] }
+}
+
+test "it's the last failed retest that counts" {
+  var history = history_of([("000", :failed), ("000", :failed)])
+  history.note_change([Target { factor: "a" }])
+  history.assignments.push(assignment("000", :failed))
+  expect findings_in(history) is [finding]
+    and finding.latest.number == 3
+    and not finding.needs_retest()
+}
+
+test "suspects are avoided only until a change touches them" {
+  var history = varied([("110", :failed)])
+  expect suspect_rules(findings_in(history)) == [Rule.against([Choice { factor: 2, value: 0 }])]
+  history.note_change([Target { factor: "c" }])
+  expect suspect_rules(findings_in(history)).is_empty()
+}

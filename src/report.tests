@@ -1,0 +1,43 @@
+import ./helpers { cube, history_of }
+import ./model { Target }
+
+// Returns what `status` says of the one open failure.
+fn failure_in(model: Model, history: History) -> Text {
+  status(model, history).split_text("\n\n").list()[1]
+}
+
+test "a failure stays listed, with its variations to try, while its equipment is unavailable" {
+  expect failure_in(cube("unavailable: a=0, b=0"), history_of([("000", :failed)]))
+    == "Failure #1: a=0, b=0, c=0\n  There are variations still to try."
+}
+
+test "a failure whose variations are all done waits for a change, and is then due for a retest" {
+  var history = history_of([
+    ("000", :failed),
+    ("100", :passed),
+    ("010", :passed),
+    ("001", :failed),
+    ("002", :failed),
+  ])
+  for edit row in history.assignments[1..4] { row.purpose = :variation(1) }
+  known = """
+    Failure #1: a=0, b=0, c=0
+      #2 passed with a=1
+      #3 passed with b=1
+      #4 failed with c=1
+      Suspects: a=0, b=0
+      Failed alike: 5
+    """
+
+  expect failure_in(cube(), history)
+    == "{known}\n  No variations are left. It will be retested after a change."
+  history.note_change([Target { factor: "c" }])
+  expect failure_in(cube(), history) == "{known}\n  Due for a retest, after a change."
+}
+
+test "only the assignments that this plan withdrew are named" {
+  history =
+    history_of([("000", :withdrawn), ("111", :withdrawn), ("222", :open), ("012", :withdrawn)])
+  expect withdrawals([2, 3, 4], history) == "Withdrawn: 2,4.\n\n"
+  expect withdrawals([3], history) == ""
+}
