@@ -7,7 +7,7 @@ fn failure_in(model: Model, history: History) -> Text {
 }
 
 test "a failure stays listed, with its variations to try, while its equipment is unavailable" {
-  expect failure_in(cube("unavailable: a=0, b=0"), history_of([("000", :failed)]))
+  expect failure_in(cube("unavailable: a=0, b=0, c=0"), history_of([("000", :failed)]))
     == "Failure #1: a=0, b=0, c=0\n  There are variations still to try."
 }
 
