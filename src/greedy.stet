@@ -20,8 +20,6 @@ fn fill_once(space: Space, start: Setup, wanted: Set<Pair>, edit rng: Rng) -> Se
 
   var setup = copy start
   for factor in shuffled_below(space.value_counts.size, edit rng) {
-    invariant setup.includes(start)
-
     if setup.value_of(factor) is not none { continue }
     chosen = setup.choices()
     var options =

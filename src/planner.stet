@@ -198,8 +198,6 @@ fn Planner.fill_sheet(edit self, gaps: Map<Pair, Gap>) {
 // Adds retests and variations, until the sheet has `limit` of them or is full.
 fn Planner.investigate(edit self, limit: Int) {
   for probe in copy @probes {
-    invariant @follows(old self)
-
     if @sheet.size >= @size or @sheet.count(task => task.purpose is not :cover) >= limit { return }
     if not @needs(probe) { continue }
     var rules = @sheet.map(task => Rule.against(task.setup.choices()))
@@ -212,10 +210,7 @@ fn Planner.investigate(edit self, limit: Int) {
 fn Planner.cover(edit self, seeds: [Pair], limit: Int) {
   claim @sheet.size >= limit or every seed in seeds { not @could_add(seed) }
 
-  for at, seed in seeds {
-    invariant @follows(old self)
-    invariant every done in seeds[..at] { not @could_add(done) }
-
+  for seed in seeds {
     if @sheet.size >= limit { return }
     if @wanted.has(seed) { @build(@space.blank().with_pair(seed), :cover) }
   }

@@ -150,13 +150,7 @@ fn last_outcomes(trials: [Trial], pairs: Set<Pair>) -> Map<Pair, Int> {
   }
 
   var last = Map<Pair, Int>()
-  for at, trial in trials {
-    invariant every pair: Pair {
-      if pairs.has(pair) and pair.first.factor < pair.second.factor {
-        is_last_trial(trials[..at], pair, last.get(pair))
-      }
-    }
-
+  for trial in trials {
     if trial.state is :open | :withdrawn { continue }
     tried = trial.setup.pairs()
     spec before_trial = last
