@@ -50,22 +50,36 @@ Proved, for any factors, rules and history once they've been read:
   where it takes several rules together to exclude one.
 - Such a pair counts as covered exactly when an assignment with both values has passed, and neither
   is marked as changed since. All of the others count as missing.
-- A change marks just the values that it names, in every assignment made so far.
-- Recording enters all of the outcomes given or none, touches no other assignment, and replaces no
-  outcome without `--amend`. It accepts any one outcome for an open assignment.
-- Planning leaves every outcome as it was, and makes none up.
+- A missing pair is waiting for equipment exactly when no setup that can be run today has it. It's
+  waiting for a fix exactly when some do, all of those have a failure's suspects, and its own last
+  outcome was a failure, with neither value changed since. Finding the suspects is only tested.
+- A sheet is short only if it has every missing pair that isn't waiting for equipment or a fix.
+- `changed` marks just the values that its names stand for, all of them, in every assignment made so
+  far. Looking up what each name stands for is only tested.
+- Recording enters all of the outcomes given or none, and touches no other assignment. It accepts any
+  one outcome for an open assignment, or with `--amend` for any assignment.
+- No command drops an assignment, alters its setup, or takes away the mark of a change. Only `record`
+  gives one an outcome, and only with `--amend` does it replace one.
 
-Checked on every `plan`, which stops without saving if the check fails: no assignment has a forbidden
-combination or unavailable equipment, each adds an uncovered pair or follows up a recorded failure,
-and the sheet isn't too long. It's proved that no other sheet passes the check.
+Checked on every `plan`, which stops without saving if the check fails:
+- The sheet isn't too long, and has no setup twice.
+- Each setup has one listed value for every factor, none of them changed since it was planned, and no
+  forbidden combination or unavailable equipment.
+- Each does what it's there for. One for coverage has a pair that's neither covered nor higher up the
+  sheet. A retest has all of a recorded failure's values that are still listed, and at least one. A
+  variation has some of them but not all.
+
+It's proved that just these sheets pass the check. That the planner always makes one, so that `plan`
+doesn't stop, is only tested. The other proofs don't rule out a crash or an endless run either.
 
 Only tested:
-- Reading factors.txt and the command line, and all that's printed. So is the short test of whether
-  one setup breaks a rule, which the counts' proofs share with the code. Generated campaigns compare
-  the sheets and the counts with a model that tries every setup.
-- That the sheets are full and economical, and that every pair that can pass gets covered in the end.
-- The choice of variations, and the suspects. They're a guide: two faults in one setup, or one that
-  comes and goes, can mislead them.
+- Reading factors.txt and the command line, reading and writing history.json, and all that's printed.
+  Generated campaigns run the commands, and compare the sheets, the counts and the missing pairs with
+  a model that tries every setup.
+- That the sheets are economical, how they're shared between failures and coverage, that planning
+  twice changes nothing, and that every pair that can pass gets covered in the end.
+- Which failures are open, when they're retested, the choice of variations, and the suspects. Those
+  are a guide: two faults in one setup, or one that comes and goes, can mislead them.
 - That history.json survives a crash, a power cut, and two people's commands at once.
 - Speed: with 20 factors of 10 values, 100 rules and 25,000 past assignments, each command takes
   about a second or less.

@@ -24,7 +24,7 @@ pub fn plan(model: Model, edit history: History, size: Size) {
     }
   }
 
-  // So while there's room, a pair that could be run today is left out only if it has been run.
+  // Whatever the survey says, it has each pair that can be run, unless that has passed or failed.
   claim if history.open_count() < size {
     every pair: Pair {
       not search.is_possible(model.runnable(), pair)
