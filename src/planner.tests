@@ -256,3 +256,26 @@ test "the example takes few more setups than its two largest factors need" {
   plan(model, edit history, 100)
   expect history.assignments.size <= 32  // Five devices in five languages take 25.
 }
+
+test "a language that's broken on both iPhones is found, and then left alone" {
+  model = factors_file.parse(shopping_app.utf8_lossy())
+  var history = History {}
+  for _ in 0..5 {
+    run_day(
+      model,
+      edit history,
+      20,
+      names => if names.starts_with("iPhone") and names.contains("Telugu") {
+        :failed
+      } else {
+        :passed
+      },
+    )
+  }
+
+  plan(model, edit history, 20)
+  expect sheet_of(history).is_empty()
+  suspects = Survey.of(model, history).findings.map(finding => model.names_of(finding.suspects))
+  expect suspects.map(names => names.values().join(" ")).sorted()
+    == ["iPhone 13 Telugu", "iPhone 15 Telugu"]
+}
