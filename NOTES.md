@@ -29,13 +29,15 @@
 - The pairs that have waited longest since they were last tried are planned first.
 - Retests and variations get half of a sheet, and more if there's nothing else to put on it.
 - A variation changes more than one value only where the forbidden combinations tie them together.
-  One that needs unavailable equipment waits for it.
+  One that needs unavailable equipment waits for it. The new value is the one that has passed with
+  the most of the others.
 - A failure stays open until the same setup passes, is forbidden, or has its outcome amended. It's
   retested after a change to any of its values, and isn't varied further until it has failed again.
 - If the factors are edited so that a failed setup is no longer whole, what's left of it is retested.
 - A failed variation, or another failure with the same suspects, isn't investigated separately while
   the original accounts for it.
-- If the suspects have passed together, or none are left, the whole setup is the suspect.
+- If the suspects have passed together, or none are left, the whole setup is the suspect. Once three
+  such failures share a pair that hasn't passed, that pair is the suspect.
 - A pair that can't be tried without a failure's suspects waits for a fix once it has failed itself.
 - A value whose last three outcomes were all blocked is kept out of other pairs' setups. Pairs that
   need such a value, or a failure's suspects, get a tenth of a sheet and any room that's left.

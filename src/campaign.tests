@@ -19,7 +19,7 @@ test "a campaign agrees with the plain model at each step" (steps: Steps) {
 
     missing = world.missing_pairs()
     survey = Survey.of(world.model(), history)
-    expect survey.covered_count == world.possible_pairs().size - missing.size
+    expect survey.covered.size == world.possible_pairs().size - missing.size
     expect missing == Set.of(
       survey.gaps.map(
         (pair, _) => (

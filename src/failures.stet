@@ -3,7 +3,7 @@
 import ./history { History, Purpose, State }
 import ./model { Model }
 import ./search
-import ./setups { Choice, Rule, Setup, Space }
+import ./setups { Choice, Pair, Rule, Setup, Space }
 
 // An assignment, with its names looked up in today's factors.
 pub data Trial { number: Int, setup: Setup, unchanged: Setup, state: State, purpose: Purpose }
@@ -32,9 +32,10 @@ pub fn trials_of(model: Model, history: History) -> List<Trial> {
 
 pub data Finding {
   failure: Trial,
-  latest: Trial,            // The last time that this setup failed, which may be a retest.
+  latest: Trial,  // The last time that this setup failed, which may be a retest.
   variations: List<Trial>,  // Those that were completed.
-  suspects: Setup,          // The values that may be the cause.
+  suspects: Setup,  // The values that may be the cause.
+  is_misled: Bool,  // Whether the variations cleared a value that must be part of the cause.
   similar: List<Int> = [],  // The other failures that the suspects would account for.
 }
 
@@ -56,6 +57,8 @@ pub fn findings(possible: Space, trials: [Trial]) -> List<Finding> {
   var candidates = open
     .filter(trial => not (trial.purpose is :variation(original) and open_numbers.has(original)))
     .map(trial => examine(trial, trials))
+
+  blame_common_pairs(edit candidates, trials)
 
   // The narrowest go first, since they account for the most.
   candidates.sort_by_int(finding => finding.suspects.choices().size)
@@ -96,15 +99,43 @@ fn examine(failure: Trial, trials: [Trial]) -> Finding {
     if variation.state is :failed { suspects = suspects.shared_with(variation.setup) }
   }
 
-  // With two faults, or one that comes and goes, the variations can clear a value that's to blame.
-  is_refuted = suspects.choices().is_empty()
+  // A variation can fail for a reason of its own, and so clear a value that's to blame.
+  is_misled = suspects.choices().is_empty()
     or trials.any(trial => trial.state is :passed and trial.unchanged.includes(suspects))
   Finding {
     failure,
     latest: later.last_where(trial => trial.state is :failed and trial.setup == failure.setup)
       else failure,
     variations,
-    suspects: if is_refuted { failure.setup } else { suspects },
+    suspects: if is_misled { failure.setup } else { suspects },
+    is_misled,
+  }
+}
+
+// With fewer than this, a pair is often blamed for having been in bad company.
+const telling_count = 3
+
+// Variations find nothing if it takes two changes to escape a fault, and a pair that can't pass
+// would then be tried in one setup after another. So it's blamed once several such failures share
+// it.
+fn blame_common_pairs(edit found: [Finding], trials: [Trial]) {
+  var counts = Map<Pair, Int>()
+  for finding in found {
+    if not finding.is_misled { continue }
+    for pair in finding.latest.unchanged.pairs() { counts.increment(pair) }
+  }
+
+  counts.retain((pair, count) => {
+    count >= telling_count
+      and not trials.any(trial => trial.state is :passed and trial.unchanged.has_pair(pair))
+  })
+
+  for edit finding in found {
+    if not finding.is_misled { continue }
+    common = finding.latest.unchanged.pairs().filter(pair => counts.has(pair))
+    if common.max_by(pair => counts[pair]) is some(pair) {
+      finding.suspects = Setup.blank(finding.suspects.values.size).with_pair(pair)
+    }
   }
 }
 

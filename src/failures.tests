@@ -99,3 +99,25 @@ test "suspects are avoided only until a change touches them" {
   history.note_change([Target { factor: "c" }])
   expect suspect_rules(findings_in(history)).is_empty()
 }
+
+test "a pair is blamed once it's in three failures whose variations found nothing" {
+  // The variations leave just c as the suspect, and each of its values has passed.
+  var history = history_of([("220", :passed), ("221", :passed), ("222", :passed)])
+  for c in ["0", "1", "2"] {
+    expect findings_in(history).all(finding => finding.suspects == finding.failure.setup)
+    history.assignments.push(assignment("00{c}", :failed))
+    purpose = Purpose.variation(history.assignments.size)
+    history.assignments.push(Assignment { ..assignment("11{c}", :failed), purpose })
+  }
+
+  expect findings_in(history)[0].suspects == Setup { values: [0, 0, none] }
+
+  // It isn't if it has passed, or has changed since.
+  if each(true, false) {
+    history.assignments[2] = assignment("002", :passed)
+  } else {
+    history.note_change([Target { factor: "a" }])
+  }
+
+  expect findings_in(history)[0].suspects == Setup { values: [0, 0, 0] }
+}

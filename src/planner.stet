@@ -92,6 +92,7 @@ type Planner {
   space: Space,
   size: Size,
   wanted: Set<Pair>,  // The missing pairs that aren't on the sheet yet.
+  covered: Set<Pair>,
   probes: List<Probe>,
   cautions: List<Rule>,  // What to keep out of a setup if it can do without, most important first.
   rng: Rng,
@@ -138,6 +139,7 @@ fn Planner.new(model: Model, survey: Survey, size: Size) -> Planner {
     space: model.runnable(),
     size,
     wanted: Set.of(ready),
+    covered: survey.covered,
     probes: findings.flat_map(finding => probes.probes_for(finding, possible)),
     cautions: failures.suspect_rules(findings) + often_blocked,
     rng: random.new(survey.trials.size),
@@ -226,7 +228,11 @@ fn Planner.build(edit self, start: Setup, purpose: Purpose, rules: [Rule] = []) 
 
   space = @space.with_rules(rules)
   if not search.can_complete(space, start) { return }
-  setup = greedy.fill(with_cautions(space, start, @cautions), start, @wanted, edit @rng)
+
+  // A variation's new value should be one that's known to work, or it may fail in just the same
+  // way.
+  sought = if purpose is :variation(_) { @covered } else { @wanted }
+  setup = greedy.fill(with_cautions(space, start, @cautions), start, sought, edit @rng)
     else panic("the cautions leave a way to complete the setup")
   @add(Task { setup, purpose })
 }

@@ -87,6 +87,12 @@ test "values that the rules tie together are varied together, once" {
   expect variations_in(history) == ["110", "001"]
 }
 
+test "a variation takes a value that has passed with the others, and not one that's untried" {
+  var history = history_of([("201", :passed), ("210", :passed), ("000", :failed)])
+  plan(cube(), edit history, 2)
+  expect variations_in(history) == ["200"]
+}
+
 test "a blocked variation is assigned again" {
   var history = history_of([("000", :failed)])
   for _ in 0..2 {

@@ -66,7 +66,7 @@ pub fn lapse(covered_before: Int, model: Model, history: History) -> Text {
 pub fn status(model: Model, history: History) -> Text {
   survey = Survey.of(model, history)
   var sections: List<Text> = [
-    headline(survey.covered_count, survey.gaps.size) + reason_counts(survey),
+    headline(survey.covered.size, survey.gaps.size) + reason_counts(survey),
   ]
   for finding in survey.findings { sections.push(failure(model, finding)) }
   often_blocked =

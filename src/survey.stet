@@ -21,7 +21,7 @@ pub data Gap {
 }
 
 pub data Survey {
-  covered_count: Size,
+  covered: Set<Pair>,
   gaps: Map<Pair, Gap>,
   trials: List<Trial>,
   findings: List<Finding>,
@@ -54,7 +54,7 @@ pub spec fn failed_last(model: Model, assignments: [Assignment], pair: Pair) -> 
 }
 
 pub fn Survey.of(model: Model, history: History) -> Survey {
-  claim result.covered_count == coverage.measure(model, history).covered.size
+  claim result.covered.size == coverage.measure(model, history).covered.size
   claim result.gaps.size == coverage.measure(model, history).missing.size
   claim every pair: Pair {
     result.gaps.has(pair)
@@ -127,7 +127,7 @@ pub fn Survey.of(model: Model, history: History) -> Survey {
     gaps[pair] = Gap { reason, last_tried: number }
   }
 
-  Survey { covered_count: measured.covered.size, gaps, trials, findings }
+  Survey { covered: measured.covered, gaps, trials, findings }
 }
 
 spec fn is_last_trial(trials: [Trial], pair: Pair, number: Int?) -> Bool {
