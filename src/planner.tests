@@ -201,6 +201,19 @@ test "failures take turns when daily changes call for more retests than there's 
   expect history.assignments.any(row => row.purpose == :retest(2))
 }
 
+test "a failure is varied even if an older one's variations are always blocked" {
+  var history = history_of([("000", :failed), ("111", :failed)])
+  for _ in 0..3 {
+    run_day(cube(), edit history, 2, digits => if digits.contains("0") {
+      :blocked
+    } else {
+      :passed
+    })
+  }
+
+  expect history.assignments.any(row => row.purpose == :variation(2))
+}
+
 test "failures get half of a sheet, and the rest too once there's nothing else to try" {
   // These two failures call for six variations.
   var history = history_of([("000", :failed), ("111", :failed)])
