@@ -298,3 +298,26 @@ test "a language that's broken on both iPhones is found, and then left alone" {
   expect suspects.map(names => names.values().join(" ")).sorted()
     == ["iPhone 13 Telugu", "iPhone 15 Telugu"]
 }
+
+type Digit = Size where it < 3
+type Setups = List<[Digit; 3]> where 1 <= it.size <= 4
+type SmallSize = Size where 2 <= it <= 12
+
+fn failures_of(setups: Setups) -> History {
+  History { assignments: setups.map(([a, b, c]) => assignment("{a}{b}{c}", :failed)) }
+}
+
+test "each retest and variation gets its turn, however often the others are blocked" (
+  failed: Setups,
+  is_changed: Bool,
+  size: SmallSize,
+) {
+  var history = failures_of(failed)
+  if is_changed { history.note_change([Target { factor: "a" }]) }
+  due = Planner.new(cube(), Survey.of(cube(), history), size).probes
+
+  // Each gets at least one place in two days.
+  for _ in 0..2 * due.size { run_day(cube(), edit history, size, _ => :blocked) }
+  trials = failures.trials_of(cube(), history)
+  expect due.all(probe => trials.any(trial => probe.is_met_by(trial.purpose, trial.setup)))
+}
