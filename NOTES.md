@@ -28,6 +28,7 @@
   match it.
 - The pairs that have waited longest since they were last tried are planned first.
 - Retests and variations get half of a sheet, and more if there's nothing else to put on it.
+- Retests and variations take turns. One that's blocked is assigned again, after the others.
 - A variation changes more than one value only where the forbidden combinations tie them together.
   One that needs unavailable equipment waits for it. The new value is the one that has passed with
   the most of the others.

@@ -129,19 +129,15 @@ fn Planner.new(model: Model, survey: Survey, size: Size) -> Planner {
     gap.reason is :no_equipment | :held or result.wanted.has(pair)
   }
 
-  possible = model.possible()
   ready = survey.gaps.keys().filter(pair => survey.gaps[pair].reason.is_ready)
   often_blocked = blockages.often_blocked(survey.trials).map(choice => Rule.against([choice]))
-
-  // A failure that fails its retest goes to the back, so that the others get their turn.
-  findings = survey.findings.sorted_by(finding => finding.latest.number)
   Planner {
     space: model.runnable(),
     size,
     wanted: Set.of(ready),
     covered: survey.covered,
-    probes: findings.flat_map(finding => probes.probes_for(finding, possible)),
-    cautions: failures.suspect_rules(findings) + often_blocked,
+    probes: probes.in_turn(survey.findings, survey.trials, model.possible()),
+    cautions: failures.suspect_rules(survey.findings) + often_blocked,
     rng: random.new(survey.trials.size),
   }
 }

@@ -93,13 +93,13 @@ test "a variation takes a value that has passed with the others, and not one tha
   expect variations_in(history) == ["200"]
 }
 
-test "a blocked variation is assigned again" {
+test "a blocked variation is assigned again, after the others" {
   var history = history_of([("000", :failed)])
-  for _ in 0..2 {
-    run_day(cube("unavailable: a=2"), edit history, 2, _ => :blocked)
+  for _ in 0..4 {
+    run_day(cube("unavailable: a=2, b=2, c=2"), edit history, 2, _ => :blocked)
   }
 
-  expect variations_in(history) == ["100", "100"]
+  expect variations_in(history)[..4] == ["100", "010", "001", "100"]
 }
 
 test "after a change a failure is retested, and not varied unless it fails again" {
@@ -203,7 +203,7 @@ test "failures take turns when daily changes call for more retests than there's 
 
 test "a failure is varied even if an older one's variations are always blocked" {
   var history = history_of([("000", :failed), ("111", :failed)])
-  for _ in 0..3 {
+  for _ in 0..4 {
     run_day(cube(), edit history, 2, digits => if digits.contains("0") {
       :blocked
     } else {

@@ -1,5 +1,5 @@
 // The tests that a finding still calls for.
-import ./failures { Finding }
+import ./failures { Finding, Trial }
 import ./history { Purpose }
 import ./search
 import ./setups { Choice, Rule, Setup, Space }
@@ -11,6 +11,21 @@ pub fn Probe.is_met_by(self, purpose: Purpose, setup: Setup) -> Bool {
   purpose == @purpose
     and setup.includes(@kept)
     and not (@dropped is some(choice) and setup.has(choice))
+}
+
+// Returns the probes of all these findings, with those that have waited longest first. One goes to
+// the back when it's blocked or its failure fails again, so that the others get their turn.
+pub fn in_turn(findings: [Finding], trials: [Trial], possible: Space) -> List<Probe> {
+  blocked = trials.filter(trial => trial.state is :blocked and trial.purpose is not :cover)
+  var waiting = List<(Int, Probe)>()
+  for finding in findings {
+    for probe in probes_for(finding, possible) {
+      last_blocked = blocked.last_where(trial => probe.is_met_by(trial.purpose, trial.setup))
+      waiting.push((max(finding.latest.number, last_blocked?.number else 0), probe))
+    }
+  }
+
+  waiting.sorted_by(((since, _)) => since).map(((_, probe)) => probe)
 }
 
 pub fn probes_for(finding: Finding, possible: Space) -> List<Probe> {
