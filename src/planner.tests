@@ -238,6 +238,17 @@ test "pairs that need an often blocked value get a tenth of a sheet" {
   expect sheet_of(history).count(digits => digits.starts_with("0")) == 2
 }
 
+test "a team of five goes back to an often blocked value, even with a change each day" {
+  model = cube("factor d: 0, 1, 2, 3, 4, 5")
+  var history = history_of([("0000", :blocked), ("0111", :blocked), ("0222", :blocked)])
+  for _ in 0..10 {
+    history.note_change([Target { factor: "d" }])
+    run_day(model, edit history, 5, _ => :passed)
+  }
+
+  expect history.assignments.any(row => row.state is :passed and row.setup["a"] == "0")
+}
+
 test "a setup that needs one often blocked value still keeps out another" {
   var history = history_of([("000", :blocked), ("001", :blocked), ("002", :blocked)])
   plan(cube(), edit history, 100)
