@@ -312,7 +312,7 @@ test "a language that's broken on both iPhones is found, and then left alone" {
 
 type Digit = Size where it < 3
 type Setups = List<[Digit; 3]> where 1 <= it.size <= 4
-type SmallSize = Size where 2 <= it <= 12
+type SmallSize = Size where 1 <= it <= 12
 
 fn failures_of(setups: Setups) -> History {
   History { assignments: setups.map(([a, b, c]) => assignment("{a}{b}{c}", :failed)) }
@@ -331,4 +331,31 @@ test "each retest and variation gets its turn, however often the others are bloc
   for _ in 0..2 * due.size { run_day(cube(), edit history, size, _ => :blocked) }
   trials = failures.trials_of(cube(), history)
   expect due.all(probe => trials.any(trial => probe.is_met_by(trial.purpose, trial.setup)))
+}
+
+// The team finishes the first `done_count` setups of each sheet, and the others stay open.
+test "each kind of work gets its share, whatever the sheet's size and however much is left over" (
+  size: SmallSize,
+  done_count: SmallSize,
+) {
+  // There's more of each kind than fits: variations, pairs with a=0, and other pairs.
+  ten = "0, 1, 2, 3, 4, 5, 6, 7, 8, 9"
+  model = factors_file.parse("factor a: {ten}\nfactor b: {ten}\nfactor c: {ten}\nfactor d: {ten}")
+  var history = history_of([("0111", :blocked), ("0222", :blocked), ("0333", :blocked)])
+  for digit in 1..10 {
+    history.assignments.push(assignment("{digit}".repeat(4), :failed))
+  }
+
+  earlier_count = history.assignments.size
+  while history.assignments.size < earlier_count + 40 {
+    plan(model, edit history, size)
+    for number in history.open_numbers().first_items(done_count) {
+      edit row = history.assignments[number - 1]
+      row.state = if row.setup["a"] == "0" { :blocked } else { :passed }
+    }
+  }
+
+  added = history.assignments[earlier_count..]
+  expect added.count(row => row.purpose is not :cover) - added.size / 2 is 0 | 1
+  expect added.count(row => row.setup["a"] == "0") - added.size / 10 is 0 | 1
 }
