@@ -27,7 +27,7 @@
 - An open assignment is withdrawn at the next plan if a change touched it, or the factors no longer
   match it.
 - The pairs that have waited longest since they were last tried are planned first.
-- Retests and variations get half of a sheet, and more if there's nothing else to put on it.
+- Retests and variations get half of the new assignments, and more if there's nothing else to try.
 - Retests and variations take turns. One that's blocked is assigned again, after the others.
 - A variation changes more than one value only where the forbidden combinations tie them together.
   One that needs unavailable equipment waits for it. The new value is the one that has passed with
@@ -41,7 +41,8 @@
   such failures share a pair that hasn't passed, that pair is the suspect.
 - A pair that can't be tried without a failure's suspects waits for a fix once it has failed itself.
 - A value whose last three outcomes were all blocked is kept out of other pairs' setups. Pairs that
-  need such a value, or a failure's suspects, get a tenth of a sheet and any room that's left.
+  need such a value, or a failure's suspects, get a tenth of the new assignments and any room that's
+  left. Over several small sheets, the half and the tenth still add up.
 - Names are matched exactly, but two that differ only in case can't both be listed. A name can't
   have `,`, `=`, `|` or a control character, or end with `!`.
 - There have to be at least two factors, and at least one setup that isn't forbidden.

@@ -66,7 +66,7 @@ pub fn plan(model: Model, edit history: History, size: Size) {
   }
 
   kept_count = planner.sheet.size
-  planner.fill_sheet(survey.gaps)
+  planner.fill_sheet(survey.gaps, survey.trials.size)
   for at, task in planner.sheet[kept_count..] {
     invariant history.open_count() == kept_count + at
     invariant every pair: Pair {
@@ -174,10 +174,10 @@ fn Planner.keep(edit self, task: Task) -> Bool {
   is_useful
 }
 
-// Failures get half of the sheet, so that a bad day doesn't stop the coverage from growing. A tenth
-// is kept for pairs that can't avoid a caution, to find out whether it still applies. Each kind can
-// use what the others leave.
-fn Planner.fill_sheet(edit self, gaps: Map<Pair, Gap>) {
+// Failures get half of the new assignments, so that a bad day doesn't stop the coverage from
+// growing. A tenth is kept for pairs that can't avoid a caution, to find out whether it still
+// applies. Each kind can use what the others leave.
+fn Planner.fill_sheet(edit self, gaps: Map<Pair, Gap>, earlier_count: Size) {
   claim @sheet.size >= @size or every pair: Pair { not @could_add(pair) }
 
   seeds = @seeds(gaps)
@@ -185,18 +185,24 @@ fn Planner.fill_sheet(edit self, gaps: Map<Pair, Gap>) {
   safe = seeds.filter(pair => safe_pairs.has(pair))
   risky = seeds.filter(pair => not safe_pairs.has(pair))
 
-  @investigate(@size / 2)
-  @cover(safe, @size - @size / 10)
-  @cover(risky, min(@sheet.size + @size / 10, @size))
+  // The shares go by the new assignments' numbers, so that a few each day still add up to them.
+  // Failures get one place for each odd number, and risky pairs one for each tenth.
+  last_number = earlier_count + @size - @sheet.size
+  failure_share = last_number.ceil_div(2) - earlier_count.ceil_div(2)
+  risky_share = last_number / 10 - earlier_count / 10
+
+  @investigate(@sheet.size + failure_share)
+  @cover(safe, @size - risky_share)
+  @cover(risky, min(@sheet.size + risky_share, @size))
   @cover(safe, @size)
   @investigate(@size)
   @cover(risky, @size)
 }
 
-// Adds retests and variations, until the sheet has `limit` of them or is full.
+// Adds retests and variations, until the sheet has `limit` in all.
 fn Planner.investigate(edit self, limit: Int) {
   for probe in copy @probes {
-    if @sheet.size >= @size or @sheet.count(task => task.purpose is not :cover) >= limit { return }
+    if @sheet.size >= limit { return }
     if not @needs(probe) { continue }
     var rules = @sheet.map(task => Rule.against(task.setup.choices()))
     if probe.dropped is some(choice) { rules.push(Rule.against([choice])) }
