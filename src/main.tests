@@ -176,6 +176,18 @@ test "a change acts on each name that it's given, and each value of a feature" w
   })
 }
 
+test "a change to 'any other' value counts for one that's off the list for a while" with scenarios {
+  with_shop(() => {
+    count = output_of("plan").lines().size - 3
+    _ = output_of("record --passed 1-{count}")
+    write_file("factors.txt", "{shop.replace(", Telugu", "")}feature fonts: language!=Hindi")
+    _ = output_of("changed fonts")
+    write_file("factors.txt", shop)
+    expect output_of("status")
+      .starts_with("Covered 7 of 11 pairs, with 4 missing.\n  4 lapsed after a change\n")
+  })
+}
+
 const past_week: [u8] = embed "../test/past_week.json"
 
 test "the reports say what's missing and why, and what a failure points to" with scenarios {
