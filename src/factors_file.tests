@@ -1,3 +1,5 @@
+import ./helpers { history_of }
+
 const two_factors = "factor device: Pixel, iPhone, Galaxy\nfactor pay by: UPI, Apple Pay\n"
 
 // Returns what's wrong with this line, as the third of a file.
@@ -68,4 +70,35 @@ test "a damaged file is read or refused, without a panic" (position: u8, inserte
   text = "{two_factors}forbid: device!=Pixel|Galaxy, pay by=UPI\nfeature f: device=Pixel, pay by"
   at = Int(position) % text.size
   _ = parse("{text[..at]}{inserted}{text[at + 1..]}") catch _ { return }
+}
+
+table Operator | sign: Str {
+  whole        | ""
+  equal        | "="
+  other        | "!="
+}
+
+type Digit = Size where it < 4
+type Digits = List<Digit> where 1 <= it.size <= 3
+
+test "a change marks the values that it speaks of, whichever others are listed that day" (
+  named: Digits,
+  also_listed: List<Digit>,
+  operator: Operator,
+  is_feature: Bool,
+) {
+  listed = Set.of(named + also_listed).map(digit => "{digit}").join(",")
+  change = if operator is :whole {
+    "a"
+  } else {
+    "a{operator.sign}{named.map(digit => "{digit}").join("|")}"
+  }
+
+  known = parse("factor a: {listed}\nfactor b: 0\nfeature f: {change}")
+  var history = history_of([("00", :passed), ("10", :passed), ("20", :passed), ("30", :passed)])
+  history.note_change(parse_change(known, if is_feature { "f" } else { change }))
+  for digit, row in history.assignments {
+    is_meant = operator is :whole or named.any(other => other == digit) == (operator is :equal)
+    expect row.changed.keys() == if is_meant { ["a"] } else { [] }
+  }
 }
