@@ -24,6 +24,7 @@
 ## Other rules that a user would notice
 - A pair that has since been forbidden is neither covered nor missing.
 - A change lapses only the pairs that have a value it touches, and not the rest of those tests.
+  One to a whole factor, or with `!=`, also touches values that are off the list that day.
 - An open assignment is withdrawn at the next plan if a change touched it, or the factors no longer
   match it.
 - The pairs that have waited longest since they were last tried are planned first.

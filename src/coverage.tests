@@ -35,7 +35,7 @@ test "passes outlive the reordering, adding and removing of values and factors" 
 
 test "a change ends only the pairs that have a value it touches, until they pass again" {
   var history = history_of([("000", :passed), ("111", :passed)])
-  history.note_change([Target { factor: "a", value: "0" }])
+  history.note_change([Target { factor: "a", values: :only(["0"]) }])
   expect counts(cube(), history) == (4, 23)
   history.note_change([Target { factor: "b" }])
   expect counts(cube(), history) == (1, 26)

@@ -1,6 +1,6 @@
 // Reads factors.txt into a Model. README.md describes its lines.
 import unicode
-import ./model { Factor, Factors, Model, Target, Values }
+import ./model { Factor, Factors, Model, Selection, Target, Values }
 import ./setups { Condition, Rule }
 
 // A mistake in one line, or in a name on the command line.
@@ -95,24 +95,28 @@ fn find_factor(known: Model, text: Str) -> Size {
   }
 }
 
-fn find_value(factor: Factor, text: Str) -> Size {
+fn parse_value(factor: Factor, text: Str) -> Text {
   name = unicode.trim(text)
-  factor.values.find_where(value => value == name) else fail Mistake {
+  factor.values.first_where(value => value == name) else fail Mistake {
     message: "{factor.name} has no value '{name}' (its values are {factor.values.join(", ")})",
   }
 }
 
 // Reads `factor=a|b`, or `factor!=a|b` for all of the other values.
-fn parse_condition(known: Model, text: Str) -> Condition {
+fn parse_selection(known: Model, text: Str) -> (Size, Selection) {
   (left, some(right)) = text.cut('=')
     else fail Mistake { message: "expected FACTOR=VALUE, but found '{unicode.trim(text)}'" }
 
   factor = find_factor(known, left.trim_suffix("!"))
-  named = right.split('|').list().map(value => find_value(known.factors[factor], value))
-  is_negated = left.ends_with("!")
+  named = right.split('|').list().map(value => parse_value(known.factors[factor], value))
+  (factor, if left.ends_with("!") { :all_but(named) } else { :only(named) })
+}
+
+fn parse_condition(known: Model, text: Str) -> Condition {
+  (factor, selection) = parse_selection(known, text)
   var values = List<Size>()
-  for value in 0..known.factors[factor].values.size {
-    if named.has(value) != is_negated { values.push(value) }
+  for value, name in known.factors[factor].values {
+    if selection.has(name) { values.push(value) }
   }
 
   Condition { factor, values }
@@ -136,14 +140,13 @@ fn parse_forbidden(known: Model, text: Str) -> Rule {
 }
 
 // Reads a factor's name, or a condition on its values.
-fn parse_targets(known: Model, text: Str) -> List<Target> {
+fn parse_target(known: Model, text: Str) -> Target {
   if not text.contains("=") {
-    return [Target { factor: known.factors[find_factor(known, text)].name }]
+    return Target { factor: known.factors[find_factor(known, text)].name }
   }
 
-  condition = parse_condition(known, text)
-  factor = known.factors[condition.factor]
-  condition.values.map(value => Target { factor: factor.name, value: factor.values[value] })
+  (factor, values) = parse_selection(known, text)
+  Target { factor: known.factors[factor].name, values }
 }
 
 // Reads what the lead says has changed: a feature, or anything that a feature could list.
@@ -154,7 +157,7 @@ pub fn parse_change(known: Model, text: Str) -> List<Target> {
     fail Mistake { message: "there's no feature or factor '{name}'" }
   }
 
-  parse_targets(known, name)
+  [parse_target(known, name)]
 }
 
 // Reads several changes at once.
@@ -171,6 +174,6 @@ pub fn parse_changes(known: Model, names: [Text]) -> List<Target> {
 fn add_feature(edit known: Model, name: Str, listed: Str) {
   // A change is entered by the name of a feature or of a factor, so those can't be the same.
   feature = parse_new_name(name, known.features.keys() + known.factors.map(factor => factor.name))
-  targets = listed.split(',').list().flat_map(target => parse_targets(known, target))
+  targets = listed.split(',').list().map(target => parse_target(known, target))
   known.features[feature] = targets
 }

@@ -31,7 +31,7 @@ test "reads each kind of line, in any order" {
     Rule { conditions: [Condition { factor: 1, values: [0] }] },
   ]
   expect parsed.features["checkout"]
-    == [Target { factor: "pay by" }, Target { factor: "device", value: "iPhone" }]
+    == [Target { factor: "pay by" }, Target { factor: "device", values: :only(["iPhone"]) }]
 }
 
 test "reads a file saved on Windows, and names in any script" {

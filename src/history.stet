@@ -93,9 +93,10 @@ pub fn History.note_change(edit self, targets: [Target]) {
     identical(now, Assignment { ..was, changed: now.changed }) and every factor: Text {
       now.changed.has(factor)
         == (was.changed.has(factor) or any target in targets {
-          target.factor == factor
-            and was.setup.has(factor)
-            and (target.value is none or target.value == was.setup.get(factor))
+          target.factor == factor and was.setup.get(factor) is some(value) and match target.values {
+            :only(named) => named.has(value)
+            :all_but(named) => not named.has(value)
+          }
         })
     }
   }

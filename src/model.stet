@@ -13,11 +13,21 @@ pub data Factor { name: Text, values: Values }
 
 pub type Factors = List<Factor> where has_no_repeats(it.map(factor => factor.name))
 
-// What a change can touch: one value of a factor, or all of its values.
-pub data Target { factor: Text, value: Text? = none }
+// Some of a factor's values. `all_but` also takes in those that aren't listed today.
+pub type Selection = only(List<Text>) | all_but(List<Text>)
+
+pub fn Selection.has(self, value: Text) -> Bool {
+  match self {
+    :only(named) => named.has(value)
+    :all_but(named) => not named.has(value)
+  }
+}
+
+// What a change can touch.
+pub data Target { factor: Text, values: Selection = :all_but([]) }
 
 pub fn Target.touches(self, names: Map<Text, Text>) -> Bool {
-  names.get(@factor) is some(value) and (@value is none or @value == value)
+  names.get(@factor) is some(value) and @values.has(value)
 }
 
 pub data Model {

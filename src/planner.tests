@@ -154,7 +154,7 @@ test "a broken pair is found and left alone, and is covered once it's fixed" {
   plan(model, edit history, 6)
   expect sheet_of(history).is_empty()
 
-  history.note_change([Target { factor: "b", value: "2" }])
+  history.note_change([Target { factor: "b", values: :only(["2"]) }])
   for _ in 0..3 { run_day(model, edit history, 6, _ => :passed) }
   fixed = Survey.of(model, history)
   expect fixed.gaps.is_empty() and fixed.findings.is_empty()

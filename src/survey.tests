@@ -17,7 +17,7 @@ test "each missing pair has a reason" {
     ("120", :withdrawn),
   ])
 
-  history.note_change([Target { factor: "b", value: "1" }])
+  history.note_change([Target { factor: "b", values: :only(["1"]) }])
   survey = Survey.of(cube("unavailable: c=2\nforbid: a=2, b=2, c!=2"), history)
   expect reason_for(survey, 0, 0) is none
   expect reason_for(survey, 0, 1) == :lapsed
@@ -33,6 +33,6 @@ test "a suspect pair waits until one of its values changes" {
   expect reason_for(Survey.of(cube(), history), 0, 0) == :held
   history.note_change([Target { factor: "c" }])
   expect reason_for(Survey.of(cube(), history), 0, 0) == :held
-  history.note_change([Target { factor: "a", value: "0" }])
+  history.note_change([Target { factor: "a", values: :only(["0"]) }])
   expect reason_for(Survey.of(cube(), history), 0, 0) == :lapsed
 }
