@@ -76,6 +76,18 @@ test "the failure with the fewest suspects accounts for older ones, and the olde
     == [(1, []), (3, [2])]
 }
 
+test "the failed variations of a failure that another accounts for aren't lost" {
+  // 011 fails alike, for a=0, and so does its variation 021. But 111 has to be another fault.
+  var history = varied([("022", :failed)])
+  history.assignments.push(assignment("011", :failed))
+  for digits in ["021", "111"] {
+    history.assignments.push(Assignment { ..assignment(digits, :failed), purpose: :variation(3) })
+  }
+
+  expect findings_in(history).map(finding => (finding.failure.number, finding.similar))
+    == [(1, [3, 4]), (5, [])]
+}
+
 test "a pass from before a change doesn't clear the suspects" {
   var history = history_of([("220", :passed)])
   history.note_change([Target { factor: "c" }])
