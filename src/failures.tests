@@ -133,3 +133,30 @@ test "a pair is blamed once it's in three failures whose variations found nothin
 
   expect findings_in(history)[0].suspects == Setup { values: [0, 0, 0] }
 }
+
+type Digit = Size where it < 3
+
+// A variation is of one of the assignments before it.
+data Row { digits: [Digit; 3], has_passed: Bool, original: u8? }
+
+test "each failure is listed just once, until its setup passes" (rows: List<Row>) {
+  var history = History {}
+  for index, row in rows {
+    digits = row.digits.map(digit => "{digit}").join("")
+    var added = assignment(digits, if row.has_passed { :passed } else { :failed })
+    if row.original is some(original) and index > 0 {
+      added.purpose = :variation(Int(original) % index + 1)
+    }
+
+    history.assignments.push(added)
+  }
+
+  listed = findings_in(history).flat_map(finding => {
+    [finding.failure.number] + finding.similar + finding.variations.map(trial => trial.number)
+  })
+
+  for index, row in rows {
+    if rows[index..].any(later => later.has_passed and later.digits == row.digits) { continue }
+    expect listed.count(number => number == index + 1) == 1
+  }
+}
