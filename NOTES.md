@@ -36,8 +36,8 @@
 - A failure stays open until the same setup passes, is forbidden, or has its outcome amended. It's
   retested after a change to any of its values, and isn't varied further until it has failed again.
 - If the factors are edited so that a failed setup is no longer whole, what's left of it is retested.
-- A failed variation, or another failure with the same suspects, isn't investigated separately while
-  the original accounts for it.
+- Each open failure is listed once. It isn't investigated separately if it has another's suspects, or
+  is a variation of a failure that has its own entry in `status`.
 - If the suspects have passed together, or none are left, the whole setup is the suspect. Once three
   such failures share a pair that hasn't passed, that pair is the suspect.
 - A pair that can't be tried without a failure's suspects waits for a fix once it has failed itself.

@@ -51,29 +51,43 @@ pub fn Finding.is_standing(self) -> Bool {
 // first.
 pub fn findings(possible: Space, trials: [Trial]) -> List<Finding> {
   open = trials.filter(trial => is_open_failure(trial, possible, trials))
-  open_numbers = Set.of(open.map(trial => trial.number))
+  var found = List<Finding>()
 
-  // A failed variation is evidence about its original, and isn't varied in turn while that's open.
-  var candidates = open
-    .filter(trial => not (trial.purpose is :variation(original) and open_numbers.has(original)))
-    .map(trial => examine(trial, trials))
+  // Originals are placed before their variations. A failed variation is evidence about its
+  // original, and needs a place of its own only if that has no finding.
+  open_numbers = numbers_of(open)
+  var generation = open.filter(trial => not trial.varies_any(open_numbers))
+  while not generation.is_empty() {
+    with_findings = Set.of(found.map(finding => finding.failure.number))
+    place(edit found, generation.filter(trial => not trial.varies_any(with_findings)), trials)
+    originals = numbers_of(generation)
+    generation = open.filter(trial => trial.varies_any(originals))
+  }
 
+  found.sort_by_int(finding => finding.failure.number)
+  found
+}
+
+fn numbers_of(trials: [Trial]) -> Set<Int> { Set.of(trials.map(trial => trial.number)) }
+
+fn Trial.varies_any(self, numbers: Set<Int>) -> Bool {
+  @purpose is :variation(original) and numbers.has(original)
+}
+
+// Adds each failure to a finding that accounts for it, or else gives it one of its own.
+fn place(edit found: List<Finding>, failures: [Trial], trials: [Trial]) {
+  var candidates = failures.map(failure => examine(failure, trials))
   blame_common_pairs(edit candidates, trials)
 
   // The narrowest go first, since they account for the most.
   candidates.sort_by_int(finding => finding.suspects.choices().size)
-  var distinct_findings = List<Finding>()
   for finding in take candidates {
-    if edit distinct_findings.first_where(other => other.accounts_for(finding.failure))
-        is some(other) {
+    if edit found.first_where(other => other.accounts_for(finding.failure)) is some(other) {
       other.similar.push(finding.failure.number)
     } else {
-      distinct_findings.push(finding)
+      found.push(finding)
     }
   }
-
-  distinct_findings.sort_by_int(finding => finding.failure.number)
-  distinct_findings
 }
 
 // A failure is open until its setup passes or is forbidden. If the factors were edited so that it's
