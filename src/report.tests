@@ -35,6 +35,16 @@ test "a failure whose variations are all done waits for a change, and is then du
   expect failure_in(cube(), history) == "{known}\n  Due for a retest, after a change."
 }
 
+test "a variation is still described once its new value, or its factor, is off the list" {
+  var history = each(
+    history_of([("000", :failed), ("300", :failed)]),
+    history_of([("0000", :failed), ("0001", :failed)]),
+  )
+  history.assignments[1].purpose = :variation(1)
+  expect failure_in(cube(), history).lines()[1]
+    == "  #2 failed with a value that's no longer listed"
+}
+
 test "only the assignments that this plan withdrew are named" {
   history =
     history_of([("000", :withdrawn), ("111", :withdrawn), ("222", :open), ("012", :withdrawn)])
