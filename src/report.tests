@@ -1,4 +1,5 @@
-import ./helpers { cube, history_of }
+import ./helpers { assignment, cube, history_of }
+import ./history { Assignment, State }
 import ./model { Target }
 
 // Returns what `status` says of the one open failure.
@@ -50,4 +51,20 @@ test "only the assignments that this plan withdrew are named" {
     history_of([("000", :withdrawn), ("111", :withdrawn), ("222", :open), ("012", :withdrawn)])
   expect withdrawals([2, 3, 4], history) == "Withdrawn: 2,4.\n\n"
   expect withdrawals([3], history) == ""
+}
+
+type Digit = Size where 2 <= it <= 3  // The cube doesn't list 3.
+
+test "no line of the status breaks off, whichever values are no longer listed" (
+  rows: List<([Digit; 3], State)>,
+) {
+  var history = history_of([("222", :failed)])
+  for (digits, state) in rows {
+    row = assignment(digits.map(digit => "{digit}").join(""), state)
+    history.assignments.push(Assignment { ..row, purpose: :variation(1) })
+  }
+
+  expect status(cube(), history)
+    .lines()
+    .all(line => not line.ends_with(" ") and not line.ends_with(" ."))
 }
