@@ -106,7 +106,13 @@ fn failure(model: Model, finding: Finding) -> Text {
   var text = "Failure #{finding.failure.number}: {describe(model, setup.choices())}\n"
   for trial in finding.variations {
     differences = trial.setup.choices().filter(choice => not setup.has(choice))
-    text += "  #{trial.number} {trial.state.name} with {describe(model, differences)}\n"
+    what = if differences.is_empty() {
+      "a value that's no longer listed"
+    } else {
+      describe(model, differences)
+    }
+
+    text += "  #{trial.number} {trial.state.name} with {what}\n"
   }
 
   if finding.suspects != setup {
