@@ -11,6 +11,11 @@
   and investigated all the same.
 - **Does every change hold back a failure's variations?** Only until the setup has failed a second
   time. After that they're planned beside each retest, or daily changes would keep them out for good.
+- **When is a pair given up on?** Once it has failed and is itself a failure's suspects, it waits for
+  a fix. It might still pass in some rarer setup, as when a fault takes in three factors and several
+  values of one. Trying it with every other value would find more of those, at the cost of many tests.
+- **Should a day on which everything is blocked count against the values?** It does, so the next
+  sheets avoid them all and add few pairs. After one such day the example takes 62 setups, not 31.
 
 ## Rules that must always hold
 1. Nobody is given a setup that has a forbidden combination or unavailable equipment.

@@ -77,9 +77,10 @@ Only tested:
   Generated campaigns run the commands, and compare the sheets, the counts and the missing pairs with
   a model that tries every setup.
 - That the sheets are economical, how they're shared between failures and coverage, that planning
-  twice changes nothing, and that every pair that can pass gets covered in the end.
+  twice changes nothing, and that planning comes to an end when some setups always fail.
 - Which failures are open, when they're retested, the choice of variations, and the suspects. Those
-  are a guide: two faults in one setup, or one that comes and goes, can mislead them.
+  are a guide: two faults in one setup, one that takes in several values, or one that comes and goes
+  can mislead them. A pair that could pass may then be left waiting for a fix. It counts as missing.
 - That history.json survives a crash, a power cut, and two people's commands at once.
 - Speed: with 20 factors of 10 values, 100 rules and 25,000 past assignments, each command takes
-  about a second or less.
+  about a second or less. Hundreds of rules that together leave hardly any setups can take minutes.
