@@ -2,7 +2,7 @@
 import server/scenarios {
   CommandResult, check_all_or_nothing, check_concurrent, read_file, run_command, write_file,
 }
-import ./history { State }
+import ./history { Assignment, State }
 import ./plain { Step, World, factor_names, pairs_in }
 import ./survey { Reason }
 
@@ -238,6 +238,124 @@ test "the reports say what's missing and why, and what a failure points to" with
       If these all pass, 3 pairs will be missing.
 
       """
+  })
+}
+
+const shopping_app: [u8] = embed "../example/factors.txt"
+
+test "a day on which everything is blocked doesn't add to the work" with scenarios {
+  scenarios.run(main, autostart: false, files: [("factors.txt", shopping_app.utf8_lossy())], () => {
+    _ = output_of("plan")
+    _ = output_of("record --blocked 1-20")
+    expect not output_of("status").contains("Blocked again and again")
+
+    _ = output_of("plan")
+    _ = output_of("record --passed 21-40")
+
+    // Those 22 need the unavailable device.
+    expect output_of("plan").ends_with("If these all pass, 22 pairs will be missing.\n")
+    expect saved_states().size <= 20 + 34  // It takes 31 with no outage.
+  })
+}
+
+// Returns the status after these assignments, each written as "Pixel Hindi UPI", and then its state
+// if it wasn't blocked.
+fn status_after(rows: [Str]) -> Text {
+  write_file(
+    "factors.txt",
+    """
+      factor device: Pixel, Redmi, iPhone
+      factor language: English, Hindi
+      factor payment: UPI, Card, Cash
+      """,
+  )
+
+  assignments = rows.map(row => {
+    words: List<Text> = row.words().map(word => "{word}")
+    Assignment {
+      setup: Map.of_pairs([("device", words[0]), ("language", words[1]), ("payment", words[2])]),
+      state: State.from_name(words.get(3) else "blocked") else panic("no such state"),
+    }
+  })
+
+  write_file("history.json", encode_history(History { assignments }))
+  output_of("status")
+}
+
+fn naming(value: Str) -> Text {
+  "Blocked again and again: {value}.\n"
+    + "  If that's missing equipment, mark it unavailable in factors.txt.\n\n"
+}
+
+test "six blocked in a row count only against the values that all of them have" with scenarios {
+  scenarios.run(main, autostart: false, () => {
+    mixed = [
+      "Pixel English UPI",
+      "Redmi Hindi Card",
+      "iPhone English Cash",
+      "Pixel Hindi Cash",
+      "Redmi English UPI",
+      "iPhone Hindi Card",
+    ]
+    headline = "Covered 0 of 21 pairs, with 21 missing.\n"
+    expect status_after(mixed)
+      == "{headline}  5 not tried\n  16 blocked when last tried\n\nNo outcomes are awaited.\n"
+    expect status_after(mixed[..5])
+      == "{headline}  7 not tried\n  14 blocked when last tried\n\n"
+        + "{naming("language=English")}No outcomes are awaited.\n"
+
+    on_pixel = [
+      "Pixel English UPI", "Pixel Hindi Card", "Pixel English Cash",
+      "Pixel Hindi UPI", "Pixel English Card", "Pixel Hindi Cash",
+    ]
+    expect status_after(on_pixel)
+      == "{headline}  10 not tried\n  11 blocked when last tried\n\n"
+        + "{naming("device=Pixel")}No outcomes are awaited.\n"
+  })
+}
+
+test "an outage goes on past open and withdrawn assignments, and ends no streak" with scenarios {
+  scenarios.run(main, autostart: false, () => {
+    rows = [
+      "Pixel English UPI",
+      "Redmi Hindi UPI",
+      "Pixel Hindi Card passed",
+      "iPhone English UPI",
+      "Redmi English Cash passed",
+      "Pixel English Cash",
+      "Redmi Hindi Card",
+      "iPhone Hindi Cash",
+      "iPhone English Card withdrawn",
+      "Pixel Hindi UPI",
+      "Redmi English Card open",
+      "iPhone English Card",
+      "Redmi English UPI",
+    ]
+    expect status_after(rows)
+      == "Covered 6 of 21 pairs, with 15 missing.\n  15 blocked when last tried\n\n"
+        + "{naming("payment=UPI")}Awaiting outcomes: 11.\n"
+  })
+}
+
+test "a streak goes on after an outage from where it was" with scenarios {
+  scenarios.run(main, autostart: false, () => {
+    rows = [
+      "iPhone English UPI",
+      "iPhone Hindi Card",
+      "Pixel English UPI passed",
+      "Pixel Hindi Cash",
+      "Redmi English Card",
+      "iPhone Hindi Cash",
+      "Redmi Hindi UPI",
+      "iPhone English Card",
+      "Pixel English Cash",
+      "Redmi Hindi Card passed",
+      "iPhone Hindi UPI",
+    ]
+    counts =
+      "Covered 6 of 21 pairs, with 15 missing.\n  2 not tried\n  13 blocked when last tried\n\n"
+    expect status_after(rows[..10]) == "{counts}No outcomes are awaited.\n"
+    expect status_after(rows) == "{counts}{naming("device=iPhone")}No outcomes are awaited.\n"
   })
 }
 
