@@ -287,6 +287,26 @@ test "the example takes few more setups than its two largest factors need" {
   expect history.assignments.size <= 32  // Five devices in five languages take 25.
 }
 
+test "whenever an outage comes and however long it lasts, the example takes few more setups" {
+  set_time_limit(120s)
+  model = factors_file.parse(shopping_app.utf8_lossy())
+  size = Size(each(2, 5, 20))
+  start = each(0, 10, 20)
+  length = each(6, 20, 60)
+  var history = History {}
+  loop {
+    plan(model, edit history, size)
+    if history.open_numbers().is_empty() { break }
+    for number in history.open_numbers() {
+      is_out = start < number <= start + length
+      history.assignments[number - 1].state = if is_out { :blocked } else { :passed }
+    }
+  }
+
+  // With no outage it takes from 31 to 33, depending on the sheet's size.
+  expect history.assignments.size - length <= 38
+}
+
 test "a language that's broken on both iPhones is found, and then left alone" {
   model = factors_file.parse(shopping_app.utf8_lossy())
   var history = History {}
