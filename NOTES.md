@@ -14,8 +14,6 @@
 - **When is a pair given up on?** Once it has failed and is itself a failure's suspects, it waits for
   a fix. It might still pass in some rarer setup, as when a fault takes in three factors and several
   values of one. Trying it with every other value would find more of those, at the cost of many tests.
-- **Should a day on which everything is blocked count against the values?** It does, so the next
-  sheets avoid them all and add few pairs. After one such day the example takes 62 setups, not 31.
 
 ## Rules that must always hold
 1. Nobody is given a setup that has a forbidden combination or unavailable equipment.
@@ -25,6 +23,7 @@
    sheet twice.
 5. A day's sheet is never longer than the team can try, and isn't short while a pair is ready to try.
 6. An outcome that was entered is never lost or changed by accident.
+7. An outage counts against no value that some of its tests did without.
 
 ## Other rules that a user would notice
 - A pair that has since been forbidden is neither covered nor missing.
@@ -49,6 +48,10 @@
 - A value whose last three outcomes were all blocked is kept out of other pairs' setups. Pairs that
   need such a value, or a failure's suspects, get a tenth of the new assignments and any room that's
   left. Over several small sheets, the half and the tenth still add up.
+- Six or more blocked outcomes in a row are an outage. That goes by their numbers, leaving out open
+  and withdrawn assignments. It counts only against the values that are in all of its tests, and
+  neither lengthens nor ends any other's streak, both in `status` and for the sheets. Its pairs
+  still show as blocked when last tried.
 - Names are matched exactly, but two that differ only in case can't both be listed. A name can't
   have `,`, `=`, `|` or a control character, or end with `!`.
 - There have to be at least two factors, and at least one setup that isn't forbidden.

@@ -6,13 +6,24 @@ import ./setups { Choice }
 // Fewer in a row than this often happens to a value that was only in bad company.
 const telling_streak = 3
 
+// This many blocked tests in a row are an outage, which counts only against the values in them all.
+const outage_length = 6
+
 // Returns the values whose last few outcomes were all blocked, with the longest streak first.
 pub fn often_blocked(trials: [Trial]) -> List<Choice> {
   var streaks = Map<Choice, Int>()
-  for trial in trials {
-    for choice in trial.setup.choices() {
-      if trial.state is :blocked { streaks.increment(choice) }
-      if trial.state.is_completed() { streaks[choice] = 0 }
+  outcomes = trials.filter(trial => trial.state is :passed | :failed | :blocked)
+  for run in outcomes.chunks_by(trial => trial.state) {
+    if run[0].state is :blocked and run.size >= outage_length {
+      common = run[0].setup.choices().filter(choice => run.all(trial => trial.setup.has(choice)))
+      for choice in common { streaks.get_or_insert(choice, 0) += run.size }
+      continue
+    }
+
+    for trial in run {
+      for choice in trial.setup.choices() {
+        if trial.state is :blocked { streaks.increment(choice) } else { streaks[choice] = 0 }
+      }
     }
   }
 
