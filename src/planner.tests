@@ -307,6 +307,24 @@ test "whenever an outage comes and however long it lasts, the example takes few 
   expect history.assignments.size - length <= 38
 }
 
+test "with some payments or networks always blocked, the example's other pairs get covered" {
+  set_time_limit(120s)
+  example = shopping_app.utf8_lossy()
+  model = factors_file.parse(example)
+  size = Size(each(5, 20))
+  blocked = each("payment=UPI|Cash|Apple Pay", "network=2G|Offline")
+  working = factors_file.parse("{example}unavailable: {blocked}").runnable()
+  var history = History {}
+  while not coverage.measure(model, history).covered.has_all(search.possible_pairs(working)) {
+    expect history.assignments.size < 200
+    plan(model, edit history, size)
+    for edit row in history.assignments {
+      if row.state is not :open { continue }
+      row.state = if working.allows(model.setup_of(row.setup)) { :passed } else { :blocked }
+    }
+  }
+}
+
 test "a language that's broken on both iPhones is found, and then left alone" {
   model = factors_file.parse(shopping_app.utf8_lossy())
   var history = History {}
