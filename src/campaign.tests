@@ -1,11 +1,13 @@
 // Runs generated campaigns beside the plain model.
 import ./coverage
 import ./factors_file
+import ./helpers { cube }
 import ./history { History }
+import ./model { Model, Target }
 import ./plain { SheetSize, Step, Value, World, factor_names, pairs_in }
 import ./planner
 import ./search
-import ./setups { Condition, Rule, Space }
+import ./setups { Condition, Rule, Setup, Space }
 import ./survey { Survey }
 
 type Steps = List<Step> where it.size <= 30
@@ -92,4 +94,66 @@ test "however many values a fault takes in, planning ends, with the other pairs 
   untied = factors_file.parse("{example}unavailable: payment=Apple Pay, network=Offline")
   expect coverage.measure(model, history).covered
     .has_all(search.possible_pairs(untied.runnable().with_rules([fault])))
+}
+
+// Plans a day, on which the setups that `can_run` accepts pass and the others are blocked.
+fn run_day(model: Model, edit history: History, size: Size, can_run: fn(Setup) -> Bool) {
+  planner.plan(model, edit history, size)
+  for edit row in history.assignments {
+    if row.state is not :open { continue }
+    row.state = if can_run(model.setup_of(row.setup)) { :passed } else { :blocked }
+  }
+}
+
+// Runs such days until each pair of the `working` setups is covered, within `limit` more setups.
+fn cover_all(model: Model, edit history: History, size: Size, working: Space, limit: Int) {
+  pairs = search.possible_pairs(working)
+  earlier_count = history.assignments.size
+  for _ in 0..limit {
+    if coverage.passed_pairs(model, history.assignments).has_all(pairs) { break }
+    if history.assignments.size >= earlier_count + limit { break }
+    run_day(model, edit history, size, setup => working.allows(setup))
+  }
+
+  expect pairs.difference(coverage.passed_pairs(model, history.assignments)).is_empty()
+}
+
+type Forbidden = List<(Value, Value)> where it.size <= 4
+type Blocked = List<Value> where it.size <= 5
+
+test "whichever values are always blocked, each pair that can do without them gets covered" (
+  forbidden: Forbidden,
+  blocked: Blocked,
+  size: SheetSize,
+) {
+  set_time_limit(120s)
+  var world = World {}, history = History {}
+  for (one, other) in forbidden { world.apply(edit history, :forbid(one, other)) }
+  working = World { ..world, unavailable: blocked }.model().runnable()
+  cover_all(world.model(), edit history, size, working, 400)
+}
+
+test "if half of a factor's values break down at any time, the example's other pairs get covered" {
+  set_time_limit(120s)
+  model = factors_file.parse(shopping_app.utf8_lossy())
+  factor = Size(each(0..model.factors.size))
+  size = Size(each(3, 20))
+  var history = History {}
+  if each(false, true) {
+    // Every value has passed, before a change.
+    run_day(model, edit history, 100, _ => true)
+    history.note_change(model.factors.map(changed => Target { factor: changed.name }))
+  }
+
+  values = List.filled_by(model.factors[factor].values.size / 2, value => Size(value))
+  broken = Rule { conditions: [Condition { factor, values }] }
+  cover_all(model, edit history, size, model.runnable().with_rules([broken]), 300)
+}
+
+test "if it's a combination of values that's blocked, the other pairs get covered too" {
+  set_time_limit(120s)
+  model = cube("factor d: 0, 1, 2")
+  blocked = each(wide_faults(model.possible()))
+  var history = History {}
+  cover_all(model, edit history, Size(each(1, 4, 20)), model.possible().with_rules([blocked]), 400)
 }
