@@ -24,6 +24,7 @@
 5. A day's sheet is never longer than the team can try, and isn't short while a pair is ready to try.
 6. An outcome that was entered is never lost or changed by accident.
 7. An outage counts against no value that some of its tests did without.
+8. Blocked tests never keep a pair that can pass from being covered.
 
 ## Other rules that a user would notice
 - A pair that has since been forbidden is neither covered nor missing.
@@ -52,7 +53,13 @@
   and withdrawn assignments. It counts only against the values that are in all of its tests, and
   neither lengthens nor ends any other's streak, both in `status` and for the sheets. Its pairs
   still show as blocked when last tried.
+- **Stuck pairs are retried by lot.** A pair is stuck if its last three outcomes were all blocked,
+  in an outage or not. It joins the pairs that get the tenth, and the room that's left is drawn among
+  them, ahead of extra retests and variations. Each draw favors the values of the last 0, 1, 2, 4, …
+  or 256 passes, even those that `status` names. Once a pair is blocked twelve times in a row, the
+  tenth is drawn too and heads the sheet, and a draw of 0 can give that pair any setup that can be
+  run. So no setup is left out for good, and the blocked values are still tried.
 - Names are matched exactly, but two that differ only in case can't both be listed. A name can't
   have `,`, `=`, `|` or a control character, or end with `!`.
 - There have to be at least two factors, and at least one setup that isn't forbidden.
-- The same files always give the same sheet.
+- The same files always give the same sheet, even where it's drawn by lot.

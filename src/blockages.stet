@@ -1,13 +1,17 @@
-// Notices values whose tests keep being blocked. Their pairs stay missing, so a greedy planner
-// would put them in more and more setups, and block the other pairs along with them.
+// Notices values and pairs whose tests keep being blocked. Such a value's pairs stay missing, so a
+// greedy planner would put it in more and more setups, and block the other pairs along with it.
 import ./failures { Trial }
-import ./setups { Choice }
+import ./setups { Choice, Pair }
 
 // Fewer in a row than this often happens to a value that was only in bad company.
 const telling_streak = 3
 
 // This many blocked tests in a row are an outage, which counts only against the values in them all.
 const outage_length = 6
+
+// A pair that's been blocked this often in a row is retried with no eye to other pairs. If it
+// took fewer, a few days' outage would be followed by setups that add very little.
+pub const long_streak = 12
 
 // Returns the values whose last few outcomes were all blocked, with the longest streak first.
 pub fn often_blocked(trials: [Trial]) -> List<Choice> {
@@ -30,4 +34,23 @@ pub fn often_blocked(trials: [Trial]) -> List<Choice> {
   streaks.keys()
     .filter(choice => streaks[choice] >= telling_streak)
     .sorted_by(choice => -streaks[choice])
+}
+
+// Returns those of these pairs whose last few outcomes were all blocked, each with its streak, up
+// to `long_streak`. An outage counts here, since it looks just like a day on which each setup had a
+// value that's always blocked.
+pub fn stuck_pairs(trials: [Trial], pairs: [Pair]) -> Map<Pair, Int> {
+  streaks = Map.of(pairs, pair => (pair, pair_streak(trials, pair)))
+  streaks.filter((_, streak) => streak >= telling_streak)
+}
+
+fn pair_streak(trials: [Trial], pair: Pair) -> Int {
+  var streak = 0
+  for trial in reverse trials {
+    if not trial.setup.has_pair(pair) { continue }
+    if trial.state.is_completed() or streak == long_streak { break }
+    if trial.state is :blocked { streak += 1 }
+  }
+
+  streak
 }

@@ -73,3 +73,21 @@ test "in any history, an outage counts against no value that some of its tests d
 
   expect named.map(choice => -streak_of(history, choice)).is_sorted()
 }
+
+test "a pair is stuck after three blocked outcomes in a row, whatever comes of other pairs" {
+  state = each(State.all)
+  pair = Pair { first: Choice { factor: 0, value: 0 }, second: Choice { factor: 1, value: 0 } }
+  history = history_of([
+    ("000", :blocked),
+    ("001", state),
+    ("001", :blocked),
+    ("010", :passed),
+    ("002", :blocked),
+  ])
+  trials = failures.trials_of(cube(), history)
+  expect stuck_pairs(trials, [pair]).get(pair) == match state {
+    :blocked => some(4)
+    :open | :withdrawn => some(3)
+    :passed | :failed => none
+  }
+}

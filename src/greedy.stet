@@ -6,16 +6,32 @@ import ./setups { Choice, Pair, Setup, Space }
 // Each attempt takes the factors in another order. More attempts than this gain very little.
 const attempt_count = 20
 
-// Returns an allowed setup that includes `start`, or none if there isn't one.
-pub fn fill(space: Space, start: Setup, wanted: Set<Pair>, edit rng: Rng) -> Setup? {
+// Returns an allowed setup that includes `start`, or none if there isn't one. It takes
+// `favored` values wherever it can, even if others have more of the wanted pairs.
+pub fn fill(
+  space: Space,
+  start: Setup,
+  wanted: Set<Pair>,
+  favored: Set<Choice>,
+  edit rng: Rng,
+) -> Setup? {
   claim if result is some(setup) { setup.includes(start) }
 
   if not search.can_complete(space, start) { return none }
-  attempts = List.filled_by(attempt_count, _ => fill_once(space, start, wanted, edit rng))
-  attempts.max_by(setup => setup.pairs().count(pair => wanted.has(pair)))
+  attempts = List.filled_by(attempt_count, _ => fill_once(space, start, wanted, favored, edit rng))
+  attempts.max_by(setup => {
+    favored_count = setup.choices().count(choice => favored.has(choice))
+    (favored_count, setup.pairs().count(pair => wanted.has(pair)))
+  })
 }
 
-fn fill_once(space: Space, start: Setup, wanted: Set<Pair>, edit rng: Rng) -> Setup {
+fn fill_once(
+  space: Space,
+  start: Setup,
+  wanted: Set<Pair>,
+  favored: Set<Choice>,
+  edit rng: Rng,
+) -> Setup {
   claim result.includes(start)
 
   var setup = copy start
@@ -25,6 +41,7 @@ fn fill_once(space: Space, start: Setup, wanted: Set<Pair>, edit rng: Rng) -> Se
     var options =
       shuffled_below(space.value_counts[factor], edit rng).map(value => Choice { factor, value })
     options.sort_by_int(option => -chosen.count(other => wanted.has(Pair.of(option, other))))
+    options.sort_by(option => not favored.has(option))
     best = options.first_where(option => search.can_complete(space, setup.with_choice(option)))
       else panic("the setup could be completed before this factor, so some value fits")
     setup = setup.with_choice(best)

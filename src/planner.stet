@@ -9,7 +9,7 @@ import ./history { Assignment, History, Purpose }
 import ./model { Model }
 import ./probes { Probe }
 import ./search
-import ./setups { Pair, Rule, Setup, Space }
+import ./setups { Choice, Pair, Rule, Setup, Space }
 import ./survey { Gap, Survey, failed_last }
 
 // Keeps the open assignments that are still worth trying, withdraws the others, and adds new ones
@@ -94,7 +94,10 @@ type Planner {
   wanted: Set<Pair>,  // The missing pairs that aren't on the sheet yet.
   covered: Set<Pair>,
   probes: List<Probe>,
-  cautions: List<Rule>,  // What to keep out of a setup if it can do without, most important first.
+  suspects: List<Rule>,
+  often_blocked: List<Choice>,
+  stuck: Map<Pair, Int>,  // The missing pairs that keep being blocked, with their streaks.
+  passes: List<Setup>,    // Every setup that has passed, oldest first.
   rng: Rng,
   sheet: List<Task> = [],
 }
@@ -130,16 +133,25 @@ fn Planner.new(model: Model, survey: Survey, size: Size) -> Planner {
   }
 
   ready = survey.gaps.keys().filter(pair => survey.gaps[pair].reason.is_ready)
-  often_blocked = blockages.often_blocked(survey.trials).map(choice => Rule.against([choice]))
+  blocked = ready.filter(pair => survey.gaps[pair].reason is :blocked)
   Planner {
     space: model.runnable(),
     size,
     wanted: Set.of(ready),
     covered: survey.covered,
     probes: probes.in_turn(survey.findings, survey.trials, model.possible()),
-    cautions: failures.suspect_rules(survey.findings) + often_blocked,
+    suspects: failures.suspect_rules(survey.findings),
+    often_blocked: blockages.often_blocked(survey.trials),
+    stuck: blockages.stuck_pairs(survey.trials, blocked),
+    passes: survey.trials.filter(trial => trial.state is :passed).map(trial => trial.setup),
     rng: random.new(survey.trials.size),
   }
+}
+
+// Returns what to keep out of a setup if it can do without, most important first.
+fn Planner.cautions(self, favored: Set<Choice> = Set()) -> List<Rule> {
+  avoided = @often_blocked.filter(choice => not favored.has(choice))
+  @suspects + avoided.map(choice => Rule.against([choice]))
 }
 
 fn Planner.add(edit self, task: Task) {
@@ -175,13 +187,14 @@ fn Planner.keep(edit self, task: Task) -> Bool {
 }
 
 // Failures get half of the new assignments, so that a bad day doesn't stop the coverage from
-// growing. A tenth is kept for pairs that can't avoid a caution, to find out whether it still
-// applies. Each kind can use what the others leave.
+// growing. A tenth is kept for pairs that are stuck or can't avoid a caution, to find out whether
+// it still applies. Each kind can use what the others leave.
 fn Planner.fill_sheet(edit self, gaps: Map<Pair, Gap>, earlier_count: Size) {
   claim @sheet.size >= @size or every pair: Pair { not @could_add(pair) }
 
   seeds = @seeds(gaps)
-  safe_pairs = search.possible_pairs(@space.with_rules(@cautions))
+  stuck = Set.of(@stuck.keys())
+  safe_pairs = search.possible_pairs(@space.with_rules(@cautions())).difference(stuck)
   safe = seeds.filter(pair => safe_pairs.has(pair))
   risky = seeds.filter(pair => not safe_pairs.has(pair))
 
@@ -189,12 +202,20 @@ fn Planner.fill_sheet(edit self, gaps: Map<Pair, Gap>, earlier_count: Size) {
   // Failures get one place for each odd number, and risky pairs one for each tenth.
   last_number = earlier_count + @size - @sheet.size
   failure_share = last_number.ceil_div(2) - earlier_count.ceil_div(2)
-  risky_share = last_number / 10 - earlier_count / 10
+  var risky_share = last_number / 10 - earlier_count / 10
+
+  // A setup higher up the sheet, even a variation, could take a stuck pair along and block it every
+  // day. So once one has been stuck for long, the tenth goes first.
+  if @stuck.any((_, streak) => streak == blockages.long_streak) {
+    @retry(risky, @sheet.size + risky_share)
+    risky_share = 0
+  }
 
   @investigate(@sheet.size + failure_share)
   @cover(safe, @size - risky_share)
   @cover(risky, min(@sheet.size + risky_share, @size))
   @cover(safe, @size)
+  if @wanted.has_any(stuck) { @retry(risky, @size) }
   @investigate(@size)
   @cover(risky, @size)
 }
@@ -220,6 +241,34 @@ fn Planner.cover(edit self, seeds: [Pair], limit: Int) {
   }
 }
 
+// How many of the latest passes a retry goes by. A few of them leave out a value that has only just
+// broken down, and many leave more room to add pairs.
+const pass_counts: List<Size> = [0, 1, 2, 4, 8, 16, 32, 64, 128, 256]
+
+// Like `cover`, but draws the seeds by lot, and favors the values that have passed lately. Any
+// fixed order or greedy choice could put a pair beside a blocked value every time.
+fn Planner.retry(edit self, seeds: [Pair], limit: Int) {
+  while @sheet.size < limit {
+    var left = seeds.filter(pair => @wanted.has(pair))
+    @rng.shuffle(edit left)
+    pass_count = pass_counts[@rng.below(pass_counts.size)]
+    favored = Set.of(@passes.last_items(pass_count).flat_map(setup => setup.choices()))
+    seed = left.max_by(pair => [pair.first, pair.second].count(choice => favored.has(choice)))
+      else return
+
+    // The wanted pairs can lead straight back to what's blocked, and even the cautions can mislead.
+    // A draw that does without both gives every setup a chance.
+    start = @space.blank().with_pair(seed)
+    is_long_stuck = @stuck.get(seed) == blockages.long_streak
+    sought = if is_long_stuck { Set<Pair>() } else { @wanted }
+    cautions = if is_long_stuck and pass_count == 0 { [] } else { @cautions(favored) }
+    space = with_cautions(@space, start, cautions)
+    setup = greedy.fill(space, start, sought, favored, edit @rng)
+      else panic("each wanted pair can be run")
+    @add(Task { setup, purpose: :cover })
+  }
+}
+
 // Adds a setup that includes `start` and keeps these rules too, if there is one.
 fn Planner.build(edit self, start: Setup, purpose: Purpose, rules: [Rule] = []) {
   claim if rules.is_empty() {
@@ -234,7 +283,7 @@ fn Planner.build(edit self, start: Setup, purpose: Purpose, rules: [Rule] = []) 
   // A variation's new value should be one that's known to work, or it may fail in just the same
   // way.
   sought = if purpose is :variation(_) { @covered } else { @wanted }
-  setup = greedy.fill(with_cautions(space, start, @cautions), start, sought, edit @rng)
+  setup = greedy.fill(with_cautions(space, start, @cautions()), start, sought, Set(), edit @rng)
     else panic("the cautions leave a way to complete the setup")
   @add(Task { setup, purpose })
 }

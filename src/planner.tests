@@ -214,6 +214,22 @@ test "a failure is varied even if an older one's variations are always blocked" 
   expect history.assignments.any(row => row.purpose == :variation(2))
 }
 
+test "a variation that's always blocked doesn't keep its pairs from being covered" {
+  size = Size(each(1, 2, 20))
+  model = cube("forbid: a=2")
+  var history = history_of([("000", :failed)])
+  while history.assignments.size < 100 {
+    run_day(model, edit history, size, digits => match digits {
+      "000" => :failed
+      "100" => :blocked
+      else => :passed
+    })
+  }
+
+  // All that's missing is b=0 with c=0, which only those two setups have.
+  expect coverage.measure(model, history).missing.size == 1
+}
+
 test "failures get half of a sheet, and the rest too once there's nothing else to try" {
   // These two failures call for six variations.
   var history = history_of([("000", :failed), ("111", :failed)])
@@ -247,6 +263,31 @@ test "a team of five goes back to an often blocked value, even with a change eac
   }
 
   expect history.assignments.any(row => row.state is :passed and row.setup["a"] == "0")
+}
+
+test "stuck pairs get a tenth of the sheets and no more, while there's other work each day" {
+  size = Size(each(1, 5, 20))
+  ten = "0, 1, 2, 3, 4, 5, 6, 7, 8, 9"
+  model = factors_file.parse("factor a: 0, 1, 2\nfactor b: {ten}\nfactor c: {ten}")
+  var history = History {}
+
+  // Each pair with a=0 is blocked three times, beside a=1 passing.
+  for digit in 0..30 {
+    history.assignments.push(assignment("0{digit % 10}{digit % 10}", :blocked))
+    history.assignments.push(assignment("1{digit % 10}{digit % 10}", :passed))
+  }
+
+  while history.assignments.size < 160 {
+    run_day(model, edit history, size, digits => if digits.starts_with("0") {
+      :blocked
+    } else {
+      :passed
+    })
+
+    history.note_change([Target { factor: "b" }])
+  }
+
+  expect history.assignments[60..].count(row => row.setup["a"] == "0") == 10
 }
 
 test "a setup that needs one often blocked value still keeps out another" {
@@ -305,6 +346,21 @@ test "whenever an outage comes and however long it lasts, the example takes few 
 
   // With no outage it takes from 31 to 33, depending on the sheet's size.
   expect history.assignments.size - length <= 38
+}
+
+test "an odd blocked test adds no more than three setups to the example" {
+  set_time_limit(120s)
+  model = factors_file.parse(shopping_app.utf8_lossy())
+  odd_one = each(1..=31)
+  var history = History {}
+  for _ in 0..3 {
+    plan(model, edit history, 20)
+    for number in history.open_numbers() {
+      history.assignments[number - 1].state = if number == odd_one { :blocked } else { :passed }
+    }
+  }
+
+  expect history.assignments.size <= 31 + 3
 }
 
 test "with some payments or networks always blocked, the example's other pairs get covered" {
@@ -385,8 +441,18 @@ test "each kind of work gets its share, whatever the sheet's size and however mu
   }
 
   earlier_count = history.assignments.size
+  var risky_count = 0
   while history.assignments.size < earlier_count + 40 {
+    // Besides a=0, these may have a value that was beside it three times.
+    trials = failures.trials_of(model, history)
+    named = blockages.often_blocked(trials)
+    expect named.has(Choice { factor: 0, value: 0 })
     plan(model, edit history, size)
+    risky_count += history.assignments[trials.size..].count(row => {
+      row.setup["a"] == "0"
+        or (row.purpose is :cover and named.any(choice => model.setup_of(row.setup).has(choice)))
+    })
+
     for number in history.open_numbers().first_items(done_count) {
       edit row = history.assignments[number - 1]
       row.state = if row.setup["a"] == "0" { :blocked } else { :passed }
@@ -395,5 +461,5 @@ test "each kind of work gets its share, whatever the sheet's size and however mu
 
   added = history.assignments[earlier_count..]
   expect added.count(row => row.purpose is not :cover) - added.size / 2 is 0 | 1
-  expect added.count(row => row.setup["a"] == "0") - added.size / 10 is 0 | 1
+  expect risky_count - added.size / 10 is 0 | 1
 }
