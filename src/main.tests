@@ -57,6 +57,31 @@ test "a factors file that can't be used is refused" with scenarios {
   })
 }
 
+test "a lone carriage return ends a comment, and counts as a line" with scenarios {
+  with_shop(() => {
+    write_file(
+      "factors.txt",
+      "factor device: Pixel, iPhone\nfactor payment: Card, Apple Pay\n"
+        + "# Apple only\rforbid: device=Pixel, payment=Apple Pay\n",
+    )
+    expect output_of("missing") == """
+      device=Pixel   payment=Card       not tried
+      device=iPhone  payment=Card       not tried
+      device=iPhone  payment=Apple Pay  not tried
+
+      """
+    expect not lines_of(output_of("plan")).any(line => line.contains("Pixel Apple Pay"))
+
+    write_file(
+      "factors.txt",
+      "factor device: Pixel, iPhone\r\nfactor payment: Card, Apple Pay\r\r"
+        + "# Apple only\nforbid: device=Nokia\r",
+    )
+    expect run_command("plan")
+      == refused("factors.txt, line 5: device has no value 'Nokia' (its values are Pixel, iPhone)")
+  })
+}
+
 test "a missing factors file, and a wrong command line" with scenarios {
   scenarios.run(main, autostart: false, () => {
     expect run_command("status") == refused("factors.txt: no such file or folder")
