@@ -72,6 +72,41 @@ test "a damaged file is read or refused, without a panic" (position: u8, inserte
   _ = parse("{text[..at]}{inserted}{text[at + 1..]}") catch _ { return }
 }
 
+table Ending | text: Str {
+  lf         | "\n"
+  crlf       | "\r\n"
+  cr         | "\r"
+}
+
+// None is empty, since the CR before it and the LF after it would be one ending.
+table Line | text: Str {
+  blank    | " "
+  comment  | "# Apple only"
+  forbid   | "forbid: device=Pixel, pay by=Apple Pay"
+  mistaken | "forbid: device=Nokia"
+}
+
+test "however the lines end, each forbid line is read, or refused by its number" (
+  lines: List<(Line, Ending)>,
+) {
+  text = two_factors + lines.map(((line, ending)) => "{line.text}{ending.text}").join("")
+  if lines.find_where(((line, _)) => line is :mistaken) is some(at) {
+    _ = parse(text) catch e {
+      expect e.line_number == at + 3
+      return
+    }
+  }
+
+  expect parse(text).forbidden.size == lines.count(((line, _)) => line is :forbid | :mistaken)
+}
+
+test "a forbid line is obeyed or refused, after anything that an editor may show as a line break" {
+  above = each("", "# Apple only", "factor os: a, b", "factor os: a,", "forbid: device=Galaxy")
+  separator = each("\n", "\r", "\u{b}", "\u{c}", "\u{85}", "\u{2028}", "\u{2029}")
+  parsed = parse("{two_factors}{above}{separator}{Line.forbid.text}") catch _ { return }
+  expect parsed.forbidden.last() == parse("{two_factors}{Line.forbid.text}").forbidden[0]
+}
+
 table Operator | sign: Str {
   whole        | ""
   equal        | "="
