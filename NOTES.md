@@ -25,6 +25,7 @@
 6. An outcome that was entered is never lost or changed by accident.
 7. An outage counts against no value that some of its tests did without.
 8. Blocked tests never keep a pair that can pass from being covered.
+9. A forbid line that can be seen in factors.txt is obeyed, or the file is refused.
 
 ## Other rules that a user would notice
 - A pair that has since been forbidden is neither covered nor missing.
@@ -61,5 +62,8 @@
   run. So no setup is left out for good, and the blocked values are still tried.
 - Names are matched exactly, but two that differ only in case can't both be listed. A name can't
   have `,`, `=`, `|` or a control character, or end with `!`.
+- A line of factors.txt ends at LF, CRLF or a lone CR, and messages count lines that way. The file is
+  refused if a comment runs on into a statement after a character that only looks like a line break:
+  a vertical tab, a form feed, U+0085, U+2028 or U+2029.
 - There have to be at least two factors, and at least one setup that isn't forbidden.
 - The same files always give the same sheet, even where it's drawn by lot.

@@ -39,12 +39,27 @@ pub fn parse(text: Str) -> Model {
 }
 
 fn for_each_statement(text: Str, handle: fn(Statement) fails Mistake) {
-  for index, raw_line in text.trim_prefix("\u{feff}").lines() {
+  // A line ends at LF, CRLF or a lone CR.
+  lf_text = text.trim_prefix("\u{feff}").replace("\r\n", "\n").replace("\r", "\n")
+  for index, raw_line in lf_text.lines() {
     line = unicode.trim(raw_line)
-    if line.is_empty() or line.starts_with("#") { continue }
-    handle(parse_statement(line)) catch e {
+    if line.is_empty() { continue }
+    {
+      if line.starts_with("#") { check_comment(line) } else { handle(parse_statement(line)) }
+    } catch e {
       fail InvalidFile { line_number: index + 1, message: e.message }
     }
+  }
+}
+
+// These don't end a line, but some editors show them as if they did.
+const false_breaks: List<Text> = ["\u{b}", "\u{c}", "\u{85}", "\u{2028}", "\u{2029}"]
+
+// Refuses a comment that would swallow what looks like a statement on a line of its own.
+fn check_comment(comment: Str) {
+  for piece in false_breaks.flat_map(separator => comment.split_text(separator).list()) {
+    _ = parse_statement(unicode.trim(piece)) catch _ { continue }
+    fail Mistake { message: "the comment runs on into the next line (end it with LF, CRLF or CR)" }
   }
 }
 

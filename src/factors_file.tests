@@ -45,6 +45,11 @@ test "space around a line or a change's name doesn't count" {
   expect parse_change(parsed, " checkout ") == [Target { factor: "pay by" }]
 }
 
+test "a comment is refused for an odd line break only if a statement follows it" {
+  expect mistake_in("# Apple\u{2028}only: for now\u{c}") == "nothing"
+  expect mistake_in("# Away\u{2028} unavailable: device=Pixel").starts_with("the comment runs on")
+}
+
 test "says what's wrong with a line" {
   expect mistake_in("factor os") == "the line needs a colon"
   expect mistake_in("os: a, b").starts_with("expected 'factor NAME:'")
