@@ -1,19 +1,7 @@
 # Notes
 
 ## Open questions about the spec
-- **Does age alone end a pass?** The spec speaks of "aging results", but the only cause that it
-  gives is a change to a related feature. So a pass lasts until such a change, however old it is.
-- **What is a day?** The program reads no clock. Each `plan` makes one day's sheet, so it's up to
-  the lead to run it once a day.
-- **Which build did a late result test?** If a change is entered between planning a setup and
-  entering its outcome, the test is taken to be of the old build.
-- **Does a failure undo an earlier pass?** No: the pairs did pass together. The failure is listed
-  and investigated all the same.
-- **Does every change hold back a failure's variations?** Only until the setup has failed a second
-  time. After that they're planned beside each retest, or daily changes would keep them out for good.
-- **When is a pair given up on?** Once it has failed and is itself a failure's suspects, it waits for
-  a fix. It might still pass in some rarer setup, as when a fault takes in three factors and several
-  values of one. Trying it with every other value would find more of those, at the cost of many tests.
+None.
 
 ## Rules that must always hold
 1. Nobody is given a setup that has a forbidden combination or unavailable equipment.
@@ -28,6 +16,10 @@
 9. A forbid line that can be seen in factors.txt is obeyed, or the file is refused.
 
 ## Other rules that a user would notice
+- Each `plan` is one day, and the program reads no clock. Age alone ends no pass.
+- If a change is entered between planning a setup and entering its outcome, the test was of the old
+  build.
+- A failure doesn't undo an earlier pass. It's listed and investigated all the same.
 - A pair that has since been forbidden is neither covered nor missing.
 - A change lapses only the pairs that have a value it touches, and not the rest of those tests.
   One to a whole factor, or with `!=`, also touches values that are off the list that day.
@@ -41,12 +33,14 @@
   the most of the others.
 - A failure stays open until the same setup passes, is forbidden, or has its outcome amended. It's
   retested after a change to any of its values, and isn't varied further until it has failed again.
+  After that second failure, changes no longer hold back its variations.
 - If the factors are edited so that a failed setup is no longer whole, what's left of it is retested.
 - Each open failure is listed once. It isn't investigated separately if it has another's suspects, or
   is a variation of a failure that has its own entry in `status`.
 - If the suspects have passed together, or none are left, the whole setup is the suspect. Once three
   such failures share a pair that hasn't passed, that pair is the suspect.
-- A pair that can't be tried without a failure's suspects waits for a fix once it has failed itself.
+- A pair that can't be tried without a failure's suspects waits for a fix once it has failed itself,
+  even though it might pass in some rarer setup.
 - A value whose last three outcomes were all blocked is kept out of other pairs' setups. Pairs that
   need such a value, or a failure's suspects, get a tenth of the new assignments and any room that's
   left. Over several small sheets, the half and the tenth still add up.
