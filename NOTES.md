@@ -25,7 +25,8 @@ None.
   One to a whole factor, or with `!=`, also touches values that are off the list that day.
 - An open assignment is withdrawn at the next plan if a change touched it, or the factors no longer
   match it.
-- The pairs that have waited longest since they were last tried are planned first.
+- The pairs that have waited longest since they were last tried are planned first, except where
+  they're drawn by lot.
 - Retests and variations get half of the new assignments, and more if there's nothing else to try.
 - Retests and variations take turns. One that's blocked is assigned again, after the others.
 - A variation changes more than one value only where the forbidden combinations tie them together.
@@ -41,9 +42,10 @@ None.
   such failures share a pair that hasn't passed, that pair is the suspect.
 - A pair that can't be tried without a failure's suspects waits for a fix once it has failed itself,
   even though it might pass in some rarer setup.
-- A value whose last three outcomes were all blocked is kept out of other pairs' setups. Pairs that
-  need such a value, or a failure's suspects, get a tenth of the new assignments and any room that's
-  left. Over several small sheets, the half and the tenth still add up.
+- A value whose last three outcomes that count were all blocked is kept out of other pairs' setups,
+  except in a draw by lot. Pairs that need such a value, or a failure's suspects, get a tenth of the
+  new assignments and any room that's left. Over several small sheets, the half and the tenth still
+  add up.
 - Six or more blocked outcomes in a row are an outage. That goes by their numbers, leaving out open
   and withdrawn assignments. It counts only against the values that are in all of its tests, and
   neither lengthens nor ends any other's streak, both in `status` and for the sheets. Its pairs

@@ -24,7 +24,21 @@ A failure is followed by variations that each change one of its values. The valu
 of the variations that fail too are its *suspects*, which other setups then avoid. After a fix, enter
 it with `changed`, and the failed setups are retested.
 
+`status` names the values whose last three outcomes were all blocked, and sheets avoid them. Six or
+more blocked tests in a row are an outage, which counts only against the values that they all have.
+The values that it names are a guess:
+- It can name one that was only beside a blocked value, until a test with it is completed.
+- It can miss one that's always blocked. If several are, so that most tests are blocked, or if only
+  their pairs are left to try, that looks like an outage.
+- It knows nothing of values that are blocked only in combination.
+
+Named or not, a blocked value doesn't keep the other pairs from being covered, since a pair that keeps
+being blocked is retried by lot, mostly with values that have passed lately. That can take hundreds
+of setups if few can be run, so mark what you know to be missing as `unavailable`. Until you do, its
+pairs keep being assigned.
+
 The exit code is 0 for success, 2 for a wrong command line, and 1 for anything else that's refused.
+It's also 1 if the output can't be written, although the command may have saved its changes by then.
 
 ## factors.txt
     # A comment takes a whole line.
@@ -78,6 +92,9 @@ Only tested:
   a model that tries every setup.
 - That the sheets are economical, how they're shared between failures and coverage, that planning
   twice changes nothing, and that planning comes to an end when some setups always fail.
+- Which values count as often blocked, and that blocked tests keep no pair that can pass from being
+  covered. An outage of up to 60 tests adds only a few setups to the example's 31, but one of 200
+  can add 25, since its pairs are then retried by lot.
 - Which failures are open, when they're retested, the choice of variations, and the suspects. Those
   are a guide: two faults in one setup, one that takes in several values, or one that comes and goes
   can mislead them. A pair that could pass may then be left waiting for a fix. It counts as missing.
