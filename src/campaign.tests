@@ -133,6 +133,20 @@ test "whichever values are always blocked, each pair that can do without them ge
   cover_all(world.model(), edit history, size, working, 400)
 }
 
+test "a pair that the rules tie to a blocked value doesn't take the turns of the others" {
+  // c=0 and d=1 both pass, but together they need b=0.
+  rules = """
+    factor d: 0, 1, 2
+    forbid: b=2, c=0|2
+    forbid: b=1, d=1
+    forbid: b=1, c=1
+    """
+
+  var history = History {}
+  working = cube("{rules}\nunavailable: a=0|2, b=0, d=0").runnable()
+  cover_all(cube(rules), edit history, 1, working, 400)
+}
+
 test "if half of a factor's values break down at any time, the example's other pairs get covered" {
   set_time_limit(120s)
   model = factors_file.parse(shopping_app.utf8_lossy())
