@@ -253,8 +253,7 @@ fn Planner.retry(edit self, seeds: [Pair], limit: Int) {
     @rng.shuffle(edit left)
     pass_count = pass_counts[@rng.below(pass_counts.size)]
     favored = Set.of(@passes.last_items(pass_count).flat_map(setup => setup.choices()))
-    seed = left.max_by(pair => [pair.first, pair.second].count(choice => favored.has(choice)))
-      else return
+    seed = likeliest(@space, left, favored) else return
 
     // The wanted pairs can lead straight back to what's blocked, and even the cautions can mislead.
     // A draw that does without both gives every setup a chance.
@@ -267,6 +266,18 @@ fn Planner.retry(edit self, seeds: [Pair], limit: Int) {
       else panic("each wanted pair can be run")
     @add(Task { setup, purpose: :cover })
   }
+}
+
+// Returns the first pair that can be run with favored values alone, or else the first that has one,
+// or else the first of all.
+fn likeliest(space: Space, pairs: [Pair], favored: Set<Choice>) -> Pair? {
+  others = space.choices().filter(choice => not favored.has(choice))
+  narrowed = space.with_rules(others.map(choice => Rule.against([choice])))
+  pairs.first_where(pair => {
+    favored.has(pair.first)
+      and favored.has(pair.second)
+      and search.can_complete(narrowed, space.blank().with_pair(pair))
+  }) else pairs.max_by(pair => favored.has(pair.first) or favored.has(pair.second))
 }
 
 // Adds a setup that includes `start` and keeps these rules too, if there is one.
