@@ -93,8 +93,8 @@ Only tested:
 - That the sheets are economical, how they're shared between failures and coverage, that planning
   twice changes nothing, and that planning comes to an end when some setups always fail.
 - Which values count as often blocked, and that blocked tests keep no pair that can pass from being
-  covered. An outage of up to 60 tests adds only a few setups to the example's 31, but one of 200
-  can add 25, since its pairs are then retried by lot.
+  covered. An outage of up to 60 tests usually adds under five setups to the example's 31, but one
+  of 200 can add nearly 30, since its pairs are then retried by lot.
 - Which failures are open, when they're retested, the choice of variations, and the suspects. Those
   are a guide: two faults in one setup, one that takes in several values, or one that comes and goes
   can mislead them. A pair that could pass may then be left waiting for a fix. It counts as missing.
