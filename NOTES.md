@@ -1,12 +1,16 @@
 # Notes
 
 ## Open questions about the spec
-None.
+- Is a setup's "latest failure" the one with the highest number, or the one with the latest date? They
+  differ only if outcomes are dated out of order. It's taken to be the highest number, as for a pair's
+  last outcome. At worst that brings one retest forward.
 
 ## Rules that must always hold
 1. Nobody is given a setup that has a forbidden combination or unavailable equipment.
-2. A pair is covered only by a completed test that passed, with nothing related changed since.
-3. The counts are exact: each pair that some allowed setup has is counted once, and no other is.
+2. A pair is covered only by a completed test that passed, with nothing related changed since, and
+   that hasn't expired for that pair.
+3. The counts are exact on every date: each pair that some allowed setup has is counted once, and no
+   other is.
 4. Every assignment adds an uncovered pair or investigates a recorded failure, and no setup is on a
    sheet twice.
 5. A day's sheet is never longer than the team can try, and isn't short while a pair is ready to try.
@@ -14,9 +18,18 @@ None.
 7. An outage counts against no value that some of its tests did without.
 8. Blocked tests never keep a pair that can pass from being covered.
 9. A forbid line that can be seen in factors.txt is obeyed, or the file is refused.
+10. No outcome gets younger unless its date is amended.
+11. Short lifetimes keep no other pair from its turn, and no failure from its variations.
 
 ## Other rules that a user would notice
-- Each `plan` is one day, and the program reads no clock. Age alone ends no pass.
+- Each `plan` is one day's sheet, whatever its date. An expired pair is planned like a lapsed one, and
+  nothing is renewed early.
+- A withdrawn assignment has no outcome, so one that `--amend` gives it is dated like any new one.
+- If the machine's time zone is unknown, a command that needs the machine's date is refused. That's
+  `record`, and the others if there's an `expire` line and no `--date`.
+- A missing pair is `expired` if its last outcome, by number, was a pass and neither value has changed
+  since, unless it's waiting for equipment.
+- Age reopens no closed failure or finished variation, and ends no blocked streak.
 - If a change is entered between planning a setup and entering its outcome, the test was of the old
   build.
 - A failure doesn't undo an earlier pass. It's listed and investigated all the same.
@@ -30,16 +43,19 @@ None.
 - Retests and variations get half of the new assignments, and more if there's nothing else to try.
 - Retests and variations take turns. One that's blocked is assigned again, after the others.
 - A variation changes more than one value only where the forbidden combinations tie them together.
-  One that needs unavailable equipment waits for it. The new value is the one that has passed with
+  One that needs unavailable equipment waits for it. The new value is the one that's covered with
   the most of the others.
 - A failure stays open until the same setup passes, is forbidden, or has its outcome amended. It's
   retested after a change to any of its values, and isn't varied further until it has failed again.
   After that second failure, changes no longer hold back its variations.
+- A failure with its own entry in `status` is also retested once its setup's latest failure has
+  expired. Age alone neither holds back its variations nor drops its suspects.
 - If the factors are edited so that a failed setup is no longer whole, what's left of it is retested.
 - Each open failure is listed once. It isn't investigated separately if it has another's suspects, or
   is a variation of a failure that has its own entry in `status`.
 - If the suspects have passed together, or none are left, the whole setup is the suspect. Once three
-  such failures share a pair that hasn't passed, that pair is the suspect.
+  such failures share a pair that hasn't passed, that pair is the suspect. In both cases, a pass that
+  has expired for those values doesn't count.
 - A pair that can't be tried without a failure's suspects waits for a fix once it has failed itself,
   even though it might pass in some rarer setup.
 - A value whose last three outcomes that count were all blocked is kept out of other pairs' setups,
@@ -62,4 +78,4 @@ None.
   refused if a comment runs on into a statement after a character that only looks like a line break:
   a vertical tab, a form feed, U+0085, U+2028 or U+2029.
 - There have to be at least two factors, and at least one setup that isn't forbidden.
-- The same files always give the same sheet, even where it's drawn by lot.
+- The same files and date always give the same sheet, even where it's drawn by lot.
