@@ -1,7 +1,13 @@
 // Small models and histories that several modules' tests use.
+import time { Date }
 import ./factors_file
 import ./history { Assignment, History, State }
 import ./model { Model }
+
+// Returns this day of March 2024, counting on into other months.
+pub fn march(day: Int) -> Date {
+  Date { year: 2024, month: 3, day: 1 }.plus_days(day - 1) else panic("no such date")
+}
 
 // Returns a model whose factors a, b and c each have the values 0, 1 and 2, with any further lines.
 pub fn cube(more_lines: Str = "") -> Model {

@@ -1,6 +1,7 @@
 // Every assignment that was ever made, and what came of it. This is what history.json holds. It
 // has names and not positions, so that the lead can reorder and extend the factors.
 import json { Json }
+import time { Date }
 import ./model { Model, Target }
 import ./setups { Choice, Setup }
 
@@ -20,6 +21,7 @@ pub data Assignment {
   purpose: Purpose = :cover,
   state: State = :open,
   changed: Set<Text> = Set(),  // The factors whose value here a change has touched since.
+  date: Date? = none,          // The day of its outcome. Old histories have none.
 }
 
 // Whether the assignment has this value, and no change has touched it since.
@@ -70,6 +72,14 @@ pub spec fn History.has_outcomes_of(self, other: History) -> Bool {
   }
 }
 
+// Whether every outcome in `other` has the same date here, or still has none.
+pub spec fn History.has_dates_of(self, other: History) -> Bool {
+  every index, assignment in other.assignments {
+    assignment.state is :open | :withdrawn
+      or (index < @assignments.size and @assignments[index].date == assignment.date)
+  }
+}
+
 pub spec fn History.open_count(self) -> Int {
   @assignments.count(assignment => assignment.state is :open)
 }
@@ -115,17 +125,24 @@ pub type EntryError =
   | no_such_assignment(Int)
   | two_outcomes(Int)
   | already_settled(number: Int, state: State)
+  | future_date(Date)
 
 // Enters all of the outcomes, or none of them if it fails. Only `may_amend` lets one replace an
 // earlier outcome or go to a withdrawn assignment, since that's more often a mistyped number.
-pub fn History.record(edit self, entries: [Entry], may_amend: Bool) {
+// `given` is the date that the lead gave them, if any.
+pub fn History.record(
+  edit self,
+  entries: [Entry],
+  may_amend: Bool,
+  today: Date,
+  given: Date? = none,
+) {
   claim if fails { identical(self, old self) }
   claim @assignments.size == (old @assignments).size
   claim every index, was in old @assignments {
     now = @assignments[index]
-    identical(now, Assignment { ..was, state: now.state })
-      and (now.state == was.state
-        or any entry in entries { entry.first <= index + 1 <= entry.last })
+    identical(now, Assignment { ..was, state: now.state, date: now.date })
+      and (identical(now, was) or any entry in entries { entry.first <= index + 1 <= entry.last })
   }
 
   // Each outcome is entered.
@@ -141,8 +158,31 @@ pub fn History.record(edit self, entries: [Entry], may_amend: Bool) {
     }
   }
 
-  // Amendments, and outcomes for open assignments, are never refused if each number has just one.
-  claim if every entry in entries {
+  // A new outcome is dated, and never after today. An earlier one's date changes only on request.
+  claim if given is some(date) and date > today { fails }
+  claim if succeeds {
+    every index, was in old @assignments {
+      every entry in entries {
+        if entry.first <= index + 1 <= entry.last {
+          @assignments[index].date
+            == if was.state is :open | :withdrawn {
+              some(given else today)
+            } else if may_amend and given is not none {
+              given
+            } else {
+              was.date
+            }
+        }
+      }
+    }
+  }
+
+  // No outcome gets younger by accident.
+  claim (may_amend and given is not none) or @has_dates_of(old self)
+
+  // Amendments, and outcomes for open assignments, are never refused if each number has just one,
+  // and the date isn't in the future.
+  claim if (given else today) <= today and every entry in entries {
     1 <= entry.first <= entry.last <= (old @assignments).size
       and (every index, was in old @assignments {
         may_amend or was.state is :open or not entry.first <= index + 1 <= entry.last
@@ -159,6 +199,8 @@ pub fn History.record(edit self, entries: [Entry], may_amend: Bool) {
     may_amend or was.state is :open or @assignments[index].state == was.state
   }
 
+  date = given else today
+  if date > today { fail EntryError.future_date(date) }
   for entry in entries {
     for number in [entry.first, entry.last] {
       if not 1 <= number <= @assignments.size { fail EntryError.no_such_assignment(number) }
@@ -167,7 +209,13 @@ pub fn History.record(edit self, entries: [Entry], may_amend: Bool) {
 
   @assignments = List.filled_by(@assignments.size, index => {
     was = @assignments[index]
-    Assignment { ..was, state: state_after(was.state, index + 1, entries, may_amend) }
+    is_dated = entries.any(entry => entry.names(index + 1))
+      and (was.state is :open | :withdrawn or (may_amend and given is not none))
+    Assignment {
+      ..was,
+      state: state_after(was.state, index + 1, entries, may_amend),
+      date: if is_dated { date } else { was.date },
+    }
   })
 }
 

@@ -3,6 +3,8 @@ import cli
 import io
 import json
 import system
+import time { Date }
+import zone
 import ./coverage
 import ./factors_file
 import ./history { Entry, EntryError, History, Outcome }
@@ -12,6 +14,11 @@ import ./report
 import ./search
 
 // Plans manual tests that cover every pair of the values in factors.txt.
+data CommandLine {
+  command: Command,
+  date: Date?,  // when the tests were run, or the day to judge their age on (default: today)
+}
+
 type Command =
   | plan(PlanOptions)         // make the day's sheet of setups
   | record(Outcomes)          // enter outcomes, by their numbers on a sheet, as in 1-15,18
@@ -30,10 +37,10 @@ data Outcomes {
   passed: List<Text>,   // the tests that ran to the end and passed
   failed: List<Text>,   // those that found a fault
   blocked: List<Text>,  // those that couldn't be finished
-  amend: Bool,          // replace an earlier outcome, or give one to a withdrawn assignment
+  amend: Bool,          // replace an outcome or its date, or give one to a withdrawn assignment
 } where passed.size + failed.size + blocked.size > 0, "give --passed, --failed or --blocked"
 
-Command is cli.Cli
+CommandLine is cli.Cli { command as "COMMAND", date as "--date YYYY-MM-DD" }
 PlanOptions is cli.Cli { size as "-n --size N" }
 
 Outcomes is cli.Cli {
@@ -44,6 +51,11 @@ Outcomes is cli.Cli {
 data Refusal { message: Text }
 
 claim never uses files except [files.read, change_history]
+
+fn local_date() -> Date {
+  here = zone.local(system.time_zone()) catch e { fail Refusal { message: "{e}" } }
+  here.to_local(Clock.now()).date
+}
 
 fn load_model() -> Model {
   model = factors_file.parse(io.read_text("factors.txt")) catch factors_file.InvalidFile(e) {
@@ -114,15 +126,17 @@ fn explain(error: EntryError) -> Text {
     :two_outcomes(number) => "assignment {number} is given two outcomes"
     :already_settled(number, state) =>
       "assignment {number} is marked {state.name} (--amend changes that)"
+    :future_date(date) => "{date} is in the future"
   }
 }
 
-fn record(outcomes: Outcomes) -> Text {
+fn record(outcomes: Outcomes, date: Date?) -> Text {
   entries = parse_entries(outcomes.passed, :passed)
     + parse_entries(outcomes.failed, :failed)
     + parse_entries(outcomes.blocked, :blocked)
+  today = local_date()
   change_history((edit history) => {
-    history.record(entries, outcomes.amend) catch e {
+    history.record(entries, outcomes.amend, today, date) catch e {
       fail Refusal { message: "{explain(e)}, so nothing was recorded" }
     }
 
@@ -148,7 +162,7 @@ fn note_change(names: [Text]) -> Text {
 }
 
 // Carries out a command, and returns what to print.
-fn run(command: Command) -> Text {
+fn run(command: Command, date: Date?) -> Text {
   // No command loses an assignment or rewrites its setup. Only `record` gives one an outcome, and
   // only with --amend does that replace another.
   claim before encode_history(now) {
@@ -158,9 +172,16 @@ fn run(command: Command) -> Text {
     }
   }
 
+  // No outcome gets younger, or gains a date, unless `record` has both --amend and --date.
+  claim before encode_history(now) {
+    last decode_history returned was
+      and (now.has_dates_of(was)
+        or (command is :record(outcomes) and outcomes.amend and date is not none))
+  }
+
   match command {
     :plan(options) => plan(options.size)
-    :record(outcomes) => record(outcomes)
+    :record(outcomes) => record(outcomes, date)
     :changed(names) => note_change(names)
     :missing => report.missing(load_model(), load_history())
     :status => report.status(load_model(), load_history())
@@ -170,8 +191,8 @@ fn run(command: Command) -> Text {
 fn report_error(message: Str) -> u8 { io.report(1, "pairplan: {system.unquoted_line(message)}") }
 
 fn main() -> u8 {
-  command = cli.read<Command>("pairplan") catch e { return cli.report(e) }
-  io.write_stdout(run(command)) catch e {
+  line = cli.read<CommandLine>("pairplan") catch e { return cli.report(e) }
+  io.write_stdout(run(line.command, line.date)) catch e {
     return match e {
       Refusal(refusal) => report_error(refusal.message)
       io.Error(problem) => report_error(problem.unquoted())

@@ -1,7 +1,9 @@
 // These tests run the real main on a simulated machine.
 import server/scenarios {
-  CommandResult, check_all_or_nothing, check_concurrent, read_file, run_command, write_file,
+  CommandResult, check_all_or_nothing, check_concurrent, move_clock, read_file, run_command,
+  write_file,
 }
+import ./helpers { march }
 import ./history { Assignment, State }
 import ./plain { Step, World, factor_names, pairs_in }
 import ./survey { Reason }
@@ -33,6 +35,15 @@ fn saved_history() -> History {
 
 fn saved_states() -> List<State> {
   saved_history().assignments.map(assignment => assignment.state)
+}
+
+fn saved_dates() -> List<Date?> {
+  saved_history().assignments.map(assignment => assignment.date)
+}
+
+// Sets the machine's clock to this hour of the date, in UTC.
+fn set_clock(date: Date, hour: Int = 12) {
+  move_clock(date.start_of_day() + 1h * hour - Clock.now())
 }
 
 fn refused(message: Str) -> CommandResult {
@@ -134,9 +145,57 @@ test "a mistake in the outcomes records none of them" with scenarios {
   })
 }
 
+test "an outcome is dated by the machine's own time zone, and can't be later" with scenarios {
+  with_shop(() => {
+    set_clock(march(1), hour: 20)
+    _ = output_of("plan -n 4")
+    _ = output_of("record --passed 1")
+    _ = output_of("TZ=IST-5:30 record --failed 2")
+    _ = output_of("TZ=IST-5:30 record --blocked 3 --date 2024-03-02")
+    expect saved_dates() == [some(march(1)), march(2), march(2), none]
+    before = read_file("history.json") else ""
+    expect before.contains(`"date": "2024-03-01"`)
+
+    expect run_command("record --passed 4 --date 2024-03-02")
+      == refused("2024-03-02 is in the future, so nothing was recorded")
+    expect run_command("TZ=Nowhere/Land record --passed 4").exit_code == 1
+    expect read_file("history.json") == before
+  })
+}
+
+test "an outcome's date changes only with both --amend and --date" with scenarios {
+  with_shop(() => {
+    set_clock(march(9))
+    write_file("history.json", past_week)
+    _ = output_of("record --amend --passed 2 --blocked 4 --date 2024-03-01")
+    _ = output_of("record --failed 1 --passed 2 --date 2024-03-05")
+    _ = output_of("record --amend --passed 3-4")
+    _ = output_of("changed device")
+    _ = output_of("plan -n 1")
+    expect saved_dates() == [none, some(march(1)), none, march(1), none, none, none]
+  })
+}
+
+test "a malformed or impossible date is a wrong command line" with scenarios {
+  with_shop(() => {
+    for command in ["plan", "record --passed 1", "changed device", "status", "missing"] {
+      for date in ["2023-02-29", "2024-13-01", "2024-3-1", "01-03-2024", "2024-03-01T10:00", "''"] {
+        expect run_command("{command} --date {date}").exit_code == 2
+      }
+    }
+
+    expect read_file("history.json") is none
+  })
+}
+
 test "a damaged history is reported, and left as it is" with scenarios {
   with_shop(() => {
-    damaged = each("", `{"assignments": [`, `{"assignment": []}`)
+    damaged = each(
+      "",
+      `{"assignments": [`,
+      `{"assignment": []}`,
+      `{"assignments": [{"setup": {}, "date": "2023-02-29"}]}`,
+    )
     write_file("history.json", damaged)
     result = run_command(each("plan", "status"))
     expect result.exit_code == 1 and result.stderr.starts_with("pairplan: history.json: ")
@@ -470,6 +529,7 @@ fn take_step(edit world: World, edit history: History, step: Step) {
   was = copy world
   world.apply(edit history, step)
   write_file("factors.txt", world.factors_text())
+  set_clock(march(world.today))
   match step {
     :plan(size) => expect lines_of(output_of("plan -n {size}"))
         .filter(line => not line.starts_with("Withdrawn: "))

@@ -1,6 +1,7 @@
 // A plain model of the spec, which tries every setup and keeps a set of the pairs that have passed.
 // Each step is taken in the program too, but the model's answers use none of the program's code.
 import ./factors_file
+import ./helpers { march }
 import ./history { Entry, History, State }
 import ./model { Model }
 import ./planner
@@ -41,6 +42,7 @@ pub data World {
   runs: List<Run> = [],
   changed_at: Map<Text, Int> = Map(),
   now: Int = 0,
+  today: Int = 1,  // A day of March.
 }
 
 fn World.rules(self) -> List<(Value, Value)> {
@@ -184,7 +186,8 @@ fn World.check_variation(self, original: Run, variation: Run) {
 
 pub fn World.record(edit self, edit history: History, index: Int, outcome: Outcome) {
   state = State.from_name(outcome.name) else panic("each outcome is a state")
-  history.record([Entry { first: index + 1, last: index + 1, outcome: state }], may_amend: true)
+  entry = Entry { first: index + 1, last: index + 1, outcome: state }
+  history.record([entry], may_amend: true, march(@today))
   @runs[index].state = state
 }
 
