@@ -1,6 +1,6 @@
 // Reads factors.txt into a Model. README.md describes its lines.
 import unicode
-import ./model { Factor, Factors, Model, Selection, Target, Values }
+import ./model { Days, Factor, Factors, Model, Selection, Target, Values }
 import ./setups { Condition, Rule }
 
 // A mistake in one line, or in a name on the command line.
@@ -13,6 +13,7 @@ type Statement =
   | forbid(Text)
   | unavailable(Text)
   | feature(name: Text, targets: Text)
+  | expire(Text)
 
 pub fn parse(text: Str) -> Model {
   // The factors are read first, so that any line can name one that's listed below it.
@@ -27,12 +28,17 @@ pub fn parse(text: Str) -> Model {
 
   var parsed = Model { factors: Factors.of(factors) else panic("each factor's name is new") }
   for_each_statement(text, statement => match statement {
-    :factor(_, _) => {}
+    :factor(_, _) | :expire(_) => {}
     :forbid(conditions) => parsed.forbidden.push(parse_forbidden(parsed, conditions))
     :unavailable(conditions) => for condition in conditions.split(',') {
       parsed.unavailable.push(Rule { conditions: [parse_condition(parsed, condition)] })
     }
     :feature(name, targets) => add_feature(edit parsed, name, targets)
+  })
+
+  // The lifetimes are read last, since they can name features too.
+  for_each_statement(text, statement => {
+    if statement is :expire(lifetime) { add_lifetime(edit parsed, lifetime) }
   })
 
   parsed
@@ -70,8 +76,9 @@ fn parse_statement(line: Str) -> Statement {
     ["feature", _, ..] => :feature(head.trim_prefix("feature"), body)
     ["forbid"] => :forbid(body)
     ["unavailable"] => :unavailable(body)
+    ["expire"] => :expire(body)
     else => fail Mistake {
-      message: "expected 'factor NAME:', 'forbid:', 'unavailable:' or 'feature NAME:'",
+      message: "expected 'factor NAME:', 'forbid:', 'unavailable:', 'feature NAME:' or 'expire:'",
     }
   }
 }
@@ -191,4 +198,21 @@ fn add_feature(edit known: Model, name: Str, listed: Str) {
   feature = parse_new_name(name, known.features.keys() + known.factors.map(factor => factor.name))
   targets = listed.split(',').list().map(target => parse_target(known, target))
   known.features[feature] = targets
+}
+
+// Reads `7 days`, or `7 days for checkout, device=iPhone 15`.
+fn add_lifetime(edit known: Model, text: Str) {
+  words = text.words().list()
+  if words is not [_, "day" | "days"] | [_, "day" | "days", "for", _, ..] {
+    fail Mistake { message: "expected 'expire: N days' or 'expire: N days for NAMES'" }
+  }
+
+  days = Days.of(words[0].parse_digits(10) else 0)
+    else fail Mistake { message: "'{words[0]}' isn't a whole number of days from 1 to 9999" }
+  targets = match text.cut_text("for").1 {
+    some(names) => names.split(',').list().flat_map(name => parse_change(known, name))
+    none => known.factors.map(factor => Target { factor: factor.name })
+  }
+
+  known.limit_lifetimes(targets, days)
 }

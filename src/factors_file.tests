@@ -1,4 +1,5 @@
 import ./helpers { history_of }
+import ./setups { Choice }
 
 const two_factors = "factor device: Pixel, iPhone, Galaxy\nfactor pay by: UPI, Apple Pay\n"
 
@@ -67,12 +68,57 @@ test "says what's wrong with a line" {
     == "pay by has no value 'upi' (its values are UPI, Apple Pay)"
 }
 
+// Returns the lifetimes that these lines give to Pixel, iPhone, Galaxy, UPI and Apple Pay.
+fn lifetimes_after(lines: Str) -> List<Int?> {
+  parsed = parse("{lines}\n{two_factors}feature form for cards: pay by=Apple Pay, device=iPhone")
+  parsed.possible().choices().map(choice => parsed.lifetimes.get(choice).map(days => Int(days)))
+}
+
+test "a lifetime reaches what its names stand for, wherever they're defined, or else every value" {
+  expect lifetimes_after("") == [none, none, none, none, none]
+  expect lifetimes_after("expire: 9999 days") == [9999, 9999, 9999, 9999, 9999]
+  expect lifetimes_after("expire:1 day for pay by") == [none, none, none, 1, 1]
+  expect lifetimes_after("expire: 2 day for form for cards") == [none, 2, none, none, 2]
+  expect lifetimes_after("expire : 1  days\tfor device != iPhone , pay by=UPI ")
+    == [1, none, 1, 1, none]
+}
+
+test "a value has the shortest lifetime that reaches it, in any order" {
+  lines = [
+    "expire: 30 days",
+    "expire: 7 days for device=Pixel|iPhone",
+    "expire: 90 days for device",
+  ]
+  first = each(0..3)
+  expect lifetimes_after((lines[first..] + lines[..first]).join("\n")) == [7, 7, 30, 30, 30]
+}
+
+test "any other expire line is refused" {
+  for number in ["0", "10000", "-1", "+7", "1.5", "1,000", "1_0", "for", "99999999999999999999"] {
+    expect mistake_in("expire: {number} days")
+      == "'{number}' isn't a whole number of days from 1 to 9999"
+  }
+
+  for rest in [
+    "", "7", "7days", "7 weeks", "7 Days", "7 days for", "7 days device", "7 days fordevice",
+  ] {
+    expect mistake_in("expire: {rest}").starts_with("expected 'expire: N days'")
+  }
+
+  expect mistake_in("expire device: 7 days").starts_with("expected 'factor NAME:'")
+  expect mistake_in("expire: 7 days for login") == "there's no feature or factor 'login'"
+  expect mistake_in("expire: 7 days for device,") == "there's no feature or factor ''"
+  expect mistake_in("expire: 7 days for device=Nokia").starts_with("device has no value 'Nokia'")
+  expect mistake_in("# Weekly\u{2028}expire: 7 days").starts_with("the comment runs on")
+}
+
 test "one factor has no pairs" {
   expect parse("factor a: x, y") fails InvalidFile { line_number: none, .. }
 }
 
 test "a damaged file is read or refused, without a panic" (position: u8, inserted: Text) {
   text = "{two_factors}forbid: device!=Pixel|Galaxy, pay by=UPI\nfeature f: device=Pixel, pay by"
+    + "\nexpire: 7 days for f, device=iPhone"
   at = Int(position) % text.size
   _ = parse("{text[..at]}{inserted}{text[at + 1..]}") catch _ { return }
 }
@@ -106,7 +152,16 @@ test "however the lines end, each forbid line is read, or refused by its number"
 }
 
 test "a forbid line is obeyed or refused, after anything that an editor may show as a line break" {
-  above = each("", "# Apple only", "factor os: a, b", "factor os: a,", "forbid: device=Galaxy")
+  above = each(
+    "",
+    "# Apple only",
+    "factor os: a, b",
+    "factor os: a,",
+    "forbid: device=Galaxy",
+    "expire: 7 days",
+    "expire: 7 days for",
+    "expire: 7 days for device",
+  )
   separator = each("\n", "\r", "\u{b}", "\u{c}", "\u{85}", "\u{2028}", "\u{2029}")
   parsed = parse("{two_factors}{above}{separator}{Line.forbid.text}") catch _ { return }
   expect parsed.forbidden.last() == parse("{two_factors}{Line.forbid.text}").forbidden[0]

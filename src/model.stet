@@ -1,4 +1,5 @@
-// What the lead has listed: the factors, the rules and the features, with their names.
+// What the lead has listed: the factors, the rules, the features and the lifetimes, with their
+// names.
 import ./setups { Choice, Rule, Setup, Space }
 
 pub type Values = List<Text> where it.size >= 1, has_no_repeats(it)
@@ -30,11 +31,25 @@ pub fn Target.touches(self, names: Map<Text, Text>) -> Bool {
   names.get(@factor) is some(value) and @values.has(value)
 }
 
+pub type Days = Int where 1 <= it <= 9999
+
 pub data Model {
   factors: Factors = [],
   forbidden: List<Rule> = [],
   unavailable: List<Rule> = [],
   features: Map<Text, List<Target>> = Map(),
+  lifetimes: Map<Choice, Days> = Map(),  // How long a result counts, for each value with a limit.
+}
+
+// Limits how long results count for the values that these targets name.
+pub fn Model.limit_lifetimes(edit self, targets: [Target], days: Days) {
+  for choice in @possible().choices() {
+    factor = @factors[choice.factor]
+    value = factor.values[choice.value]
+    if targets.any(target => target.factor == factor.name and target.values.has(value)) {
+      @lifetimes[choice] = min(days, @lifetimes.get(choice) else days)
+    }
+  }
 }
 
 // Whether the setup has one of the listed values for each factor, and nothing else.
