@@ -1,7 +1,7 @@
 // Runs generated campaigns beside the plain model.
 import ./coverage
 import ./factors_file
-import ./helpers { cube }
+import ./helpers { cube, march }
 import ./history { History }
 import ./model { Model, Target }
 import ./plain { SheetSize, Step, Value, World, factor_names, pairs_in }
@@ -18,6 +18,8 @@ test "a campaign agrees with the plain model at each step" (steps: Steps) {
   for step in steps {
     world.apply(edit history, step)
     expect history.assignments.map(row => row.state) == world.runs.map(run => run.state)
+    expect history.assignments.map(row => row.date)
+      == world.runs.map(run => run.day.map(day => march(day)))
 
     missing = world.missing_pairs()
     survey = Survey.of(world.model(), history)

@@ -6,12 +6,12 @@ import ./setups { Pair }
 
 pub data Coverage { covered: Set<Pair>, missing: Set<Pair> }
 
-// Whether a test with both values has passed, and neither has been touched by a change since.
+// Whether a test with both values has passed, and for neither has that lapsed or expired.
 pub spec fn has_passed(model: Model, assignments: [Assignment], pair: Pair) -> Bool {
   any assignment in assignments {
     assignment.state is :passed
-      and assignment.counts_for(model, pair.first)
-      and assignment.counts_for(model, pair.second)
+      and assignment.is_fresh_for(model, pair.first)
+      and assignment.is_fresh_for(model, pair.second)
   }
 }
 
@@ -33,7 +33,7 @@ pub fn measure(model: Model, history: History) -> Coverage {
   Coverage { covered: possible.intersection(passed), missing: possible.difference(passed) }
 }
 
-// Returns the pairs that have passed together, with neither value touched by a change since.
+// Returns the pairs that have passed together, in a test that still counts for both values.
 pub fn passed_pairs(model: Model, assignments: [Assignment]) -> Set<Pair> {
   claim every pair: Pair {
     result.has(pair)
@@ -42,7 +42,7 @@ pub fn passed_pairs(model: Model, assignments: [Assignment]) -> Set<Pair> {
 
   var passed = Set<Pair>()
   for assignment in assignments {
-    if assignment.state is :passed { passed.extend(assignment.unchanged_part(model).pairs()) }
+    if assignment.state is :passed { passed.extend(assignment.fresh_part(model).pairs()) }
   }
 
   passed

@@ -1,5 +1,5 @@
 import ./factors_file
-import ./helpers { cube, history_of }
+import ./helpers { cube, cube_on, dated_history, history_of }
 import ./history { State }
 import ./model { Target }
 
@@ -48,4 +48,33 @@ test "a pass that's entered after a change doesn't cover what the change touched
   history.note_change([Target { factor: "a" }])
   history.assignments[0].state = :passed
   expect counts(cube(), history) == (1, 26)
+}
+
+test "with 7 days, a pass counts through the 7th day, and on any day before it was run" {
+  history = dated_history([("000", :passed, 1)])
+  for day in [-9999, 0, 1, 7] {
+    expect counts(cube_on(day, "expire: 7 days"), history) == (3, 24)
+  }
+
+  expect counts(cube_on(8, "expire: 7 days"), history) == (0, 27)
+  expect counts(cube_on(8, "expire: 8 days"), history) == (3, 24)
+}
+
+test "each pair of a test expires by the shorter lifetime of its values, if they have any" {
+  history = dated_history([("000", :passed, 1)])
+  lines = "expire: 2 days for a=0\nexpire: 5 days for b"
+  expect [2, 3, 5, 6].map(day => counts(cube_on(day, lines), history).0) == [3, 1, 1, 0]
+  expect counts(cube_on(99_999, "expire: 2 days for a=0"), history) == (1, 26)
+}
+
+test "an undated pass has expired just where a lifetime applies" {
+  expect counts(cube_on(-9999, "expire: 9999 days for a"), history_of([("000", :passed)]))
+    == (1, 26)
+}
+
+test "a pair needs one pass that's both unexpired and unchanged, whatever its number" {
+  var history = dated_history([("000", :passed, 9), ("000", :passed, 1)])
+  expect counts(cube_on(9, "expire: 7 days"), history) == (3, 24)
+  history.assignments[0].changed.add("a")
+  expect counts(cube_on(9, "expire: 7 days"), history) == (1, 26)
 }

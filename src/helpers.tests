@@ -18,6 +18,11 @@ pub fn cube(more_lines: Str = "") -> Model {
   }
 }
 
+// Returns the cube as of a day in March.
+pub fn cube_on(day: Int, more_lines: Str) -> Model {
+  Model { ..cube(more_lines), today: march(day) }
+}
+
 // "012" stands for a=0, b=1 and c=2.
 pub fn assignment(digits: Str, state: State) -> Assignment {
   var setup = Map<Text, Text>()
@@ -27,6 +32,16 @@ pub fn assignment(digits: Str, state: State) -> Assignment {
 
 pub fn history_of(rows: [(Str, State)]) -> History {
   History { assignments: rows.map(((digits, state)) => assignment(digits, state)) }
+}
+
+// Each row ends with the day in March of its outcome.
+pub fn dated_history(rows: [(Str, State, Int)]) -> History {
+  History {
+    assignments: rows.map(((digits, state, day)) => Assignment {
+      ..assignment(digits, state),
+      date: march(day),
+    }),
+  }
 }
 
 // Returns the setups of the open assignments, written as `assignment` takes them.

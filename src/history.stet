@@ -29,7 +29,15 @@ pub spec fn Assignment.counts_for(self, model: Model, choice: Choice) -> Bool {
   model.is_named_in(choice, @setup) and not @changed.has(model.factors[choice.factor].name)
 }
 
-// Returns the values for which this assignment's outcome still counts.
+// Whether it counts for the value, and is younger than any lifetime that the value has. An undated
+// outcome is too old for them all, and one from after the model's day for none.
+pub spec fn Assignment.is_fresh_for(self, model: Model, choice: Choice) -> Bool {
+  @counts_for(model, choice)
+    and (model.lifetimes.get(choice) is not some(days)
+      or (@date is some(date) and model.today.day_number() - date.day_number() < days))
+}
+
+// Returns the values that no change has touched since this was assigned.
 pub fn Assignment.unchanged_part(self, model: Model) -> Setup {
   claim every choice: Choice { result.has(choice) == @counts_for(model, choice) }
 
@@ -38,6 +46,19 @@ pub fn Assignment.unchanged_part(self, model: Model) -> Setup {
       none
     } else {
       factor.position_in(@setup)
+    }),
+  }
+}
+
+// Returns the values for which its outcome has neither lapsed nor expired.
+pub fn Assignment.fresh_part(self, model: Model) -> Setup {
+  claim every choice: Choice { result.has(choice) == @is_fresh_for(model, choice) }
+
+  unchanged = @unchanged_part(model).values
+  Setup {
+    values: List.filled_by(unchanged.size, factor => {
+      value = try unchanged[factor]
+      if model.has_expired(Choice { factor, value }, @date) { none } else { some(value) }
     }),
   }
 }

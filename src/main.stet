@@ -57,7 +57,8 @@ fn local_date() -> Date {
   here.to_local(Clock.now()).date
 }
 
-fn load_model() -> Model {
+// `date` is the day to judge on, if it isn't the machine's.
+fn load_model(date: Date?) -> Model {
   model = factors_file.parse(io.read_text("factors.txt")) catch factors_file.InvalidFile(e) {
     place = if e.line_number is some(number) { ", line {number}" } else { "" }
     fail Refusal { message: "factors.txt{place}: {e.message}" }
@@ -68,7 +69,8 @@ fn load_model() -> Model {
     fail Refusal { message: "factors.txt: every setup is forbidden" }
   }
 
-  model
+  // With no lifetimes the day makes no difference, so an unknown time zone needn't stop anything.
+  if model.lifetimes.is_empty() { model } else { Model { ..model, today: date else local_date() } }
 }
 
 // `contents` is none if there's no file yet.
@@ -99,8 +101,8 @@ fn change_history(change: pure fn(edit History) -> Text fails Refusal) -> Text {
   output
 }
 
-fn plan(size: Size) -> Text {
-  model = load_model()
+fn plan(size: Size, date: Date?) -> Text {
+  model = load_model(date)
   change_history((edit history) => {
     open_before = history.open_numbers()
     planner.plan(model, edit history, size)
@@ -144,14 +146,14 @@ fn record(outcomes: Outcomes, date: Date?) -> Text {
   })
 }
 
-fn note_change(names: [Text]) -> Text {
+fn note_change(names: [Text], date: Date?) -> Text {
   // The change is noted for all that the names stand for, and for nothing else.
   claim if succeeds { History.note_change called }
   claim before History.note_change(_, targets) {
     any factors_file.parse_changes(_, asked) returned named { asked == names and targets == named }
   }
 
-  model = load_model()
+  model = load_model(date)
   targets = factors_file.parse_changes(model, names) catch e { fail Refusal { message: e.message } }
 
   change_history((edit history) => {
@@ -180,11 +182,11 @@ fn run(command: Command, date: Date?) -> Text {
   }
 
   match command {
-    :plan(options) => plan(options.size)
+    :plan(options) => plan(options.size, date)
     :record(outcomes) => record(outcomes, date)
-    :changed(names) => note_change(names)
-    :missing => report.missing(load_model(), load_history())
-    :status => report.status(load_model(), load_history())
+    :changed(names) => note_change(names, date)
+    :missing => report.missing(load_model(date), load_history())
+    :status => report.status(load_model(date), load_history())
   }
 }
 

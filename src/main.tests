@@ -443,6 +443,89 @@ test "a streak goes on after an outage from where it was" with scenarios {
   })
 }
 
+// Runs the scene with three factors, these further lines and these assignments.
+fn with_past(lines: Str, rows: [Text], scene: fn()) {
+  factors =
+    "factor device: Pixel, Redmi\nfactor language: English, Hindi\nfactor payment: UPI, Card"
+  scenarios.run(main, autostart: false, () => {
+    write_file("factors.txt", "{factors}\n{lines}")
+    write_file("history.json", "\{\"assignments\": [{rows.join(", ")}]}")
+    scene()
+  })
+}
+
+// Returns an assignment in JSON, from such words as "Pixel Hindi UPI passed 2024-03-01" and any
+// other members. The date can be left out.
+fn row(text: Str, more: Str = "") -> Text {
+  words = text.words().list()
+  setup = json.object().put("device", words[0]).put("language", words[1]).put("payment", words[2])
+  date = if words.get(4) is some(day) { ", \"date\": \"{day}\"" } else { "" }
+  "\{\"setup\": {setup.finish()}, \"state\": \"{words[3]}\"{date}{more}}"
+}
+
+test "entering old outcomes again makes none younger, and each pair expires by itself"
+    with scenarios {
+  lines = "expire: 7 days for device=Pixel, payment=Card\nexpire: 4 days for language=Hindi"
+  rows = [
+    row("Pixel English UPI passed"),
+    row("Pixel Hindi Card passed 2024-03-01", `, "changed": ["language"]`),
+    row("Redmi English Card passed 2024-03-01"),
+    row("Redmi Hindi UPI open"),
+  ]
+  with_past(lines, rows, () => {
+    expect output_of("record --passed 1-4 --date 2024-03-05")
+      == "Recorded. No outcomes are awaited.\n"
+    expect output_of("missing --date 2024-03-08") == """
+      device=Pixel      language=English  expired (#1)
+      device=Pixel      language=Hindi    lapsed after a change (#2)
+      device=Pixel      payment=UPI       expired (#1)
+      device=Pixel      payment=Card      expired (#2)
+      device=Redmi      payment=Card      expired (#3)
+      language=English  payment=Card      expired (#3)
+      language=Hindi    payment=Card      lapsed after a change (#2)
+
+      """
+    expect output_of("status --date 2024-03-08").starts_with(
+      "Covered 5 of 12 pairs, with 7 missing.\n  2 lapsed after a change\n  5 expired\n"
+    )
+  })
+}
+
+test "a change marks what has expired too, but counts only what was covered on its date"
+    with scenarios {
+  rows = [row("Pixel English UPI passed 2024-03-01"), row("Redmi Hindi Card passed 2024-03-20")]
+  with_past("expire: 7 days", rows, () => {
+    expect output_of("changed device --date 2024-03-08")
+      == "Evidence lapsed for 2 pairs. Covered 1 of 12 pairs, with 11 missing.\n"
+    expect output_of("status --date 2024-03-07").starts_with("Covered 2 of 12 pairs")
+  })
+}
+
+test "age is judged on the machine's local date, which is needed only for lifetimes"
+    with scenarios {
+  with_past("expire: 7 days", [row("Pixel English UPI passed 2024-03-01")], () => {
+    set_clock(march(7), hour: 20)
+    expect output_of("status").starts_with("Covered 3 of")
+    expect output_of("TZ=IST-5:30 status").starts_with("Covered 0 of")
+    expect run_command("TZ=Nowhere/Land status").exit_code == 1
+    expect output_of("TZ=Nowhere/Land status --date 2024-03-07").starts_with("Covered 3 of")
+    write_file("factors.txt", shop)
+    expect output_of("TZ=Nowhere/Land status") == output_of("status")
+  })
+}
+
+test "a lifetime of no days is refused by its line" with scenarios {
+  with_shop(() => {
+    write_file(
+      "factors.txt",
+      "factor device: Pixel, Redmi\nfactor language: English, Hindi\n"
+        + "expire: 1 day for device\nexpire: 0 days\n",
+    )
+    expect run_command("status --date 2024-03-08")
+      == refused("factors.txt, line 4: '0' isn't a whole number of days from 1 to 9999")
+  })
+}
+
 // Returns the lines that aren't blank, with one space between columns.
 fn lines_of(output: Str) -> List<Text> {
   output.lines().filter(line => not line.is_blank()).map(line => line.words().list().join(" "))
@@ -541,7 +624,14 @@ fn take_step(edit world: World, edit history: History, step: Step) {
     :change_factor(factor) => if factor < world.factor_count {
       enter_change(was, world, factor_names[factor])
     }
+    :redate(_, _) => for index, run in world.runs {
+      if run.day is some(day) and run.day != was.runs[index].day {
+        _ = output_of("record --amend --{run.state.name} {index + 1} --date {march(day)}")
+      }
+    }
+    :lose_dates => write_file("history.json", encode_history(history))
     :forbid(_, _) | :lift_rule | :toggle_equipment(_) | :toggle_last_factor => {}
+    :expire(_, _) | :lift_lifetime | :wait(_) | :go_back(_) => {}
   }
 }
 

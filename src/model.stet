@@ -1,5 +1,6 @@
 // What the lead has listed: the factors, the rules, the features and the lifetimes, with their
 // names.
+import time { Date }
 import ./setups { Choice, Rule, Setup, Space }
 
 pub type Values = List<Text> where it.size >= 1, has_no_repeats(it)
@@ -39,6 +40,8 @@ pub data Model {
   unavailable: List<Rule> = [],
   features: Map<Text, List<Target>> = Map(),
   lifetimes: Map<Choice, Days> = Map(),  // How long a result counts, for each value with a limit.
+  // The day to judge on. Only lifetimes use it.
+  today: Date = Date { year: 1970, month: 1, day: 1 },
 }
 
 // Limits how long results count for the values that these targets name.
@@ -50,6 +53,14 @@ pub fn Model.limit_lifetimes(edit self, targets: [Target], days: Days) {
       @lifetimes[choice] = min(days, @lifetimes.get(choice) else days)
     }
   }
+}
+
+// Returns whether a result of this date no longer counts for the value. Several values have the
+// shortest of their lifetimes, so a result has expired for them once it has for any.
+pub fn Model.has_expired(self, choice: Choice, date: Date?) -> Bool {
+  days = @lifetimes.get(choice) else return false
+  tested = date else return true
+  @today.day_number() >= tested.day_number() + days
 }
 
 // Whether the setup has one of the listed values for each factor, and nothing else.

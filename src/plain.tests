@@ -11,6 +11,7 @@ pub const factor_names: List<Text> = ["a", "b", "c", "d"]
 pub type FactorIndex = Size where it < 4
 pub type Digit = Size where it < 3
 pub type SheetSize = Size where 1 <= it <= 12
+pub type FewDays = Int where 1 <= it <= 4
 pub type Outcome = passed | failed | blocked
 
 pub data Value { factor: FactorIndex, digit: Digit }
@@ -27,18 +28,25 @@ pub type Step =
   | lift_rule
   | toggle_equipment(Value)
   | toggle_last_factor
+  | expire(FewDays, Value?)
+  | lift_lifetime
+  | wait(FewDays)
+  | go_back(FewDays)
+  | redate(position: u8, days_ago: FewDays)
+  | lose_dates
 
 // A setup is a list of names such as "a=0", and a pair is two of those.
 pub fn pairs_in(setup: [Text]) -> List<(Text, Text)> {
   setup.flat_map(one => setup.filter(other => one < other).map(other => (one, other)))
 }
 
-pub data Run { setup: List<Text>, planned_at: Int, state: State }
+pub data Run { setup: List<Text>, planned_at: Int, state: State, day: Int? = none }
 
 pub data World {
   factor_count: Size = 4,
   forbidden: List<(Value, Value)> = [],
   unavailable: List<Value> = [],
+  lifetimes: List<(FewDays, Value?)> = [],
   runs: List<Run> = [],
   changed_at: Map<Text, Int> = Map(),
   now: Int = 0,
@@ -56,10 +64,21 @@ pub fn World.factors_text(self) -> Text {
     if value.factor < @factor_count { lines.push("unavailable: {value.name()}") }
   }
 
+  for (days, reach) in @lifetimes {
+    match reach {
+      none => lines.push("expire: {days} days")
+      some(value) => if value.factor < @factor_count {
+        lines.push("expire: {days} days for {value.name()}")
+      }
+    }
+  }
+
   lines.join("\n")
 }
 
-pub fn World.model(self) -> Model { factors_file.parse(@factors_text()) }
+pub fn World.model(self) -> Model {
+  Model { ..factors_file.parse(@factors_text()), today: march(@today) }
+}
 
 pub fn World.allowed_setups(self) -> List<List<Text>> {
   var setups: List<List<Text>> = [[]]
@@ -84,8 +103,19 @@ fn World.unchanged_in(self, run: Run) -> List<Text> {
   @listed_in(run).filter(name => (@changed_at.get(name) else 0) < run.planned_at)
 }
 
+// Returns whether the run has outlived the shortest lifetime that reaches any of these values.
+fn World.is_too_old(self, run: Run, names: [Text]) -> Bool {
+  reaching = @lifetimes.filter(((_, reach)) => reach is not some(value) or names.has(value.name()))
+  shortest = reaching.map(((days, _)) => days).min() else return false
+  run.day is not some(day) or @today > day + shortest - 1
+}
+
+// Only a pass stops counting with age.
 pub fn World.pairs_that(self, state: State) -> Set<(Text, Text)> {
-  Set.of(@runs.filter(run => run.state == state).flat_map(run => pairs_in(@unchanged_in(run))))
+  Set.of(@runs.filter(run => run.state == state).flat_map(run => {
+    pairs_in(@unchanged_in(run))
+      .filter(((one, other)) => state is not :passed or not @is_too_old(run, [one, other]))
+  }))
 }
 
 pub fn World.possible_pairs(self) -> Set<(Text, Text)> {
@@ -109,8 +139,9 @@ pub fn World.gaps(self) -> Map<(Text, Text), (Text, Int?)> {
       _ if not runnable.has(pair) => "waiting for equipment"
       none => "not tried"
       some(at) if @runs[at].state is :blocked => "blocked when last tried"
-      some(at) if pairs_in(@unchanged_in(@runs[at])).has(pair) => "failed when last tried"
-      some(_) => "lapsed after a change"
+      some(at) if not pairs_in(@unchanged_in(@runs[at])).has(pair) => "lapsed after a change"
+      some(at) if @runs[at].state is :passed => "expired"
+      some(_) => "failed when last tried"
     }
 
     (pair, (reason, last.map(at => at + 1)))
@@ -188,7 +219,16 @@ pub fn World.record(edit self, edit history: History, index: Int, outcome: Outco
   state = State.from_name(outcome.name) else panic("each outcome is a state")
   entry = Entry { first: index + 1, last: index + 1, outcome: state }
   history.record([entry], may_amend: true, march(@today))
+  if @runs[index].state is :open | :withdrawn { @runs[index].day = @today }
   @runs[index].state = state
+}
+
+fn World.redate(edit self, edit history: History, index: Int, day: Int) {
+  state = @runs[index].state
+  if state is :open | :withdrawn { return }
+  entry = Entry { first: index + 1, last: index + 1, outcome: state }
+  history.record([entry], may_amend: true, march(@today), march(day))
+  @runs[index].day = day
 }
 
 fn World.change(edit self, edit history: History, name: Str, values: [Text]) {
@@ -224,5 +264,16 @@ pub fn World.apply(edit self, edit history: History, step: Step) {
       none => @unavailable.push(value)
     }
     :toggle_last_factor => @factor_count = if @factor_count == 4 { 3 } else { 4 }
+    :expire(days, reach) => @lifetimes.push((days, reach))
+    :lift_lifetime => _ = @lifetimes.pop()
+    :wait(days) => @today += days
+    :go_back(days) => @today -= days
+    :redate(position, days_ago) => if not @runs.is_empty() {
+      @redate(edit history, Int(position) % @runs.size, @today - days_ago)
+    }
+    :lose_dates => {
+      for edit run in @runs { run.day = none }
+      for edit assignment in history.assignments { assignment.date = none }
+    }
   }
 }

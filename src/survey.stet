@@ -9,6 +9,7 @@ import ./setups { Pair, Space }
 pub table Reason | label: Str                | is_ready: Bool {
   untried        | "not tried"               | true
   lapsed         | "lapsed after a change"   | true
+  expired        | "expired"                 | true
   blocked        | "blocked when last tried" | true
   failed         | "failed when last tried"  | true
   held           | "waiting for a fix"       | false
@@ -176,5 +177,6 @@ fn last_outcomes(trials: [Trial], pairs: Set<Pair>) -> Map<Pair, Int> {
 fn reason_after(last: Trial, pair: Pair, promising: Space) -> Reason {
   if last.state is :blocked { return :blocked }
   if not last.unchanged.has_pair(pair) { return :lapsed }
+  if last.state is :passed { return :expired }
   if search.can_complete(promising, promising.blank().with_pair(pair)) { :failed } else { :held }
 }
