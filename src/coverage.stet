@@ -1,4 +1,5 @@
 // Which pairs are covered. It's worked out from the history each time, so it can't be out of date.
+import time { Date }
 import ./history { Assignment, History }
 import ./model { Model }
 import ./search
@@ -46,4 +47,29 @@ pub fn passed_pairs(model: Model, assignments: [Assignment]) -> Set<Pair> {
   }
 
   passed
+}
+
+pub data Expiry { day_number: Int, pair_count: Int }
+
+// Returns the first day on which any of the covered pairs stops being covered, and how many do.
+pub fn next_expiry(model: Model, history: History, covered: Set<Pair>) -> Expiry? {
+  if model.lifetimes.is_empty() { return none }
+  var newest = Map<Pair, Date>()
+  for assignment in history.assignments {
+    if assignment.state is not :passed { continue }
+    date = assignment.date else continue
+    for pair in assignment.fresh_part(model).pairs() {
+      edit known = newest.get_or_insert(pair, date)
+      if date > known { known = date }
+    }
+  }
+
+  days = newest.filter_map((pair, date) => if covered.has(pair) {
+    model.expiry_day([pair.first, pair.second], date)
+  } else {
+    none
+  })
+
+  first = try days.min()
+  Expiry { day_number: first, pair_count: days.count(day => day == first) }
 }

@@ -463,6 +463,34 @@ fn row(text: Str, more: Str = "") -> Text {
   "\{\"setup\": {setup.finish()}, \"state\": \"{words[3]}\"{date}{more}}"
 }
 
+test "status and plan say what expires next, and nothing is renewed early" with scenarios {
+  rows = [
+    row("Pixel English UPI passed 2024-02-23"),
+    row("Pixel Hindi Card passed 2024-02-23"),
+    row("Redmi English Card passed 2024-02-26"),
+    row("Redmi Hindi UPI passed 2024-02-26"),
+    row("Redmi Hindi UPI passed 2024-02-01"),
+  ]
+  with_past("expire: 7 days for checkout\nexpire: 30 days\nfeature checkout: payment", rows, () => {
+    next = "Next to expire: 4 pairs on 2024-03-01.\n"
+    expect output_of("status --date 2024-02-29")
+      == "Covered 12 of 12 pairs, with 0 missing.\n{next}\nNo outcomes are awaited.\n"
+    expect output_of("status --date 2024-03-01") == """
+      Covered 8 of 12 pairs, with 4 missing.
+        4 expired
+      Next to expire: 4 pairs on 2024-03-04.
+
+      No outcomes are awaited.
+
+      """
+
+    // What was planned ahead is withdrawn on a day when it isn't due yet.
+    expect output_of("plan --date 2024-03-01").ends_with("0 pairs will be missing.\n")
+    expect output_of("plan --date 2024-02-29")
+      == "Withdrawn: 6-7.\n\nNothing to assign: every pair is covered.\n{next}"
+  })
+}
+
 test "entering old outcomes again makes none younger, and each pair expires by itself"
     with scenarios {
   lines = "expire: 7 days for device=Pixel, payment=Card\nexpire: 4 days for language=Hindi"
@@ -558,11 +586,12 @@ fn expected_sheet(world: World, history: History) -> List<Text> {
   }
 
   if lines.is_empty() and missing.is_empty() {
-    return ["Nothing to assign: every pair is covered."]
+    return ["Nothing to assign: every pair is covered."] + world.next_to_expire()
   }
 
   if lines.is_empty() {
     return ["Nothing to assign: {pairs(missing.size)} must wait for equipment or a fix."]
+      + world.next_to_expire()
   }
 
   lines.insert(0, "# {factor_names[..world.factor_count].join(" ")} why")
@@ -581,6 +610,7 @@ fn check_reports(world: World) {
 
   status = lines_of(output_of("status"))
   expect status[0] == expected_headline(world)
+  expect status.filter(line => line.starts_with("Next to expire")) == world.next_to_expire()
   for reason in Reason.all {
     count = listing.count(reason.label)
     expect status.filter(line => line.ends_with(reason.label))

@@ -63,6 +63,13 @@ pub fn Model.has_expired(self, choice: Choice, date: Date?) -> Bool {
   @today.day_number() >= tested.day_number() + days
 }
 
+// Returns the number of the first day on which a result of this date no longer counts for these
+// values together, or none if they have no lifetime. That day may be too late to be a Date.
+pub fn Model.expiry_day(self, choices: [Choice], date: Date) -> Int? {
+  shortest = try choices.filter_map(choice => @lifetimes.get(choice)).min()
+  date.day_number() + shortest
+}
+
 // Whether the setup has one of the listed values for each factor, and nothing else.
 spec fn Model.lists(self, setup: Setup) -> Bool {
   setup.values.size == @factors.size and every at, factor in @factors {

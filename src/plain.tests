@@ -126,6 +126,20 @@ pub fn World.missing_pairs(self) -> Set<(Text, Text)> {
   @possible_pairs().difference(@pairs_that(:passed))
 }
 
+// Returns the line that says when a pair is next lost, by trying each day to come.
+pub fn World.next_to_expire(self) -> List<Text> {
+  covered = @possible_pairs().intersection(@pairs_that(:passed))
+  last_run = @runs.filter_map(run => run.day).max() else return []
+  for day in @today..=last_run + 4 {
+    lost = covered.difference(World { ..self, today: day }.pairs_that(:passed))
+    if not lost.is_empty() {
+      return ["Next to expire: {lost.size.with_noun("pair")} on {march(day)}."]
+    }
+  }
+
+  []
+}
+
 // Returns why each missing pair is missing, and the number of its last outcome. The model knows
 // nothing of suspects, so a pair that's waiting for a fix has just failed.
 pub fn World.gaps(self) -> Map<(Text, Text), (Text, Int?)> {

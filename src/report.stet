@@ -1,4 +1,5 @@
 // The text that the commands print.
+import time { Date }
 import unicode
 import ./blockages
 import ./coverage
@@ -6,12 +7,13 @@ import ./failures { Finding }
 import ./history { History }
 import ./model { Model }
 import ./probes
-import ./setups { Choice, Setup }
+import ./setups { Choice, Pair, Setup }
 import ./survey { Reason, Survey }
 
 // Lists the open assignments, each with the reason to try it.
 pub fn sheet(model: Model, history: History) -> Text {
-  var missing = coverage.measure(model, history).missing
+  measured = coverage.measure(model, history)
+  var missing = copy measured.missing
   var rows: List<List<Text>> = [["#"] + model.factors.map(factor => factor.name) + ["why"]]
   for index, assignment in history.assignments {
     if assignment.state is not :open { continue }
@@ -31,7 +33,9 @@ pub fn sheet(model: Model, history: History) -> Text {
     rows.push(["{index + 1}"] + model.names_of(setup).values() + [reason])
   }
 
-  if rows.size == 1 { return nothing_to_assign(missing.size) }
+  if rows.size == 1 {
+    return nothing_to_assign(missing.size) + next_to_expire(model, history, measured.covered)
+  }
 
   unicode.format_table(rows, [:right])
     + "\nIf these all pass, {pair_count(missing.size)} will be missing.\n"
@@ -66,7 +70,9 @@ pub fn lapse(covered_before: Int, model: Model, history: History) -> Text {
 pub fn status(model: Model, history: History) -> Text {
   survey = Survey.of(model, history)
   var sections: List<Text> = [
-    headline(survey.covered.size, survey.gaps.size) + reason_counts(survey),
+    headline(survey.covered.size, survey.gaps.size)
+      + reason_counts(survey)
+      + next_to_expire(model, history, survey.covered),
   ]
   for finding in survey.findings { sections.push(failure(model, finding)) }
   often_blocked =
@@ -99,6 +105,20 @@ fn reason_counts(survey: Survey) -> Text {
   }
 
   text
+}
+
+fn next_to_expire(model: Model, history: History, covered: Set<Pair>) -> Text {
+  next = coverage.next_expiry(model, history, covered) else return ""
+  "Next to expire: {pair_count(next.pair_count)} on {day_text(next.day_number)}.\n"
+}
+
+const days_in_400_years = 146_097
+
+// A Date ends with the year 9999, but the calendar repeats itself every 400 years.
+fn day_text(day_number: Int) -> Text {
+  if time.DayNumber.of(day_number) is some(number) { return "{Date.from_day_number(number)}" }
+  earlier = Date.from_day_number(day_number - days_in_400_years)
+  "{earlier.year + 400}-{earlier.month.zero_pad(2)}-{earlier.day.zero_pad(2)}"
 }
 
 fn failure(model: Model, finding: Finding) -> Text {

@@ -1,4 +1,4 @@
-import ./helpers { assignment, cube, history_of }
+import ./helpers { assignment, cube, cube_on, dated_history, history_of }
 import ./history { Assignment, State }
 import ./model { Target }
 
@@ -67,4 +67,22 @@ test "no line of the status breaks off, whichever values are no longer listed" (
   expect status(cube(), history)
     .lines()
     .all(line => not line.ends_with(" ") and not line.ends_with(" ."))
+}
+
+test "the next to expire goes by the covered pairs with lifetimes, and their newest unchanged passes" {
+  var history = dated_history([("000", :passed, 5), ("000", :passed, 2), ("111", :passed, 1)])
+  model = cube_on(5, "expire: 7 days for a\nforbid: a=1, b=1")
+  expect status(model, history).lines()[2] == "Next to expire: 1 pair on 2024-03-08."
+  history.assignments[2].date = none
+  expect status(model, history).contains("Next to expire: 2 pairs on 2024-03-12.")
+  history.assignments[0].changed.add("b")
+  expect status(model, history).contains("Next to expire: 1 pair on 2024-03-09.")
+  expect not status(cube_on(12, "expire: 7 days for a"), history).contains("Next to expire")
+}
+
+test "a pass can expire after the last day that can be entered" {
+  var history = history_of([("000", :passed)])
+  history.assignments[0].date = Date { year: 9999, month: 12, day: 31 }
+  expect status(cube("expire: 60 days"), history).contains("3 pairs on 10000-02-29.")
+  expect status(cube("expire: 9999 days"), history).contains("3 pairs on 10027-05-17.")
 }
