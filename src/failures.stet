@@ -1,12 +1,21 @@
 // What's known about the failures that haven't been put right. A failure is narrowed down by
 // variations that each drop one of its values: if one still fails, that value wasn't the cause.
+import time { Date }
 import ./history { History, Purpose, State }
 import ./model { Model }
 import ./search
 import ./setups { Choice, Pair, Rule, Setup, Space }
 
 // An assignment, with its names looked up in today's factors.
-pub data Trial { number: Int, setup: Setup, unchanged: Setup, state: State, purpose: Purpose }
+pub data Trial {
+  number: Int,
+  setup: Setup,
+  unchanged: Setup,
+  fresh: Setup,  // The unchanged values for which the outcome hasn't expired.
+  state: State,
+  purpose: Purpose,
+  date: Date?,
+}
 
 pub fn trials_of(model: Model, history: History) -> List<Trial> {
   claim result.size == history.assignments.size
@@ -15,6 +24,7 @@ pub fn trials_of(model: Model, history: History) -> List<Trial> {
     trial.number == index + 1 and trial.state == assignment.state and every choice: Choice {
       trial.setup.has(choice) == model.is_named_in(choice, assignment.setup)
         and trial.unchanged.has(choice) == assignment.counts_for(model, choice)
+        and trial.fresh.has(choice) == assignment.is_fresh_for(model, choice)
     }
   }
 
@@ -24,8 +34,10 @@ pub fn trials_of(model: Model, history: History) -> List<Trial> {
       number: index + 1,
       setup: model.setup_of(assignment.setup),
       unchanged: assignment.unchanged_part(model),
+      fresh: assignment.fresh_part(model),
       state: assignment.state,
       purpose: assignment.purpose,
+      date: assignment.date,
     }
   })
 }
@@ -40,7 +52,10 @@ pub data Finding {
 }
 
 // A change to any of the setup's values may have been the fix.
-pub fn Finding.needs_retest(self) -> Bool { not @latest.unchanged.is_whole() }
+pub fn Finding.has_changed(self) -> Bool { not @latest.unchanged.is_whole() }
+
+// A retest is due after such a change, and also once the latest failure has expired.
+pub fn Finding.needs_retest(self) -> Bool { not @latest.fresh.is_whole() }
 
 // Returns whether a setup with the suspects can still be expected to fail.
 pub fn Finding.is_standing(self) -> Bool {
@@ -115,7 +130,7 @@ fn examine(failure: Trial, trials: [Trial]) -> Finding {
 
   // A variation can fail for a reason of its own, and so clear a value that's to blame.
   is_misled = suspects.choices().is_empty()
-    or trials.any(trial => trial.state is :passed and trial.unchanged.includes(suspects))
+    or trials.any(trial => trial.state is :passed and trial.fresh.includes(suspects))
   Finding {
     failure,
     latest: later.last_where(trial => trial.state is :failed and trial.setup == failure.setup)
@@ -141,7 +156,7 @@ fn blame_common_pairs(edit found: [Finding], trials: [Trial]) {
 
   counts.retain((pair, count) => {
     count >= telling_count
-      and not trials.any(trial => trial.state is :passed and trial.unchanged.has_pair(pair))
+      and not trials.any(trial => trial.state is :passed and trial.fresh.has_pair(pair))
   })
 
   for edit finding in found {

@@ -1,4 +1,4 @@
-import ./helpers { assignment, cube, history_of }
+import ./helpers { assignment, cube, cube_on, dated_history, history_of }
 import ./history { Assignment }
 import ./model { Target }
 
@@ -132,6 +132,52 @@ test "a pair is blamed once it's in three failures whose variations found nothin
   }
 
   expect findings_in(history)[0].suspects == Setup { values: [0, 0, 0] }
+}
+
+test "a failure needs a retest once its latest has outlived the shortest lifetime of its values" {
+  lines = "expire: 30 days for a\nexpire: 7 days for c=0\nexpire: 1 day for b=1"
+  var history = dated_history([("000", :failed, 1)])
+  expect findings_in(history, cube_on(7, lines)) is [young] and not young.needs_retest()
+  expect findings_in(history, cube_on(8, lines)) is [aged]
+    and aged.needs_retest()
+    and aged.is_standing()
+
+  history.assignments.append(dated_history([("000", :failed, 8), ("000", :blocked, 9)]).assignments)
+  expect findings_in(history, cube_on(14, lines)) is [renewed] and not renewed.needs_retest()
+  expect findings_in(history, cube_on(15, lines)) is [again] and again.needs_retest()
+}
+
+test "an undated failure needs a retest only if its setup has a lifetime" {
+  history = history_of([("000", :failed)])
+  expect findings_in(history, cube("expire: 9999 days for a=0"))[0].needs_retest()
+  expect not findings_in(history, cube("expire: 1 day for a=1"))[0].needs_retest()
+}
+
+test "a pass clears the suspects only until it has expired for those values" {
+  var history = dated_history([("220", :passed, 1), ("000", :failed, 9), ("110", :failed, 9)])
+  history.assignments[2].purpose = :variation(2)
+  expect findings_in(history, cube_on(9, "expire: 7 days for a, b"))[0].is_misled
+  expect findings_in(history, cube_on(9, "expire: 7 days for c"))[0].suspects
+    == Setup { values: [none, none, 0] }
+}
+
+test "a pass keeps a shared pair from blame only until it has expired for that pair" {
+  var history = dated_history([("220", :passed, 9), ("221", :passed, 9), ("002", :passed, 1)])
+  for c in ["0", "1", "2"] {
+    history.assignments.push(assignment("00{c}", :failed))
+    purpose = Purpose.variation(history.assignments.size)
+    history.assignments.push(Assignment { ..assignment("11{c}", :failed), purpose })
+  }
+
+  expect findings_in(history, cube_on(7, "expire: 7 days for a"))[0].suspects
+    == Setup { values: [0, 0, 0] }
+  expect findings_in(history, cube_on(8, "expire: 7 days for a"))[0].suspects
+    == Setup { values: [0, 0, none] }
+}
+
+test "a failure stays closed when the pass that closed it has expired" {
+  history = dated_history([("000", :failed, 1), ("000", :passed, 2)])
+  expect findings_in(history, cube_on(99, "expire: 1 day")).is_empty()
 }
 
 type Digit = Size where it < 3

@@ -491,6 +491,71 @@ test "status and plan say what expires next, and nothing is renewed early" with 
   })
 }
 
+test "a failure says when it will be retested, and then that it's due" with scenarios {
+  varies = `, "purpose": {"variation": 2}`
+  rows = [
+    row("Pixel Hindi UPI passed 2024-01-05"),
+    row("Pixel Hindi Card failed 2024-03-01"),
+    row("Redmi Hindi Card passed 2024-03-02", varies),
+    row("Pixel English Card passed 2024-03-02", varies),
+    row("Pixel Hindi UPI failed 2024-03-02", varies),
+  ]
+  known = """
+    Covered 6 of 12 pairs, with 6 missing.
+      3 not tried
+      2 failed when last tried
+      1 waiting for a fix
+    Next to expire: 6 pairs on 2024-04-01.
+
+    Failure #2: device=Pixel, language=Hindi, payment=Card
+      #3 passed with device=Redmi
+      #4 passed with language=English
+      #5 failed with payment=UPI
+      Suspects: device=Pixel, language=Hindi
+    """
+
+  end = "\n\nNo outcomes are awaited.\n"
+  with_past("expire: 30 days", rows, () => {
+    expect output_of("status --date 2024-03-30")
+      == "{known}\n  No variations are left. It will be retested after a change, or on 2024-03-31.{end}"
+    expect output_of("status --date 2024-03-31")
+      == "{known}\n  Due for a retest, as its result has expired.{end}"
+    _ = output_of("changed payment")
+    expect output_of("status --date 2024-03-31")
+      .ends_with("  Due for a retest, after a change.{end}")
+  })
+}
+
+test "a plan renews an expired failure and an expired pass" with scenarios {
+  factors = "factor device: Pixel, Redmi\nfactor language: English, Hindi\nexpire: 7 days\n"
+  past = [
+    `{"assignments": [`,
+    `{"setup": {"device": "Pixel", "language": "Hindi"}, "state": "failed", "date": "2024-03-01"},`,
+    `{"setup": {"device": "Redmi", "language": "English"}, "state": "passed", "date": "2024-03-01"},`,
+    `{"setup": {"device": "Redmi", "language": "Hindi"}, "state": "passed",`,
+    ` "purpose": {"variation": 1}, "date": "2024-03-02"},`,
+    `{"setup": {"device": "Pixel", "language": "English"}, "state": "passed",`,
+    ` "purpose": {"variation": 1}, "date": "2024-03-02"}]}`,
+  ]
+  with_shop(() => {
+    write_file("factors.txt", factors)
+    write_file("history.json", past.join("\n"))
+    expect output_of("plan --date 2024-03-07") == """
+      Nothing to assign: 1 pair must wait for equipment or a fix.
+      Next to expire: 1 pair on 2024-03-08.
+
+      """
+    expect output_of("plan --date 2024-03-08") == """
+      #  device  language  why
+      5  Pixel   Hindi     retests #1
+      6  Redmi   English   adds 1 pair
+
+      If these all pass, 0 pairs will be missing.
+
+      """
+  })
+}
+
 test "entering old outcomes again makes none younger, and each pair expires by itself"
     with scenarios {
   lines = "expire: 7 days for device=Pixel, payment=Card\nexpire: 4 days for language=Hindi"

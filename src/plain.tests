@@ -212,10 +212,13 @@ fn World.check_sheet(self, history: History, size: Size) {
   expect count == size or runnable.all(setup => pairs_in(setup).all(pair => settled.has(pair)))
 }
 
-// A retest is of the same setup, and only after a change or when a factor has been added.
+// A retest is of the same setup, and only after a change, when a factor has been added, or once
+// the setup's last failure has expired.
 fn World.check_retest(self, original: Run, retest: Run) {
   expect @listed_in(original).all(name => retest.setup.has(name))
-  expect @unchanged_in(original).size < @factor_count
+  latest = @runs.last_where(run => run.state is :failed and @listed_in(run) == @listed_in(original))
+    else panic("the original has failed")
+  expect @unchanged_in(original).size < @factor_count or @is_too_old(latest, retest.setup)
 }
 
 // A variation drops one value, and no allowed setup without that one keeps more of the others.

@@ -1,6 +1,6 @@
 import ./coverage
 import ./factors_file
-import ./helpers { assignment, cube, digits_of, history_of, sheet_of }
+import ./helpers { assignment, cube, cube_on, dated_history, digits_of, history_of, sheet_of }
 import ./history { State }
 import ./model { Target }
 
@@ -127,6 +127,14 @@ test "a failure that has failed its retest is varied, even if a change comes bef
   history.note_change([Target { factor: "a" }])
   plan(cube(), edit history, 100)
   expect history.assignments[2].purpose == :retest(1) and variations_in(history).size == 3
+}
+
+test "an expired failure is retested, with the variations that it hasn't had and no others" {
+  var history = dated_history([("000", :failed, 1), ("100", :passed, 1)])
+  history.assignments[1].purpose = :variation(1)
+  plan(cube_on(8, "expire: 7 days\nunavailable: a=2, b=2, c=2"), edit history, 100)
+  expect history.assignments.count(row => row.purpose == :retest(1)) == 1
+  expect variations_in(history) == ["100", "010", "001"]
 }
 
 test "the variations of a failure that's amended to a pass are withdrawn" {

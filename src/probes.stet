@@ -36,7 +36,7 @@ pub fn probes_for(finding: Finding, possible: Space) -> List<Probe> {
 
     // What may have been fixed isn't varied until it has failed again. It waits only once, since
     // with a change before each plan it would otherwise never be varied.
-    if finding.latest.number == failure.number { return probes }
+    if finding.has_changed() and finding.latest.number == failure.number { return probes }
   }
 
   for dropped in finding.suspects.choices() {

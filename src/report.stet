@@ -3,7 +3,7 @@ import time { Date }
 import unicode
 import ./blockages
 import ./coverage
-import ./failures { Finding }
+import ./failures { Finding, Trial }
 import ./history { History }
 import ./model { Model }
 import ./probes
@@ -143,13 +143,23 @@ fn failure(model: Model, finding: Finding) -> Text {
     text += "  Failed alike: {number_ranges(finding.similar.sorted())}\n"
   }
 
-  if finding.needs_retest() {
+  if finding.has_changed() {
     text + "  Due for a retest, after a change.\n"
+  } else if finding.needs_retest() {
+    text + "  Due for a retest, as its result has expired.\n"
   } else if probes.probes_for(finding, model.possible()).is_empty() {
-    text + "  No variations are left. It will be retested after a change.\n"
+    text + "  No variations are left. It will be retested {retest_time(model, finding.latest)}.\n"
   } else {
     text + "  There are variations still to try.\n"
   }
+}
+
+fn retest_time(model: Model, latest: Trial) -> Text {
+  if latest.date is some(date) and model.expiry_day(latest.setup.choices(), date) is some(day) {
+    return "after a change, or on {day_text(day)}"
+  }
+
+  "after a change"
 }
 
 // Lists each missing pair, grouped by its two factors.
