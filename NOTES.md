@@ -49,7 +49,8 @@
   retested after a change to any of its values, and isn't varied further until it has failed again.
   After that second failure, changes no longer hold back its variations.
 - A failure with its own entry in `status` is also retested once its setup's latest failure has
-  expired. Age alone neither holds back its variations nor drops its suspects.
+  expired. Age alone neither holds back its variations nor drops its suspects. Such a retest takes its
+  turn after the failure's variations.
 - If the factors are edited so that a failed setup is no longer whole, what's left of it is retested.
 - Each open failure is listed once. It isn't investigated separately if it has another's suspects, or
   is a variation of a failure that has its own entry in `status`.

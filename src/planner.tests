@@ -8,7 +8,10 @@ import ./model { Target }
 fn run_day(model: Model, edit history: History, size: Size, outcome_of: fn(Str) -> State) {
   plan(model, edit history, size)
   for edit assignment in history.assignments {
-    if assignment.state is :open { assignment.state = outcome_of(digits_of(assignment)) }
+    if assignment.state is :open {
+      assignment.state = outcome_of(digits_of(assignment))
+      assignment.date = model.today
+    }
   }
 }
 
@@ -410,6 +413,23 @@ test "a language that's broken on both iPhones is found, and then left alone" {
   suspects = Survey.of(model, history).findings.map(finding => model.names_of(finding.suspects))
   expect suspects.map(names => names.values().join(" ")).sorted()
     == ["iPhone 13 Telugu", "iPhone 15 Telugu"]
+}
+
+test "a failure that expires before each plan is still varied, and still retested" {
+  size = Size(each(1, 2, 3))
+  variation_outcome = each(State.passed, State.blocked)
+  var history = dated_history([("000", :failed, 1)])
+  for day in 2..20 {
+    model = cube_on(day, "expire: 1 day\nunavailable: a=2, b=2, c=2")
+    run_day(model, edit history, size, digits => match digits {
+      "000" => :failed
+      "100" | "010" | "001" => variation_outcome
+      else => :passed
+    })
+  }
+
+  expect Set.of(variations_in(history)).size == 3
+  expect history.assignments.count(row => row.purpose == :retest(1)) >= 2
 }
 
 type Digit = Size where it < 3

@@ -31,12 +31,13 @@ pub fn in_turn(findings: [Finding], trials: [Trial], possible: Space) -> List<Pr
 pub fn probes_for(finding: Finding, possible: Space) -> List<Probe> {
   var probes = List<Probe>()
   failure = finding.failure
-  if finding.needs_retest() {
-    probes.push(Probe { purpose: :retest(failure.number), kept: failure.setup })
+  retest = Probe { purpose: :retest(failure.number), kept: failure.setup }
+  if finding.has_changed() {
+    probes.push(retest)
 
     // What may have been fixed isn't varied until it has failed again. It waits only once, since
     // with a change before each plan it would otherwise never be varied.
-    if finding.has_changed() and finding.latest.number == failure.number { return probes }
+    if finding.latest.number == failure.number { return probes }
   }
 
   for dropped in finding.suspects.choices() {
@@ -47,6 +48,8 @@ pub fn probes_for(finding: Finding, possible: Space) -> List<Probe> {
     }
   }
 
+  // A retest for age alone comes last. It may be due at every plan, and would take all their turns.
+  if finding.needs_retest() and not finding.has_changed() { probes.push(retest) }
   probes
 }
 
