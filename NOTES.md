@@ -50,7 +50,8 @@
   After that second failure, changes no longer hold back its variations.
 - A failure with its own entry in `status` is also retested once its setup's latest failure has
   expired. Age alone neither holds back its variations nor drops its suspects. Such a retest takes its
-  turn after the failure's variations.
+  turn after the failure's variations. If a missing pair of that setup was last tried in a retest
+  that failed, and isn't waiting for anything, it first gets a setup of its own, out of the same half.
 - If the factors are edited so that a failed setup is no longer whole, what's left of it is retested.
 - Each open failure is listed once. It isn't investigated separately if it has another's suspects, or
   is a variation of a failure that has its own entry in `status`.

@@ -2,12 +2,12 @@
 import ./coverage
 import ./factors_file
 import ./helpers { cube, march }
-import ./history { History }
+import ./history { History, State }
 import ./model { Model, Target }
-import ./plain { SheetSize, Step, Value, World, factor_names, pairs_in }
+import ./plain { FewDays, SheetSize, Step, Value, World, factor_names, pairs_in }
 import ./planner
 import ./search
-import ./setups { Condition, Rule, Setup, Space }
+import ./setups { Choice, Condition, Pair, Rule, Setup, Space }
 import ./survey { Survey }
 
 type Steps = List<Step> where it.size <= 30
@@ -172,4 +172,86 @@ test "if it's a combination of values that's blocked, the other pairs get covere
   blocked = each(wide_faults(model.possible()))
   var history = History {}
   cover_all(model, edit history, Size(each(1, 4, 20)), model.possible().with_rules([blocked]), 400)
+}
+
+// Plans each day, until `count` more setups have been tried or nothing more is coming. Returns the
+// pairs that were covered on any of those days.
+fn covered_over_time(
+  edit model: Model,
+  edit history: History,
+  size: Size,
+  count: Int,
+  outcome_of: fn(Setup) -> State,
+) -> Set<Pair> {
+  var seen = Set<Pair>()
+  limit = history.assignments.size + count
+  for _ in 0..count {
+    if history.assignments.size >= limit { break }
+    model.today = model.today.plus_days(1) else panic("the year 9999 is far off")
+    planner.plan(model, edit history, size)
+    for edit row in history.assignments {
+      if row.state is not :open { continue }
+      row.state = outcome_of(model.setup_of(row.setup))
+      row.date = model.today
+    }
+
+    seen.add_all(coverage.passed_pairs(model, history.assignments))
+  }
+
+  seen
+}
+
+type Lifetimes = List<(FewDays, Value?)> where 1 <= it.size <= 4
+
+fn rule_against(values: [Value]) -> Rule {
+  Rule.against(values.map(value => Choice { factor: value.factor, value: value.digit }))
+}
+
+test "however short the lifetimes, each pair that can pass keeps being covered, despite a fault" (
+  lifetimes: Lifetimes,
+  fault: Fault,
+  size: SheetSize,
+) {
+  set_time_limit(120s)
+  var model = World { lifetimes }.model(), history = History {}
+  broken = rule_against(fault)
+  working = search.possible_pairs(model.possible().with_rules([broken]))
+  for _ in 0..2 {
+    seen = covered_over_time(edit model, edit history, size, 100, setup => {
+      if broken.excludes(setup) { :failed } else { :passed }
+    })
+
+    expect working.difference(seen).is_empty()
+  }
+}
+
+test "short lifetimes and blocked values together keep no pair that can pass from being covered" (
+  lifetimes: Lifetimes,
+  blocked: Blocked,
+  size: SheetSize,
+) {
+  set_time_limit(120s)
+  var model = World { lifetimes }.model(), history = History {}
+  working = World { unavailable: blocked }.model().runnable()
+  var unseen = search.possible_pairs(working)
+  for _ in 0..100 {
+    if unseen.is_empty() { break }
+    seen = covered_over_time(edit model, edit history, size, 20, setup => {
+      if working.allows(setup) { :passed } else { :blocked }
+    })
+
+    unseen = unseen.difference(seen)
+  }
+
+  expect unseen.is_empty()
+}
+
+test "with more of the example expiring each day than can be tried, every pair gets its turn" {
+  set_time_limit(120s)
+  lifetime = each("1 day", "1 day for device, language", "2 days for checkout")
+  var model = factors_file.parse("{shopping_app.utf8_lossy()}expire: {lifetime}")
+  var history = History {}
+  size = Size(each(1, 5, 20))
+  seen = covered_over_time(edit model, edit history, size, 100, _ => :passed)
+  expect seen == search.possible_pairs(model.runnable())
 }

@@ -97,7 +97,9 @@ type Planner {
   suspects: List<Rule>,
   often_blocked: List<Choice>,
   stuck: Map<Pair, Int>,  // The missing pairs that keep being blocked, with their streaks.
-  passes: List<Setup>,    // Every setup that has passed, oldest first.
+  // Those that were last tried in a retest that failed, and might still pass.
+  stranded: List<Pair>,
+  passes: List<Setup>,  // Every setup that has passed, oldest first.
   rng: Rng,
   sheet: List<Task> = [],
 }
@@ -143,6 +145,10 @@ fn Planner.new(model: Model, survey: Survey, size: Size) -> Planner {
     suspects: failures.suspect_rules(survey.findings),
     often_blocked: blockages.often_blocked(survey.trials),
     stuck: blockages.stuck_pairs(survey.trials, blocked),
+    stranded: ready.filter(pair => {
+      survey.gaps[pair] is Gap { reason: :failed, last_tried: some(number) }
+        and survey.trials[number - 1].purpose is :retest(_)
+    }),
     passes: survey.trials.filter(trial => trial.state is :passed).map(trial => trial.setup),
     rng: random.new(survey.trials.size),
   }
@@ -225,6 +231,14 @@ fn Planner.investigate(edit self, limit: Int) {
   for probe in copy @probes {
     if @sheet.size >= limit { return }
     if not @needs(probe) { continue }
+
+    // A retest that's due again and again would take the same pairs down with it every time. So
+    // those that the last one did get setups of their own first.
+    if probe.is_for_age {
+      @cover(@stranded.filter(pair => probe.kept.has_pair(pair)), limit)
+      if @sheet.size >= limit { return }
+    }
+
     var rules = @sheet.map(task => Rule.against(task.setup.choices()))
     if probe.dropped is some(choice) { rules.push(Rule.against([choice])) }
     @build(probe.kept, probe.purpose, rules)

@@ -1,6 +1,8 @@
 import ./coverage
 import ./factors_file
-import ./helpers { assignment, cube, cube_on, dated_history, digits_of, history_of, sheet_of }
+import ./helpers {
+  assignment, cube, cube_on, dated_history, digits_of, history_of, march, sheet_of,
+}
 import ./history { State }
 import ./model { Target }
 
@@ -430,6 +432,22 @@ test "a failure that expires before each plan is still varied, and still reteste
 
   expect Set.of(variations_in(history)).size == 3
   expect history.assignments.count(row => row.purpose == :retest(1)) >= 2
+}
+
+test "a retest that fails every day doesn't keep its other pairs from being covered" {
+  size = Size(each(1, 2, 5, 20))
+  var history = dated_history([("000", :failed, 1)])
+  for day in 2..80 {
+    run_day(cube_on(day, "expire: 1 day"), edit history, size, digits => {
+      if digits.starts_with("00") { :failed } else { :passed }
+    })
+  }
+
+  lately = history.assignments.filter(row => row.date is some(date) and date >= march(50))
+  passed = lately.filter(row => row.state is :passed).map(row => digits_of(row))
+  expect passed.any(digits => digits is "010" | "020")
+    and passed.any(digits => digits is "100" | "200")
+  expect lately.any(row => row.purpose == :retest(1))
 }
 
 type Digit = Size where it < 3

@@ -5,7 +5,12 @@ import ./search
 import ./setups { Choice, Rule, Setup, Space }
 
 // Asks for a setup that has all of `kept`, and doesn't have `dropped`.
-pub data Probe { purpose: Purpose, kept: Setup, dropped: Choice? = none }
+pub data Probe {
+  purpose: Purpose,
+  kept: Setup,
+  dropped: Choice? = none,
+  is_for_age: Bool = false,  // Whether it's a retest that no change calls for.
+}
 
 pub fn Probe.is_met_by(self, purpose: Purpose, setup: Setup) -> Bool {
   purpose == @purpose
@@ -49,7 +54,10 @@ pub fn probes_for(finding: Finding, possible: Space) -> List<Probe> {
   }
 
   // A retest for age alone comes last. It may be due at every plan, and would take all their turns.
-  if finding.needs_retest() and not finding.has_changed() { probes.push(retest) }
+  if finding.needs_retest() and not finding.has_changed() {
+    probes.push(Probe { ..retest, is_for_age: true })
+  }
+
   probes
 }
 
