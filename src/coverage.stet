@@ -29,6 +29,21 @@ pub fn measure(model: Model, history: History) -> Coverage {
         and not has_passed(model, history.assignments, pair))
   }
 
+  // Nobody is told that a pair is covered unless one test of it passed within each of its
+  // lifetimes.
+  claim every pair in result.covered {
+    any assignment in history.assignments {
+      assignment.state is :passed and every choice in [pair.first, pair.second] {
+        model.is_named_in(choice, assignment.setup)
+          and match (model.lifetimes.get(choice), assignment.date) {
+            (none, _) => true
+            (some(_), none) => false
+            (some(days), some(date)) => model.today.day_number() <= date.day_number() + days - 1
+          }
+      }
+    }
+  }
+
   possible = search.possible_pairs(model.possible())
   passed = passed_pairs(model, history.assignments)
   Coverage { covered: possible.intersection(passed), missing: possible.difference(passed) }

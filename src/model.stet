@@ -44,9 +44,47 @@ pub data Model {
   today: Date = Date { year: 1970, month: 1, day: 1 },
 }
 
+spec fn Model.is_reached(self, choice: Choice, targets: [Target]) -> Bool {
+  choice.factor < @factors.size
+    and choice.value < @factors[choice.factor].values.size
+    and any target in targets {
+      factor = @factors[choice.factor]
+      target.factor == factor.name and match target.values {
+        :only(named) => named.has(factor.values[choice.value])
+        :all_but(named) => not named.has(factor.values[choice.value])
+      }
+    }
+}
+
+spec fn is_shorter_of(lifetime: Days?, one: Days?, other: Days) -> Bool {
+  if one is some(days) and days < other { lifetime == days } else { lifetime == other }
+}
+
 // Limits how long results count for the values that these targets name.
 pub fn Model.limit_lifetimes(edit self, targets: [Target], days: Days) {
-  for choice in @possible().choices() {
+  // Each of them has the shorter of the two lifetimes, and nothing else changes.
+  claim identical(self, Model { ..old self, lifetimes: @lifetimes })
+  claim every choice: Choice {
+    was = (old @lifetimes).get(choice)
+    if @is_reached(choice, targets) {
+      is_shorter_of(@lifetimes.get(choice), was, days)
+    } else {
+      @lifetimes.get(choice) == was
+    }
+  }
+
+  choices = @possible().choices()
+  for at, choice in choices {
+    invariant identical(self, Model { ..old self, lifetimes: @lifetimes })
+    invariant every other: Choice {
+      was = (old @lifetimes).get(other)
+      if choices[..at].has(other) and (old self).is_reached(other, targets) {
+        is_shorter_of(@lifetimes.get(other), was, days)
+      } else {
+        @lifetimes.get(other) == was
+      }
+    }
+
     factor = @factors[choice.factor]
     value = factor.values[choice.value]
     if targets.any(target => target.factor == factor.name and target.values.has(value)) {

@@ -54,6 +54,16 @@ pub spec fn failed_last(model: Model, assignments: [Assignment], pair: Pair) -> 
   }
 }
 
+// Whether it was a pass, and neither value has changed since.
+spec fn passed_last(model: Model, assignments: [Assignment], pair: Pair) -> Bool {
+  any index, assignment in assignments {
+    is_last_try(model, assignments, pair, index + 1)
+      and assignment.state is :passed
+      and assignment.counts_for(model, pair.first)
+      and assignment.counts_for(model, pair.second)
+  }
+}
+
 pub fn Survey.of(model: Model, history: History) -> Survey {
   claim result.covered.size == coverage.measure(model, history).covered.size
   claim result.gaps.size == coverage.measure(model, history).missing.size
@@ -82,6 +92,14 @@ pub fn Survey.of(model: Model, history: History) -> Survey {
           model.runnable().with_rules(failures.suspect_rules(result.findings)),
           pair,
         ))
+  }
+
+  // It has expired exactly when it can be run, and only age stops its last outcome from covering
+  // it.
+  claim every pair, gap in result.gaps {
+    (gap.reason is :expired)
+      == (search.is_possible(model.runnable(), pair)
+        and passed_last(model, history.assignments, pair))
   }
 
   measured = coverage.measure(model, history)
@@ -114,6 +132,11 @@ pub fn Survey.of(model: Model, history: History) -> Survey {
         == (search.is_possible(runnable, done)
           and failed_last(model, history.assignments, done)
           and not search.is_possible(promising, done))
+    }
+
+    invariant every done, gap in gaps {
+      (gap.reason is :expired)
+        == (search.is_possible(runnable, done) and passed_last(model, history.assignments, done))
     }
 
     number = last_tried.get(pair)
