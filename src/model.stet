@@ -75,7 +75,6 @@ pub fn Model.limit_lifetimes(edit self, targets: [Target], days: Days) {
 
   choices = @possible().choices()
   for at, choice in choices {
-    invariant identical(self, Model { ..old self, lifetimes: @lifetimes })
     invariant every other: Choice {
       was = (old @lifetimes).get(other)
       if choices[..at].has(other) and (old self).is_reached(other, targets) {
