@@ -1,6 +1,7 @@
 #!/usr/bin/env python3
 # Runs each command of the built program, $PROGRAM, on far more than the spec speaks of: 20 factors
 # of 10 values with 100 rules, and five years of assignments. It checks the answers by itself.
+import datetime
 import itertools
 import json
 import os
@@ -65,3 +66,29 @@ total = 190 * 100 - len({frozenset(rule.items()) for rule in rules if len(rule) 
 missing = total - len(covered)
 assert run("status").startswith(f"Covered {len(covered):,} of {total:,} pairs, with {missing:,} missing.")
 assert len(run("missing").splitlines()) == missing
+
+# Now nothing has changed, and the five years' outcomes only age. Each value has its own lifetime.
+lifetimes = {(factor, value): rng.randrange(7, 2000) for factor in factors for value in values}
+with open("factors.txt", "a") as file:
+    for (factor, value), days in lifetimes.items():
+        print(f"expire: {days} days for {factor}={value}", file=file)
+
+today = datetime.date(2024, 3, 1)
+newest = {}
+for index, assignment in enumerate(past):
+    date = today - datetime.timedelta(days=(len(past) - index) // 14)
+    assignment.update(changed=[], date=str(date))
+    if assignment["state"] == "passed":
+        newest.update(dict.fromkeys(pairs_in(assignment["setup"]), date))
+with open("history.json", "w") as file:
+    json.dump({"assignments": past}, file)
+
+ends = [date + datetime.timedelta(days=min(map(lifetimes.get, pair))) for pair, date in newest.items()]
+ends = [end for end in ends if end > today]
+status = run("status", "--date", str(today))
+assert status.startswith(f"Covered {len(ends):,} of {total:,} pairs")
+assert f"Next to expire: {ends.count(min(ends)):,} pairs on {min(ends)}." in status
+assert len(run("missing", "--date", str(today)).splitlines()) == total - len(ends)
+assert len(run("plan", "--date", str(today)).splitlines()) == 1 + 20 + 2
+run("record", "--passed", f"{len(past) + 1}-{len(past) + 20}", "--date", str(today))
+run("changed", "f1", "--date", str(today))
