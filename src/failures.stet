@@ -30,11 +30,12 @@ pub fn trials_of(model: Model, history: History) -> List<Trial> {
 
   List.filled_by(history.assignments.size, index => {
     assignment = history.assignments[index]
+    unchanged = assignment.unchanged_part(model)
     Trial {
       number: index + 1,
       setup: model.setup_of(assignment.setup),
-      unchanged: assignment.unchanged_part(model),
-      fresh: assignment.fresh_part(model),
+      unchanged,
+      fresh: model.unexpired_part(unchanged, assignment.date),
       state: assignment.state,
       purpose: assignment.purpose,
       date: assignment.date,

@@ -54,13 +54,7 @@ pub fn Assignment.unchanged_part(self, model: Model) -> Setup {
 pub fn Assignment.fresh_part(self, model: Model) -> Setup {
   claim every choice: Choice { result.has(choice) == @is_fresh_for(model, choice) }
 
-  unchanged = @unchanged_part(model).values
-  Setup {
-    values: List.filled_by(unchanged.size, factor => {
-      value = try unchanged[factor]
-      if model.has_expired(Choice { factor, value }, @date) { none } else { some(value) }
-    }),
-  }
+  model.unexpired_part(@unchanged_part(model), @date)
 }
 
 // Returns whether it names just today's factors, and nothing that it tests has changed. Otherwise

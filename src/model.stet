@@ -94,10 +94,21 @@ pub fn Model.limit_lifetimes(edit self, targets: [Target], days: Days) {
 
 // Returns whether a result of this date no longer counts for the value. Several values have the
 // shortest of their lifetimes, so a result has expired for them once it has for any.
-pub fn Model.has_expired(self, choice: Choice, date: Date?) -> Bool {
+fn Model.has_expired(self, choice: Choice, date: Date?) -> Bool {
   days = @lifetimes.get(choice) else return false
   tested = date else return true
   @today.day_number() >= tested.day_number() + days
+}
+
+// Returns the values of the setup for which a result of this date still counts.
+pub fn Model.unexpired_part(self, setup: Setup, date: Date?) -> Setup {
+  if @lifetimes.is_empty() { return setup }
+  Setup {
+    values: List.filled_by(setup.values.size, factor => {
+      value = try setup.values[factor]
+      if @has_expired(Choice { factor, value }, date) { none } else { some(value) }
+    }),
+  }
 }
 
 // Returns the number of the first day on which a result of this date no longer counts for these
