@@ -2,7 +2,8 @@
 
 Picks each day's manual test setups, so that every pair of values (a device with a language, a
 language with a payment method, and so on) gets to pass together. It remembers the outcomes, lets
-them lapse when a feature changes, narrows down failures, and says what's still missing.
+them lapse when a feature changes or expire with age, narrows down failures, and says what's still
+missing.
 
 ## Running it
 Build it with `stet release -o out/pairplan`, and put out/ on your PATH. It works in the current
@@ -56,14 +57,53 @@ It's also 1 if the output can't be written, although the command may have saved 
     feature checkout: payment
     feature fonts: language=Hindi|Telugu
 
+    # Results count for 1 to 9999 days. After "for" come names as `changed` takes them.
+    expire: 30 days
+    expire: 7 days for checkout, device=iPhone 15
+
 You can edit the file at any time. Results are kept by name, so a renamed value starts afresh.
 
+## Results that expire
+A pair, a setup or a set of suspects has the shortest lifetime that reaches any of its values, and
+never expires if none does. With 7 days, a pass of 1 March counts through 7 March. On the 8th the pair
+is missing as `expired`, and is planned again. A failure with its own entry in `status` is retested
+once it has expired. Lifetimes are read afresh, so lengthening one brings passes back.
+
+Every command takes `--date YYYY-MM-DD`, which is the machine's local date by default. `record` saves
+it with each new outcome, and refuses one in the future. The others judge age as of that day, so you
+can look or plan ahead to a release. An outcome from after that day counts as unexpired.
+
+Here's a cycle, with `factor device: Pixel, Redmi`, `factor payment: UPI, Card` and
+`expire: 7 days for payment=Card`:
+
+    pairplan plan --date 2024-03-01                 # setups 1-4
+    pairplan record --passed 1-4 --date 2024-03-01
+    pairplan plan --date 2024-03-07                 # Nothing to assign: every pair is covered.
+                                                    # Next to expire: 2 pairs on 2024-03-08.
+    pairplan status --date 2024-03-08               # 2 expired
+    pairplan plan --date 2024-03-08                 # setups 5-6, both with Card
+    pairplan record --passed 5-6 --date 2024-03-08
+    pairplan status --date 2024-03-08               # Next to expire: 2 pairs on 2024-03-15.
+
+**Dating old outcomes.** An outcome from before dates were saved has expired wherever a lifetime
+applies. To date it, enter it again with both `--amend` and `--date`:
+
+    pairplan record --amend --date 2024-03-01 --passed 1-15,18 --failed 16 --blocked 17,19-20
+
+Give each the outcome that history.json has for it, since `--amend` replaces that too. Without both
+options, an outcome that's entered again or amended keeps its date, or its lack of one.
+
 ## What's proved and what's tested
-Proved, for any factors, rules and history once they've been read:
+Proved, for any factors, rules, lifetimes, date and history once they've been read:
 - The pairs that are counted are exactly those that some setup has without being forbidden, even
   where it takes several rules together to exclude one.
-- Such a pair counts as covered exactly when an assignment with both values has passed, and neither
-  is marked as changed since. All of the others count as missing.
+- Such a pair counts as covered exactly when an assignment with both values has passed, neither is
+  marked as changed since, and that same pass has outlived neither value's lifetime. An undated pass
+  has outlived any. All of the others count as missing.
+- A missing pair is `expired` exactly when some setup that can be run today has it, and its last
+  outcome was a pass, with neither value changed since.
+- Adding a lifetime gives each value that it reaches the shorter of that and the one it had, and
+  leaves the other values alone. Looking up what its names stand for is only tested.
 - A missing pair is waiting for equipment exactly when no setup that can be run today has it. It's
   waiting for a fix exactly when some do, all of those have a failure's suspects, and its own last
   outcome was a failure, with neither value changed since. Finding the suspects is only tested.
@@ -71,9 +111,12 @@ Proved, for any factors, rules and history once they've been read:
 - `changed` marks just the values that its names stand for, all of them, in every assignment made so
   far. Looking up what each name stands for is only tested.
 - Recording enters all of the outcomes given or none, and touches no other assignment. It accepts any
-  one outcome for an open assignment, or with `--amend` for any assignment.
+  one outcome for an open assignment, or with `--amend` for any assignment, unless the date is in the
+  future, which it always refuses. Each new outcome gets the date given, or else today's.
 - No command drops an assignment, alters its setup, or takes away the mark of a change. Only `record`
   gives one an outcome, and only with `--amend` does it replace one.
+- No command changes an outcome's date, or dates an undated one, but `record` with both `--amend` and
+  `--date`.
 
 Checked on every `plan`, which stops without saving if the check fails:
 - The sheet isn't too long, and has no setup twice.
@@ -88,8 +131,12 @@ doesn't stop, is only tested. The other proofs don't rule out a crash or an endl
 
 Only tested:
 - Reading factors.txt and the command line, reading and writing history.json, and all that's printed.
-  Generated campaigns run the commands, and compare the sheets, the counts and the missing pairs with
-  a model that tries every setup.
+  Generated campaigns run the commands, and compare the sheets, the counts, the missing pairs and what's
+  next to expire with a model that tries every setup and every day.
+- Finding the machine's local date, and that each command goes by that or by `--date`.
+- That short lifetimes keep no pair from its turn, and no failure from its variations. They do slow
+  things down: with three of the example's payments always blocked, every other pair had passed after
+  60 setups, but it took up to 400 with lifetimes of one day.
 - That the sheets are economical, how they're shared between failures and coverage, that planning
   twice changes nothing, and that planning comes to an end when some setups always fail.
 - Which values count as often blocked, and that blocked tests keep no pair that can pass from being
@@ -99,5 +146,6 @@ Only tested:
   are a guide: two faults in one setup, one that takes in several values, or one that comes and goes
   can mislead them. A pair that could pass may then be left waiting for a fix. It counts as missing.
 - That history.json survives a crash, a power cut, and two people's commands at once.
-- Speed: with 20 factors of 10 values, 100 rules and 25,000 past assignments, each command takes
-  about a second or less. Hundreds of rules that together leave hardly any setups can take minutes.
+- Speed: with 20 factors of 10 values, 100 rules, 200 lifetimes and 25,000 past assignments, each
+  command takes about a second or less. Hundreds of rules that together leave hardly any setups can
+  take minutes.
