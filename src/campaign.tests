@@ -207,6 +207,22 @@ fn rule_against(values: [Value]) -> Rule {
   Rule.against(values.map(value => Choice { factor: value.factor, value: value.digit }))
 }
 
+test "a campaign that starts with lifetimes has exact counts on the days before and after it" (
+  lifetimes: Lifetimes,
+  steps: Steps,
+) {
+  set_time_limit(120s)
+  var world = World { lifetimes }, history = History {}
+  world.apply(edit history, :day(4, 0))
+  for step in steps { world.apply(edit history, step) }
+  for today in world.today - 5..=world.today + 5 {
+    then = World { ..world, today }
+    measured = coverage.measure(then.model(), history)
+    expect measured.missing.size == then.missing_pairs().size
+    expect measured.covered.size + measured.missing.size == then.possible_pairs().size
+  }
+}
+
 test "however short the lifetimes, each pair that can pass keeps being covered, despite a fault" (
   lifetimes: Lifetimes,
   fault: Fault,
