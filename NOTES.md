@@ -1,9 +1,8 @@
 # Notes
 
 ## Open questions about the spec
-- Is a setup's "latest failure" the one with the highest number, or the one with the latest date? They
-  differ only if outcomes are dated out of order. It's taken to be the highest number, as for a pair's
-  last outcome. At worst that brings one retest forward.
+- Should a swap be allowed if its setup would add no pair, or would no longer retest or vary its
+  failure? It's refused, by rule 4, even though the tester then has nothing to do for that number.
 
 ## Rules that must always hold
 1. Nobody is given a setup that has a forbidden combination or unavailable equipment.
@@ -20,6 +19,8 @@
 9. A forbid line that can be seen in factors.txt is obeyed, or the file is refused.
 10. No outcome gets younger unless its date is amended.
 11. Short lifetimes keep no other pair from its turn, and no failure from its variations.
+12. A swap leaves as many assignments open as before, and touches no other assignment.
+13. An outcome counts for the values that were swapped in, never for those swapped out.
 
 ## Other rules that a user would notice
 - Each `plan` is one day's sheet, whatever its date. An expired pair is planned like a lapsed one, and
@@ -38,13 +39,21 @@
   One to a whole factor, or with `!=`, also touches values that are off the list that day.
 - An open assignment is withdrawn at the next plan if a change touched it, or the factors no longer
   match it.
+- A swap is refused if the new assignment would break rule 1 or 4, with the old one's purpose. One for
+  coverage needs a pair that's neither covered on the swap's date nor in another open assignment that
+  can still be run as planned. A retest needs all of its failure's listed values, and a variation
+  some but not all.
+- A swap's new assignment is planned at that moment, so earlier changes don't count against it. It has
+  just today's factors: one that was removed is left out, and the swap has to give a value for one that
+  was added, or whose value is no longer listed.
 - The pairs that have waited longest since they were last tried are planned first, except where
   they're drawn by lot.
 - Retests and variations get half of the new assignments, and more if there's nothing else to try.
 - Retests and variations take turns. One that's blocked is assigned again, after the others.
-- A variation changes more than one value only where the forbidden combinations tie them together.
-  One that needs unavailable equipment waits for it. The new value is the one that's covered with
-  the most of the others.
+- A planned variation changes more than one value only where the forbidden combinations tie them
+  together. One that needs unavailable equipment waits for it. The new value is the one that's covered
+  with the most of the others. A swap can make one change more. Its outcome counts as a variation's,
+  but if it's still open, the next plan withdraws it.
 - A failure stays open until the same setup passes, is forbidden, or has its outcome amended. It's
   retested after a change to any of its values, and isn't varied further until it has failed again.
   After that second failure, changes no longer hold back its variations.
@@ -52,6 +61,7 @@
   expired. Age alone neither holds back its variations nor drops its suspects. Such a retest takes its
   turn after the failure's variations. If a missing pair of that setup was last tried in a retest
   that failed, and isn't waiting for anything, it first gets a setup of its own, out of the same half.
+- A setup's latest failure is the one with the highest number, whatever the dates.
 - If the factors are edited so that a failed setup is no longer whole, what's left of it is retested.
 - Each open failure is listed once. It isn't investigated separately if it has another's suspects, or
   is a variation of a failure that has its own entry in `status`.
@@ -63,7 +73,7 @@
 - A value whose last three outcomes that count were all blocked is kept out of other pairs' setups,
   except in a draw by lot. Pairs that need such a value, or a failure's suspects, get a tenth of the
   new assignments and any room that's left. Over several small sheets, the half and the tenth still
-  add up.
+  add up. They go by the assignments' numbers, so a place that falls on a swap's number is passed over.
 - Six or more blocked outcomes in a row are an outage. That goes by their numbers, leaving out open
   and withdrawn assignments. It counts only against the values that are in all of its tests, and
   neither lengthens nor ends any other's streak, both in `status` and for the sheets. Its pairs
