@@ -1,5 +1,5 @@
-// The last check of a day's sheet. It looks only at the history as it will be saved, so it holds
-// whatever the planner's heuristics do.
+// The last check of a day's sheet, or of one more assignment for it. It looks only at what will be
+// saved, so it holds whatever the planner's heuristics do.
 import ./coverage
 import ./history { Assignment, History }
 import ./model { Model }
@@ -133,6 +133,56 @@ pub fn is_sound(model: Model, history: History, size: Size) -> Bool {
   }
 
   history.assignments.count(assignment => assignment.state is :open) <= size
+}
+
+// Whether the assignment would belong at the foot of the sheet. Those above it may have gone out of
+// date since the last plan. Only the ones that can still be run speak for their pairs, but none may
+// have all of its values.
+pub spec fn may_join(model: Model, history: History, assignment: Assignment) -> Bool {
+  above = history.assignments.filter(other => other.state is :open and can_be_run(model, other))
+  belongs(model, history, above, assignment) and every other in history.assignments {
+    other.state is not :open or drops_a_value(model, other, assignment)
+  }
+}
+
+pub type Flaw =
+  | out_of_date
+  | forbidden
+  | unavailable
+  | repeats(number: Int)
+  | adds_no_pair
+  | not_a_retest(failure: Int)
+  | not_a_variation(failure: Int)
+
+// Returns what keeps one more assignment off the sheet, if anything does.
+pub fn flaw_in(model: Model, history: History, assignment: Assignment) -> Flaw? {
+  claim (result is none) == may_join(model, history, assignment)
+
+  setup = model.setup_of(assignment.setup)
+  if not assignment.is_up_to_date(model) { return :out_of_date }
+  if not model.possible().allows(setup) { return :forbidden }
+  if not is_runnable(model, assignment) { return :unavailable }
+  twin = history.assignments.find_where(
+    other => other.state is :open and model.setup_of(other.setup).includes(setup)
+  )
+  if twin is some(index) { return :repeats(index + 1) }
+
+  match assignment.purpose {
+    :cover if not adds_a_pair(model, history, assignment) => :adds_no_pair
+    :retest(number) if not investigates(model, history, number, assignment) => :not_a_retest(number)
+    :variation(number) if not investigates(model, history, number, assignment) =>
+      :not_a_variation(number)
+    else => none
+  }
+}
+
+fn adds_a_pair(model: Model, history: History, assignment: Assignment) -> Bool {
+  passed = coverage.passed_pairs(model, history.assignments)
+  above = history.assignments.filter(other => other.state is :open and is_runnable(model, other))
+  planned = above.map(other => model.setup_of(other.setup))
+  model.setup_of(assignment.setup).pairs().any(pair => {
+    not passed.has(pair) and not planned.any(setup => setup.has_pair(pair))
+  })
 }
 
 fn is_runnable(model: Model, assignment: Assignment) -> Bool {
