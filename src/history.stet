@@ -7,7 +7,7 @@ import ./setups { Choice, Setup }
 
 pub type State = open | withdrawn | passed | failed | blocked
 
-// The states that the lead can enter. Only a plan opens or withdraws an assignment.
+// The states that the lead can enter. Only a plan or a swap opens or withdraws an assignment.
 pub type Outcome = State where it is :passed | :failed | :blocked
 
 // Blocked and withdrawn tests were never run to the end, so they say nothing about their setups.
