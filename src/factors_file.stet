@@ -1,7 +1,7 @@
 // Reads factors.txt into a Model. README.md describes its lines.
 import unicode
 import ./model { Days, Factor, Factors, Model, Selection, Target, Values }
-import ./setups { Condition, Rule }
+import ./setups { Choice, Condition, Rule }
 
 // A mistake in one line, or in a name on the command line.
 pub data Mistake { message: Text }
@@ -142,6 +142,17 @@ fn parse_condition(known: Model, text: Str) -> Condition {
   }
 
   Condition { factor, values }
+}
+
+// Reads `factor=value`, with just one value.
+pub fn parse_choice(known: Model, text: Str) -> Choice {
+  if text.contains("!=") or text.contains("|") {
+    fail Mistake { message: "expected FACTOR=VALUE with one value, but found '{text}'" }
+  }
+
+  condition = parse_condition(known, text)
+  [value] = condition.values else panic("one name stands for one value")
+  Choice { factor: condition.factor, value }
 }
 
 fn parse_forbidden(known: Model, text: Str) -> Rule {

@@ -1,5 +1,4 @@
 import ./helpers { history_of }
-import ./setups { Choice }
 
 const two_factors = "factor device: Pixel, iPhone, Galaxy\nfactor pay by: UPI, Apple Pay\n"
 
@@ -44,6 +43,16 @@ test "reads a file saved on Windows, and names in any script" {
 test "space around a line or a change's name doesn't count" {
   parsed = parse("{two_factors}  # A comment.\n \t\n  feature checkout: pay by \n")
   expect parse_change(parsed, " checkout ") == [Target { factor: "pay by" }]
+}
+
+test "a choice is one value of one factor, named as in the file" {
+  parsed = parse(two_factors)
+  expect parse_choice(parsed, " pay by = Apple Pay ") == Choice { factor: 1, value: 1 }
+  for text in ["pay by", "pay by=", "pay by=upi", "pay by!=UPI", "pay by=UPI|UPI", "os=UPI", ""] {
+    expect parse_choice(parsed, text) fails Mistake { .. }
+  }
+
+  expect parse_choice(parsed, "pay by=UPI,device=Pixel") fails Mistake { .. }
 }
 
 test "a comment is refused for an odd line break only if a statement follows it" {

@@ -12,6 +12,7 @@ import ./model { Model }
 import ./planner
 import ./report
 import ./search
+import ./swaps { SwapError }
 
 // Plans manual tests that cover every pair of the values in factors.txt.
 data CommandLine {
@@ -21,6 +22,7 @@ data CommandLine {
 
 type Command =
   | plan(PlanOptions)         // make the day's sheet of setups
+  | swap(Swap)                // replace an open assignment with one that has these values
   | record(Outcomes)          // enter outcomes, by their numbers on a sheet, as in 1-15,18
   | changed(features: Names)  // let evidence lapse, for each FEATURE, FACTOR or FACTOR=VALUE
   | status                    // sum up the coverage and the open failures
@@ -33,6 +35,8 @@ data PlanOptions {
   size: SheetSize = 20,  // how many setups the team can try
 }
 
+data Swap { number: Int, values: Names }
+
 data Outcomes {
   passed: List<Text>,   // the tests that ran to the end and passed
   failed: List<Text>,   // those that found a fault
@@ -42,6 +46,7 @@ data Outcomes {
 
 CommandLine is cli.Cli { command as "COMMAND", date as "--date YYYY-MM-DD" }
 PlanOptions is cli.Cli { size as "-n --size N" }
+Swap is cli.Cli { number as "NUMBER", values as "FACTOR=VALUE" }
 
 Outcomes is cli.Cli {
   passed as "--passed NUMBERS", failed as "--failed NUMBERS", blocked as "--blocked NUMBERS"
@@ -107,6 +112,38 @@ fn plan(size: Size, date: Date?) -> Text {
     open_before = history.open_numbers()
     planner.plan(model, edit history, size)
     report.withdrawals(open_before, history) + report.sheet(model, history)
+  })
+}
+
+fn explain_swap(model: Model, number: Int, error: SwapError) -> Text {
+  match error {
+    :no_such_assignment => "there's no assignment {number}"
+    :not_open(state) => "assignment {number} is marked {state.name}"
+    :given_twice(factor) => "{model.factors[factor].name} is given twice"
+    :no_difference => "no value would differ from assignment {number}'s"
+    :flawed(:out_of_date) => "the new setup would lack a listed value for some factor"
+    :flawed(:forbidden) => "the new setup would have a forbidden combination"
+    :flawed(:unavailable) => "the new setup would need unavailable equipment"
+    :flawed(:repeats(other)) => "the new setup is already on the sheet as #{other}"
+    :flawed(:adds_no_pair) => "each pair of the new setup is covered or already on the sheet"
+    :flawed(:not_a_retest(failure)) => "the new setup wouldn't be a retest of failure #{failure}"
+    :flawed(:not_a_variation(failure)) =>
+      "the new setup wouldn't be a variation of failure #{failure}"
+  }
+}
+
+fn swap_values(number: Int, values: [Text], date: Date?) -> Text {
+  model = load_model(date)
+  given = values.map(value => factors_file.parse_choice(model, value)) catch e {
+    fail Refusal { message: "{e.message}, so nothing was swapped" }
+  }
+
+  change_history((edit history) => {
+    swaps.make(model, edit history, number, given) catch e {
+      fail Refusal { message: "{explain_swap(model, number, e)}, so nothing was swapped" }
+    }
+
+    report.swapped(model, history, number)
   })
 }
 
@@ -183,6 +220,7 @@ fn run(command: Command, date: Date?) -> Text {
 
   match command {
     :plan(options) => plan(options.size, date)
+    :swap(asked) => swap_values(asked.number, asked.values, date)
     :record(outcomes) => record(outcomes, date)
     :changed(names) => note_change(names, date)
     :missing => report.missing(load_model(date), load_history())

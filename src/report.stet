@@ -52,6 +52,13 @@ pub fn withdrawals(open_before: [Int], history: History) -> Text {
   if withdrawn.is_empty() { "" } else { "Withdrawn: {number_ranges(withdrawn)}.\n\n" }
 }
 
+// Names the assignment that was just opened in place of this one.
+pub fn swapped(model: Model, history: History, number: Int) -> Text {
+  new_number = history.assignments.size
+  setup = model.setup_of(history.assignments[new_number - 1].setup)
+  "Swapped #{number} for #{new_number}: {describe(model, setup.choices())}\n"
+}
+
 pub fn awaited(history: History) -> Text {
   numbers = history.open_numbers()
   if numbers.is_empty() {
