@@ -4,7 +4,7 @@ import ./factors_file
 import ./helpers { cube, march }
 import ./history { History, State }
 import ./model { Model, Target }
-import ./plain { FewDays, SheetSize, Step, Value, World, factor_names, pairs_in }
+import ./plain { FewDays, SheetSize, Step, SwapValues, Value, World, factor_names, pairs_in }
 import ./planner
 import ./search
 import ./setups { Choice, Condition, Pair, Rule, Setup, Space }
@@ -56,6 +56,48 @@ test "with one fault, planning ends when just the pairs that need it are missing
 
   working = world.allowed_setups().filter(setup => not fault.all(value => setup.has(value.name())))
   expect world.pairs_that(:passed) == Set.of(working.flat_map(setup => pairs_in(setup)))
+}
+
+type Swaps = List<(u8, SwapValues)> where 1 <= it.size <= 4
+
+test "swaps on the first days' sheets don't mislead the hunt for a fault" (
+  fault: Fault,
+  size: SheetSize,
+  swaps: Swaps,
+) {
+  set_time_limit(120s)
+  var world = World {}, history = History {}, tried_count = 0
+  loop {
+    world.apply(edit history, :plan(size))
+    if history.open_numbers().is_empty() { break }
+    if tried_count < 25 {
+      for (position, given) in swaps { world.apply(edit history, :swap(position, given)) }
+    }
+
+    for number in history.open_numbers() {
+      fails_here = fault.all(value => world.runs[number - 1].setup.has(value.name()))
+      world.record(edit history, number - 1, if fails_here { :failed } else { :passed })
+      tried_count += 1
+    }
+
+    expect tried_count <= 25 + 50  // The test above allows 50 with no swaps.
+    expect coverage.measure(world.model(), history).missing.size == world.missing_pairs().size
+  }
+
+  working = world.allowed_setups().filter(setup => not fault.all(value => setup.has(value.name())))
+  expect world.pairs_that(:passed) == Set.of(working.flat_map(setup => pairs_in(setup)))
+}
+
+test "whatever has happened since a plan, just the swaps that keep the rules are made" (
+  steps: Steps,
+  swaps: Swaps,
+) {
+  set_time_limit(120s)
+  var world = World {}, history = History {}
+  for step in [Step.day(4, 1), :plan(8)] + steps {
+    world.apply(edit history, step)
+    for (position, given) in swaps { world.apply(edit history, :swap(position, given)) }
+  }
 }
 
 const shopping_app: [u8] = embed "../example/factors.txt"

@@ -5,7 +5,7 @@ import server/scenarios {
 }
 import ./helpers { march }
 import ./history { Assignment, State }
-import ./plain { Step, World, factor_names, pairs_in }
+import ./plain { Step, Value, World, factor_names, pairs_in }
 import ./survey { Reason }
 
 const shop = """
@@ -853,6 +853,17 @@ fn enter_outcomes(was: World, now: World) {
   if not options.is_empty() { _ = output_of("record {options.join(" ")}") }
 }
 
+fn enter_swap(was: World, now: World, number: Int, given: [Value]) {
+  result = run_command("swap {number} {given.map(value => value.name()).join(" ")}")
+  if now.runs.get(was.runs.size) is some(run) {
+    expect result == CommandResult {
+      stdout: "Swapped #{number} for #{now.runs.size}: {run.setup.join(", ")}\n",
+    }
+  } else {
+    expect result.exit_code == 1 and result.stdout == "" and result.stderr != ""
+  }
+}
+
 fn enter_change(was: World, now: World, name: Str) {
   lapsed_count = now.missing_pairs().size - was.missing_pairs().size
   expect output_of("changed {name}")
@@ -870,6 +881,7 @@ fn take_step(edit world: World, edit history: History, step: Step) {
     :plan(size) => expect lines_of(output_of("plan -n {size}"))
         .filter(line => not line.starts_with("Withdrawn: "))
       == expected_sheet(world, history)
+    :swap(position, given) => enter_swap(was, world, was.number_at(position), given)
     :day(_, _) | :amend(_, _) => enter_outcomes(was, world)
     :change_value(value) => if value.factor < world.factor_count {
       enter_change(was, world, value.name())

@@ -2,9 +2,10 @@
 // Each step is taken in the program too, but the model's answers use none of the program's code.
 import ./factors_file
 import ./helpers { march }
-import ./history { Entry, History, State }
+import ./history { Assignment, Entry, History, Purpose, State }
 import ./model { Model }
 import ./planner
+import ./swaps
 
 pub const factor_names: List<Text> = ["a", "b", "c", "d"]
 
@@ -18,9 +19,12 @@ pub data Value { factor: FactorIndex, digit: Digit }
 
 pub fn Value.name(self) -> Text { "{factor_names[@factor]}={@digit}" }
 
+pub type SwapValues = List<Value> where 1 <= it.size <= 3
+
 pub type Step =
   | plan(SheetSize)
   | day(SheetSize, outcomes: u64)
+  | swap(position: u8, SwapValues)
   | amend(position: u8, Outcome)
   | change_value(Value)
   | change_factor(FactorIndex)
@@ -232,6 +236,83 @@ fn World.check_variation(self, original: Run, variation: Run) {
   expect failed.any(dropped => not kept.has(dropped) and closer.all(setup => setup.has(dropped)))
 }
 
+// Returns the number of one of the open runs, or else of the last run, or else 0.
+pub fn World.number_at(self, position: u8) -> Int {
+  numbers = List.filled_by(@runs.size, index => index + 1)
+  open = numbers.filter(number => @runs[number - 1].state is :open)
+  if open.is_empty() { @runs.size } else { open[Int(position) % open.size] }
+}
+
+// Returns the setup that the swap gives, or none if it can't be made.
+fn World.swapped_setup(self, history: History, number: Int, given: [Value]) -> List<Text>? {
+  was = try @runs.get(number - 1)
+  if was.state is not :open
+      or given.any(value => value.factor >= @factor_count)
+      or Set.of(given.map(value => value.factor)).size < given.size
+      or given.all(value => was.setup.has(value.name())) {
+    return none
+  }
+
+  kept = @listed_in(was).filter(name => not given.any(value => value.name()[0] == name[0]))
+  setup = (kept + given.map(value => value.name())).sorted()
+  var rest = copy self
+  rest.runs[number - 1].state = :withdrawn
+  if rest.would_take(setup, history.assignments[number - 1].purpose) { setup } else { none }
+}
+
+// Returns whether one more setup keeps the rules that must always hold.
+fn World.would_take(self, setup: List<Text>, purpose: Purpose) -> Bool {
+  runnable = @runnable_setups()
+  open = @runs.filter(run => run.state is :open)
+  if not runnable.has(setup) or open.any(run => @listed_in(run) == setup) { return false }
+  match purpose {
+    :cover => {
+      var settled = @pairs_that(:passed)
+      for run in open {
+        if runnable.has(run.setup) and @unchanged_in(run) == run.setup {
+          settled.extend(pairs_in(run.setup))
+        }
+      }
+
+      pairs_in(setup).any(pair => not settled.has(pair))
+    }
+    :retest(number) | :variation(number) => {
+      failed = @listed_in(@runs[number - 1])
+      kept_count = failed.count(name => setup.has(name))
+      @runs[number - 1].state is :failed
+        and if purpose is :retest(_) {
+          kept_count == failed.size
+        } else {
+          0 < kept_count < failed.size
+        }
+    }
+  }
+}
+
+fn World.swap(edit self, edit history: History, number: Int, given: [Value]) {
+  model = @model()
+  var expected = copy history
+  allowed = @swapped_setup(history, number, given)
+  if allowed is some(setup) {
+    @runs[number - 1].state = :withdrawn
+    @runs.push(Run { setup, planned_at: @now, state: :open })
+    expected.assignments[number - 1].state = :withdrawn
+    expected.assignments.push(Assignment {
+      setup: Map.of(setup, name => (name[..1], name[2..])),
+      purpose: history.assignments[number - 1].purpose,
+    })
+  }
+
+  {
+    choices = given.map(value => factors_file.parse_choice(model, value.name()))
+    swaps.make(model, edit history, number, choices)
+  } catch _ {
+    expect allowed is none
+  }
+
+  expect history == expected
+}
+
 pub fn World.record(edit self, edit history: History, index: Int, outcome: Outcome) {
   state = State.from_name(outcome.name) else panic("each outcome is a state")
   entry = Entry { first: index + 1, last: index + 1, outcome: state }
@@ -264,6 +345,7 @@ pub fn World.apply(edit self, edit history: History, step: Step) {
         @record(edit history, number - 1, outcome)
       }
     }
+    :swap(position, given) => @swap(edit history, @number_at(position), given)
     :amend(position, outcome) => if not @runs.is_empty() {
       @record(edit history, Int(position) % @runs.size, outcome)
     }
