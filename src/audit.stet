@@ -135,13 +135,37 @@ pub fn is_sound(model: Model, history: History, size: Size) -> Bool {
   history.assignments.count(assignment => assignment.state is :open) <= size
 }
 
-// Whether the assignment would belong at the foot of the sheet. Those above it may have gone out of
-// date since the last plan. Only the ones that can still be run speak for their pairs, but none may
-// have all of its values.
+// Whether one more assignment can be run, differs from each open one, and does what its purpose
+// says.
 pub spec fn may_join(model: Model, history: History, assignment: Assignment) -> Bool {
-  above = history.assignments.filter(other => other.state is :open and can_be_run(model, other))
-  belongs(model, history, above, assignment) and every other in history.assignments {
-    other.state is not :open or drops_a_value(model, other, assignment)
+  can_be_run(model, assignment)
+    and (every other in history.assignments {
+      other.state is not :open or drops_a_value(model, other, assignment)
+    })
+    and match assignment.purpose {
+      :cover => has_new_pair(model, history, assignment)
+      :retest(number) | :variation(number) => follows_up(model, history, number, assignment)
+    }
+}
+
+// The open assignments may have gone out of date since the last plan. Only those that can still be
+// run speak for their pairs.
+spec fn has_new_pair(model: Model, history: History, assignment: Assignment) -> Bool {
+  any pair: Pair {
+    pair.first.factor < pair.second.factor
+      and model.is_named_in(pair.first, assignment.setup)
+      and model.is_named_in(pair.second, assignment.setup)
+      and not coverage.has_passed(model, history.assignments, pair)
+      and not is_spoken_for(model, history.assignments, pair)
+  }
+}
+
+spec fn is_spoken_for(model: Model, assignments: [Assignment], pair: Pair) -> Bool {
+  any assignment in assignments {
+    assignment.state is :open
+      and can_be_run(model, assignment)
+      and model.is_named_in(pair.first, assignment.setup)
+      and model.is_named_in(pair.second, assignment.setup)
   }
 }
 
@@ -158,12 +182,11 @@ pub type Flaw =
 pub fn flaw_in(model: Model, history: History, assignment: Assignment) -> Flaw? {
   claim (result is none) == may_join(model, history, assignment)
 
-  setup = model.setup_of(assignment.setup)
   if not assignment.is_up_to_date(model) { return :out_of_date }
-  if not model.possible().allows(setup) { return :forbidden }
+  if not model.possible().allows(model.setup_of(assignment.setup)) { return :forbidden }
   if not is_runnable(model, assignment) { return :unavailable }
   twin = history.assignments.find_where(
-    other => other.state is :open and model.setup_of(other.setup).includes(setup)
+    other => other.state is :open and has_values_of(model, other, assignment)
   )
   if twin is some(index) { return :repeats(index + 1) }
 
@@ -177,12 +200,30 @@ pub fn flaw_in(model: Model, history: History, assignment: Assignment) -> Flaw? 
 }
 
 fn adds_a_pair(model: Model, history: History, assignment: Assignment) -> Bool {
-  passed = coverage.passed_pairs(model, history.assignments)
-  above = history.assignments.filter(other => other.state is :open and is_runnable(model, other))
-  planned = above.map(other => model.setup_of(other.setup))
-  model.setup_of(assignment.setup).pairs().any(pair => {
-    not passed.has(pair) and not planned.any(setup => setup.has_pair(pair))
-  })
+  claim result == has_new_pair(model, history, assignment)
+
+  var seen = coverage.passed_pairs(model, history.assignments)
+  for at, other in history.assignments {
+    invariant every pair: Pair {
+      seen.has(pair)
+        == (pair.first.factor < pair.second.factor
+          and (coverage.has_passed(model, history.assignments, pair)
+            or is_spoken_for(model, history.assignments[..at], pair)))
+    }
+
+    if other.state is :open and is_runnable(model, other) {
+      seen.extend(model.setup_of(other.setup).pairs())
+    }
+  }
+
+  model.setup_of(assignment.setup).pairs().any(pair => not seen.has(pair))
+}
+
+fn has_values_of(model: Model, other: Assignment, assignment: Assignment) -> Bool {
+  claim result == not drops_a_value(model, other, assignment)
+
+  setup = model.setup_of(other.setup)
+  model.setup_of(assignment.setup).choices().all(choice => setup.has(choice))
 }
 
 fn is_runnable(model: Model, assignment: Assignment) -> Bool {

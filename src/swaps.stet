@@ -1,9 +1,10 @@
 // Replaces an open assignment with one that has other values. The old one is withdrawn and not
 // rewritten, so a number always stands for the setup that was printed beside it.
 import ./audit { Flaw }
+import ./coverage
 import ./history { Assignment, History, State }
 import ./model { Model }
-import ./setups { Choice }
+import ./setups { Choice, Pair }
 
 pub type SwapError =
   | no_such_assignment
@@ -48,6 +49,30 @@ pub fn make(model: Model, edit history: History, number: Int, given: [Choice]) {
     }
   }
 
+  // No outcome is credited to a value that was swapped out, and the swap itself covers nothing.
+  claim if succeeds {
+    now = history.assignments[(old history).assignments.size]
+    every swapped_in in given {
+      every other: Choice {
+        other.factor != swapped_in.factor
+          or other == swapped_in
+          or not model.is_named_in(other, now.setup)
+      }
+    }
+  }
+
+  claim every pair: Pair {
+    coverage.has_passed(model, history.assignments, pair)
+      == coverage.has_passed(model, (old history).assignments, pair)
+  }
+
+  // Nobody is given a setup that can't be run, is on the sheet already or is of no use.
+  claim if succeeds {
+    count = (old history).assignments.size
+    rest = History { assignments: history.assignments[..count] }
+    audit.may_join(model, rest, history.assignments[count])
+  }
+
   if not 1 <= number <= history.assignments.size { fail SwapError.no_such_assignment }
   was = history.assignments[number - 1]
   if was.state is not :open { fail SwapError.not_open(was.state) }
@@ -62,9 +87,20 @@ pub fn make(model: Model, edit history: History, number: Int, given: [Choice]) {
 
 // It's planned now, so it has none of the old one's marks of changes.
 fn replacement_for(model: Model, was: Assignment, given: [Choice]) -> Assignment {
+  claim if succeeds {
+    identical(result, Assignment { setup: result.setup, purpose: was.purpose })
+      and every choice: Choice {
+        model.is_named_in(choice, result.setup) == is_asked_for(model, was, given, choice)
+      }
+  }
+
   old_setup = model.setup_of(was.setup)
   var setup = copy old_setup
   for at, choice in given {
+    invariant every other: Choice {
+      setup.has(other) == is_asked_for(model, was, given[..at], other)
+    }
+
     if given[..at].any(other => other.factor == choice.factor) {
       fail SwapError.given_twice(choice.factor)
     }

@@ -1,9 +1,7 @@
-import ./coverage
 import ./helpers { assignment, cube, digits_of, history_of, march, sheet_of }
 import ./history { Entry }
 import ./model { Target }
 import ./planner
-import ./setups { Pair }
 
 fn a(value: Size) -> Choice { Choice { factor: 0, value } }
 fn b(value: Size) -> Choice { Choice { factor: 1, value } }
