@@ -57,7 +57,13 @@ assert [int(row[0]) for row in sheet] == list(range(len(past) + 1, len(past) + 2
 planned = [dict(zip(factors, row[1:])) for row in sheet]
 assert all(is_allowed(setup) and setup["f0"] != "v0" for setup in planned)
 
-run("record", "--passed", f"{len(past) + 1}-{len(past) + 20}")
+# The last setup, which is for coverage, is given every factor's v9. Only the new one counts.
+last = len(past) + 20
+planned[-1] = dict.fromkeys(factors, "v9")
+given = [f"{factor}=v9" for factor in factors]
+assert run("swap", str(last), *reversed(given)) == f"Swapped #{last} for #{last + 1}: {', '.join(given)}\n"
+
+run("record", "--passed", f"{len(past) + 1}-{last - 1},{last + 1}")
 run("changed", "f1")
 
 passed = planned + [row["setup"] for row in past[-100:] if row["state"] == "passed"]
