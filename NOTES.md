@@ -2,7 +2,10 @@
 
 ## Open questions about the spec
 - Should a swap be allowed if its setup would add no pair, or would no longer retest or vary its
-  failure? It's refused, by rule 4, even though the tester then has nothing to do for that number.
+  failure? It's refused, by rule 4. So a retest can't move to another phone, and has to wait or be
+  recorded as blocked.
+- Does a change that was entered before a swap count against the new assignment? It's taken not to,
+  since a swap comes before its test. If the test was run first, on the old build, its pass still counts.
 
 ## Rules that must always hold
 1. Nobody is given a setup that has a forbidden combination or unavailable equipment.
@@ -52,8 +55,8 @@
 - Retests and variations take turns. One that's blocked is assigned again, after the others.
 - A planned variation changes more than one value only where the forbidden combinations tie them
   together. One that needs unavailable equipment waits for it. The new value is the one that's covered
-  with the most of the others. A swap can make one change more. Its outcome counts as a variation's,
-  but if it's still open, the next plan withdraws it.
+  with the most of the others. A swapped variation may change other values too. Its outcome still
+  counts as a variation's, but a plan that finds it open withdraws it.
 - A failure stays open until the same setup passes, is forbidden, or has its outcome amended. It's
   retested after a change to any of its values, and isn't varied further until it has failed again.
   After that second failure, changes no longer hold back its variations.

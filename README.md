@@ -21,6 +21,21 @@ folder, where you write `factors.txt` and it keeps `history.json`. To try it:
 prints the same sheet. It withdraws those that can't be run or are no longer useful. To correct an
 outcome, or give one to a withdrawn assignment, add `--amend` to `record`.
 
+If a tester has to use other values, say because a phone is flat, swap them in:
+
+    pairplan swap 1 "device=iPhone 15"    # NUMBER, then one FACTOR=VALUE for each value to change
+
+That withdraws the open assignment, and opens one under the next number, with the values given, the
+old one's other values and its purpose. It prints the new number, and **the outcome goes under that
+number.** Given to the old one with `--amend`, it would count for the old values. A swap counts neither
+as blocked nor as tried. Enter it before the test is run, since the new assignment is taken to be of
+the build that you have then.
+
+A swap is refused if the new setup would be forbidden, need unavailable equipment, be on the sheet
+already, or not serve the purpose: one for coverage has to add a pair, a retest has to keep its
+failure's values, and a variation has to keep some but not all. The next `plan` withdraws the new one if
+it's no longer useful, like any other. That includes a variation in which a second value was swapped.
+
 A failure is followed by variations that each change one of its values. The values that are in all
 of the variations that fail too are its *suspects*, which other setups then avoid. After a fix, enter
 it with `changed`, and the failed setups are retested.
@@ -113,6 +128,14 @@ Proved, for any factors, rules, lifetimes, date and history once they've been re
 - Recording enters all of the outcomes given or none, and touches no other assignment. It accepts any
   one outcome for an open assignment, or with `--amend` for any assignment, unless the date is in the
   future, which it always refuses. Each new outcome gets the date given, or else today's.
+- A swap withdraws just the open assignment that it names and opens one more, so as many are open as
+  before, and it covers no pair. If it's refused, nothing changes.
+- The new assignment has the old one's purpose, and its outcome counts for just the values given and
+  the old one's other listed values, never for one that was swapped out. Looking up the names given is
+  only tested.
+- Its setup is whole, has no forbidden combination or unavailable equipment, and is in no other open
+  assignment. It adds a pair, or retests or varies a recorded failure, as its purpose says. That a swap
+  is refused only for a good reason is only tested.
 - No command drops an assignment, alters its setup, or takes away the mark of a change. Only `record`
   gives one an outcome, and only with `--amend` does it replace one.
 - No command changes an outcome's date, or dates an undated one, but `record` with both `--amend` and
