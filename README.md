@@ -109,37 +109,51 @@ Give each the outcome that history.json has for it, since `--amend` replaces tha
 options, an outcome that's entered again or amended keeps its date, or its lack of one.
 
 ## What's proved and what's tested
-Proved, for any factors, rules, lifetimes, date and history once they've been read:
-- The pairs that are counted are exactly those that some setup has without being forbidden, even
-  where it takes several rules together to exclude one.
-- Such a pair counts as covered exactly when an assignment with both values has passed, neither is
-  marked as changed since, and that same pass has outlived neither value's lifetime. An undated pass
-  has outlived any. All of the others count as missing.
-- A missing pair is `expired` exactly when some setup that can be run today has it, and its last
-  outcome was a pass, with neither value changed since.
-- Adding a lifetime gives each value that it reaches the shorter of that and the one it had, and
-  leaves the other values alone. Looking up what its names stand for is only tested.
-- A missing pair is waiting for equipment exactly when no setup that can be run today has it. It's
-  waiting for a fix exactly when some do, all of those have a failure's suspects, and its own last
-  outcome was a failure, with neither value changed since. Finding the suspects is only tested.
-- A sheet is short only if it has every missing pair that isn't waiting for equipment or a fix.
-- `changed` marks just the values that its names stand for, all of them, in every assignment made so
-  far. Looking up what each name stands for is only tested.
-- Recording enters all of the outcomes given or none, and touches no other assignment. It accepts any
-  one outcome for an open assignment, or with `--amend` for any assignment, unless the date is in the
-  future, which it always refuses. Each new outcome gets the date given, or else today's.
+The rules below are proved for any factors, rules, lifetimes, date and history. The steps around them
+are only tested: reading the files and the command line, looking up what a name stands for, handing all
+that to the proved code, and saving and printing its answers. No proof rules out a crash or an endless
+run. A pair's "last outcome" is the one with the highest number, whatever the dates.
+
+Proved about coverage:
+- A pair is counted exactly when some setup that isn't forbidden has it, even where it takes several
+  rules together to exclude one. Each counted pair is either covered or missing.
+- It's covered exactly when a test with both values has passed, neither value has changed since, and
+  that pass has outlived neither value's lifetime. An undated pass is too old for any lifetime. A later
+  failure doesn't undo a pass.
+- An `expire` line gives the values that it names its lifetime, unless they have a shorter one. It
+  leaves the other values alone.
+- `changed` marks all of the values that it names, and no others, in every assignment made so far.
+
+Proved about why a pair is missing:
+- It's `waiting for equipment` exactly when no setup that can be run today has it.
+- Otherwise, it's `expired` exactly when its last outcome was a pass and neither value has changed since.
+- It's `waiting for a fix` exactly when it isn't waiting for equipment, its last outcome was a failure,
+  neither value has changed since, and it can't be run today without some failure's suspects. Finding
+  the suspects, and dropping them after a change, is only tested.
+
+Proved about sheets:
+- A sheet is short only if it has every missing pair that isn't waiting for equipment or a fix. The pair
+  may be only in a retest that fails again, so this doesn't prove that it ever gets to pass.
+
+Proved about outcomes:
+- `record` enters all of the outcomes given or none, and touches no other assignment.
+- It accepts any one outcome for an open assignment, or with `--amend` for any assignment, unless the
+  date is in the future, which it always refuses.
+- An assignment's first outcome gets the date given, or else today's. Only `record` with both `--amend`
+  and `--date` changes that date, or dates an undated outcome.
+- Only `record` gives an assignment an outcome, and only with `--amend` does it replace one.
+- No command drops an assignment, alters its setup, or takes away the mark of a change.
+
+Proved about swaps:
 - A swap withdraws just the open assignment that it names and opens one more, so as many are open as
-  before, and it covers no pair. If it's refused, nothing changes.
-- The new assignment has the old one's purpose, and its outcome counts for just the values given and
-  the old one's other listed values, never for one that was swapped out. Looking up the names given is
-  only tested.
-- Its setup is whole, has no forbidden combination or unavailable equipment, and is in no other open
-  assignment. It adds a pair, or retests or varies a recorded failure, as its purpose says. That a swap
-  is refused only for a good reason is only tested.
-- No command drops an assignment, alters its setup, or takes away the mark of a change. Only `record`
-  gives one an outcome, and only with `--amend` does it replace one.
-- No command changes an outcome's date, or dates an undated one, but `record` with both `--amend` and
-  `--date`.
+  before. It covers no pair.
+- The new assignment has the old one's purpose. An outcome under the new number counts for just the
+  values given and the old one's other listed values, never for one that was swapped out. (One that
+  `--amend` puts under the old number still counts for the old values.)
+- The new setup has a value for every factor, has no forbidden combination or unavailable equipment,
+  and is in no other open assignment. It adds a pair, or retests or varies a recorded failure, as its
+  purpose says.
+- If a swap is refused, nothing changes. That it's refused only for a good reason is only tested.
 
 Checked on every `plan`, which stops without saving if the check fails:
 - The sheet isn't too long, and has no setup twice.
@@ -150,9 +164,9 @@ Checked on every `plan`, which stops without saving if the check fails:
   variation has some of them but not all.
 
 It's proved that just these sheets pass the check. That the planner always makes one, so that `plan`
-doesn't stop, is only tested. The other proofs don't rule out a crash or an endless run either.
+doesn't stop, is only tested.
 
-Only tested:
+Only tested (REVIEWS.md has cases where daily changes keep a pair or a variation from its turn):
 - Reading factors.txt and the command line, reading and writing history.json, and all that's printed.
   Generated campaigns run the commands, and compare the sheets, the counts, the missing pairs and what's
   next to expire with a model that tries every setup and every day.
