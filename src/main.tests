@@ -470,6 +470,58 @@ fn row(text: Str, more: Str = "") -> Text {
   "\{\"setup\": {setup.finish()}, \"state\": \"{words[3]}\"{date}{more}}"
 }
 
+// Like `row`, but the second value is a payment and the third a theme.
+fn themed_row(text: Str, more: Str = "") -> Text {
+  row(text, more).replace(`"payment"`, `"theme"`).replace(`"language"`, `"payment"`)
+}
+
+test "only a pass that comes after a failure clears its suspects" with scenarios {
+  varies = `, "purpose": {"variation": 5}`
+  is_cleared = each(false, true)
+  var rows: List<Text> = [
+    themed_row("Redmi UPI Dark passed"),
+    themed_row("Pixel UPI Light passed"),
+    themed_row("Pixel Cash Light passed"),
+    themed_row("Pixel Cash Dark blocked"),
+    themed_row("Redmi Card Dark failed"),
+    themed_row("Pixel Card Dark passed", varies),
+    themed_row("Redmi UPI Dark failed", varies),
+    themed_row("Redmi Card Light passed", varies),
+  ]
+  if is_cleared { rows.push(themed_row("Redmi Cash Dark passed")) }
+  known = """
+    Failure #5: device=Redmi, payment=Card, theme=Dark
+      #6 passed with device=Pixel
+      #7 failed with payment=UPI
+      #8 passed with theme=Light
+
+    """
+  ending =
+    "  No variations are left. It will be retested after a change.\n\nNo outcomes are awaited.\n"
+  with_past("", rows, () => {
+    write_file(
+      "factors.txt",
+      "factor device: Pixel, Redmi\nfactor payment: UPI, Card, Cash\nfactor theme: Light, Dark\n",
+    )
+    if is_cleared {
+      expect output_of("status") == "Covered 16 of 16 pairs, with 0 missing.\n\n{known}{ending}"
+      return
+    }
+
+    expect output_of("status")
+      == "Covered 14 of 16 pairs, with 2 missing.\n  1 not tried\n  1 blocked when last tried\n\n"
+        + "{known}  Suspects: device=Redmi, theme=Dark\n{ending}"
+    expect output_of("plan") == """
+       #  device  payment  theme  why
+       9  Redmi   Cash     Light  adds 1 pair
+      10  Pixel   Cash     Dark   adds 1 pair
+
+      If these all pass, 0 pairs will be missing.
+
+      """
+  })
+}
+
 test "status and plan say what expires next, and nothing is renewed early" with scenarios {
   rows = [
     row("Pixel English UPI passed 2024-02-23"),

@@ -1,0 +1,68 @@
+// Follows a team for weeks on end, to see that each kind of work gets done.
+import ./factors_file
+import ./helpers { march }
+import ./history { Assignment, History, State }
+import ./model { Model }
+import ./planner
+import ./setups { Rule, Setup }
+import ./survey { Survey }
+
+const shopping_app: [u8] = embed "../example/factors.txt"
+
+data Team { model: Model, history: History = History {}, day: Int = 0 }
+
+fn Team.new(factors: Str) -> Team { Team { model: factors_file.parse(factors) } }
+
+fn example_team(more_lines: Str = "") -> Team { Team("{shopping_app.utf8_lossy()}{more_lines}") }
+
+// Reads values such as "device=Redmi, theme=Dark".
+fn Team.values(self, text: Str) -> Setup {
+  var setup = Setup.blank(@model.factors.size)
+  for name in text.split(',') {
+    setup = setup.with_choice(factors_file.parse_choice(@model, name))
+  }
+
+  setup
+}
+
+fn Team.plan(edit self, size: Size) { planner.plan(@model, edit @history, size) }
+
+fn Team.start_day(edit self, size: Size) {
+  @day += 1
+  @model.today = march(@day)
+  @plan(size)
+}
+
+fn Team.record(edit self, outcome_of: fn(Setup) -> State) {
+  for number in @history.open_numbers() {
+    edit row = @history.assignments[number - 1]
+    row.state = outcome_of(@model.setup_of(row.setup))
+    row.date = @model.today
+  }
+}
+
+fn Team.change(edit self, name: Str) {
+  @history.note_change(factors_file.parse_change(@model, name))
+}
+
+fn Team.count(self, state: State) -> Int { @history.assignments.count(row => row.state == state) }
+
+fn Team.suspects(self) -> List<Setup> {
+  Survey.of(@model, @history).findings.map(finding => finding.suspects)
+}
+
+test "a fault that creeps into the example on day 5 is pinned down, and then avoided" {
+  set_time_limit(120s)
+  has_lifetime = each(true, false)
+  var team = example_team(if has_lifetime { "expire: 7 days for checkout" } else { "" })
+  fault = team.values("device=Redmi 12, theme=Dark")
+  for day in 1..=90 {
+    team.start_day(20)
+    team.record(setup => if day >= 5 and setup.includes(fault) { :failed } else { :passed })
+    if not has_lifetime and day % 7 == 0 { team.change("checkout") }
+  }
+
+  // From day 1, it takes 355 setups, of which 19 fail.
+  expect team.suspects() == [fault]
+  expect team.history.assignments.size <= 400 and team.count(:failed) <= 40
+}
