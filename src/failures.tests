@@ -185,18 +185,35 @@ type Digit = Size where it < 3
 // A variation is of one of the assignments before it.
 data Row { digits: [Digit; 3], has_passed: Bool, original: u8? }
 
-test "each failure is listed just once, until its setup passes" (rows: List<Row>) {
-  var history = History {}
+// Adds the rows to a history that may have earlier assignments.
+fn add_rows(edit history: History, rows: [Row]) {
+  earlier_count = history.assignments.size
   for index, row in rows {
     digits = row.digits.map(digit => "{digit}").join("")
     var added = assignment(digits, if row.has_passed { :passed } else { :failed })
     if row.original is some(original) and index > 0 {
-      added.purpose = :variation(Int(original) % index + 1)
+      added.purpose = :variation(earlier_count + Int(original) % index + 1)
     }
 
     history.assignments.push(added)
   }
+}
 
+test "whatever passed before the failures, they have the same suspects" (
+  passed: List<[Digit; 3]>,
+  rows: List<Row>,
+) {
+  var early = History {}, late = History {}
+  add_rows(edit early, rows)
+  add_rows(edit late, passed.map(digits => Row { digits, has_passed: true, original: none }))
+  add_rows(edit late, rows)
+  expect findings_in(late).map(finding => finding.suspects)
+    == findings_in(early).map(finding => finding.suspects)
+}
+
+test "each failure is listed just once, until its setup passes" (rows: List<Row>) {
+  var history = History {}
+  add_rows(edit history, rows)
   listed = findings_in(history).flat_map(finding => {
     [finding.failure.number] + finding.similar + finding.variations.map(trial => trial.number)
   })

@@ -2,9 +2,10 @@
 import ./factors_file
 import ./helpers { march }
 import ./history { Assignment, History, State }
-import ./model { Model }
+import ./model { Model, Target }
+import ./plain { FactorIndex, FewDays, SheetSize, Value, World, factor_names }
 import ./planner
-import ./setups { Rule, Setup }
+import ./setups { Choice, Setup }
 import ./survey { Survey }
 
 const shopping_app: [u8] = embed "../example/factors.txt"
@@ -65,4 +66,54 @@ test "a fault that creeps into the example on day 5 is pinned down, and then avo
   // From day 1, it takes 355 setups, of which 19 fail.
   expect team.suspects() == [fault]
   expect team.history.assignments.size <= 400 and team.count(:failed) <= 40
+}
+
+// Returns the setup with just these values. Of two for one factor, the later counts.
+fn part_with(values: [Value]) -> Setup {
+  var setup = Setup.blank(4)
+  for value in values {
+    setup = setup.with_choice(Choice { factor: value.factor, value: value.digit })
+  }
+
+  setup
+}
+
+type Fault = List<Value> where 1 <= it.size <= 3
+type StartDay = Int where 1 <= it <= 15
+
+// What calls for tests again and again.
+type Upkeep = lifetime(FewDays, FactorIndex) | change(every_days: FewDays, FactorIndex)
+
+fn Team.keep_up(edit self, upkeep: Upkeep) {
+  match upkeep {
+    :lifetime(days, factor) =>
+      @model.limit_lifetimes([Target { factor: factor_names[factor] }], days)
+    :change(days, factor) => if @day % days == 0 { @change(factor_names[factor]) }
+  }
+}
+
+test "one steady fault is narrowed down to its own values, whenever it begins" (
+  values: Fault,
+  start: StartDay,
+  upkeep: Upkeep,
+  size: SheetSize,
+) {
+  set_time_limit(120s)
+  var team = Team(World {}.factors_text())
+  fault = part_with(values)
+  for day in 1..start + 30 {
+    team.start_day(size)
+    team.record(setup => if day >= start and setup.includes(fault) { :failed } else { :passed })
+    team.keep_up(upkeep)
+  }
+
+  // The releases end, and the team catches up.
+  team.model.lifetimes.clear()
+  for _ in 0..100 {
+    team.start_day(20)
+    if team.history.open_numbers().is_empty() { break }
+    team.record(setup => if setup.includes(fault) { :failed } else { :passed })
+  }
+
+  expect team.count(:failed) == 0 or team.suspects() == [fault]
 }
