@@ -1,11 +1,7 @@
 # Notes
 
 ## Open questions about the spec
-- Should a swap be allowed if its setup would add no pair, or would no longer retest or vary its
-  failure? It's refused, by rule 4. So a retest can't move to another phone, and has to wait or be
-  recorded as blocked.
-- Does a change that was entered before a swap count against the new assignment? It's taken not to,
-  since a swap comes before its test. If the test was run first, on the old build, its pass still counts.
+None.
 
 ## Rules that must always hold
 1. Nobody is given a setup that has a forbidden combination or unavailable equipment.
@@ -24,6 +20,7 @@
 11. Short lifetimes keep no other pair from its turn, and no failure from its variations.
 12. A swap leaves as many assignments open as before, and touches no other assignment.
 13. An outcome counts for the values that were swapped in, never for those swapped out.
+14. One steady fault is narrowed down as well when it begins late as when it's there from the start.
 
 ## Other rules that a user would notice
 - Each `plan` is one day's sheet, whatever its date. An expired pair is planned like a lapsed one, and
@@ -55,7 +52,7 @@
 - Retests and variations take turns. One that's blocked is assigned again, after the others.
 - A planned variation changes more than one value only where the forbidden combinations tie them
   together. One that needs unavailable equipment waits for it. The new value is the one that's covered
-  with the most of the others. A swapped variation may change other values too. Its outcome still
+  with the most of the others, and among equals has failed with the fewest. A swapped variation may change other values too. Its outcome still
   counts as a variation's, but a plan that finds it open withdraws it.
 - A failure stays open until the same setup passes, is forbidden, or has its outcome amended. It's
   retested after a change to any of its values, and isn't varied further until it has failed again.
@@ -68,9 +65,10 @@
 - If the factors are edited so that a failed setup is no longer whole, what's left of it is retested.
 - Each open failure is listed once. It isn't investigated separately if it has another's suspects, or
   is a variation of a failure that has its own entry in `status`.
-- If the suspects have passed together, or none are left, the whole setup is the suspect. Once three
-  such failures share a pair that hasn't passed, that pair is the suspect. In both cases, a pass that
-  has expired for those values doesn't count.
+- If the suspects have passed together since the failure, or none are left, the whole setup is the
+  suspect. Once three such failures share a pair that hasn't passed since any of them, that pair is the
+  suspect. In both cases "since" goes by number, from the failure and not from its retests, and a pass
+  that has lapsed or expired for those values doesn't count.
 - A pair that can't be tried without a failure's suspects waits for a fix once it has failed itself,
   even though it might pass in some rarer setup.
 - A value whose last three outcomes that count were all blocked is kept out of other pairs' setups,

@@ -37,8 +37,10 @@ failure's values, and a variation has to keep some but not all. The next `plan` 
 it's no longer useful, like any other. That includes a variation in which a second value was swapped.
 
 A failure is followed by variations that each change one of its values. The values that are in all
-of the variations that fail too are its *suspects*, which other setups then avoid. After a fix, enter
-it with `changed`, and the failed setups are retested.
+of the variations that fail too are its *suspects*, which other setups then avoid. A pass with a higher
+number than the failure clears them, but an earlier one doesn't, since the fault may have crept in. Two
+faults in one setup can mislead the suspects. After a fix, enter it with `changed`, and the failed setups
+are retested.
 
 `status` names the values whose last three outcomes were all blocked, and sheets avoid them. Six or
 more blocked tests in a row are an outage, which counts only against the values that they all have.

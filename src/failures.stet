@@ -119,6 +119,12 @@ fn is_open_failure(trial: Trial, possible: Space, trials: [Trial]) -> Bool {
   not is_closed and search.can_complete(possible, trial.setup)
 }
 
+// Returns the number of the last pass that still counts for some values, or 0. Only one that comes
+// after a failure can clear its suspects, since the fault may have crept in at any time.
+fn last_pass(trials: [Trial], has_values: fn(Setup) -> Bool) -> Int {
+  trials.last_where(trial => trial.state is :passed and has_values(trial.fresh))?.number else 0
+}
+
 fn examine(failure: Trial, trials: [Trial]) -> Finding {
   later = trials[failure.number..]
   variations = later.filter(
@@ -131,7 +137,7 @@ fn examine(failure: Trial, trials: [Trial]) -> Finding {
 
   // A variation can fail for a reason of its own, and so clear a value that's to blame.
   is_misled = suspects.choices().is_empty()
-    or trials.any(trial => trial.state is :passed and trial.fresh.includes(suspects))
+    or last_pass(trials, fresh => fresh.includes(suspects)) > failure.number
   Finding {
     failure,
     latest: later.last_where(trial => trial.state is :failed and trial.setup == failure.setup)
@@ -147,23 +153,29 @@ const telling_count = 3
 
 // Variations find nothing if it takes two changes to escape a fault, and a pair that can't pass
 // would then be tried in one setup after another. So it's blamed once several such failures share
-// it.
+// it, with no pass of it after them.
 fn blame_common_pairs(edit found: [Finding], trials: [Trial]) {
-  var counts = Map<Pair, Int>()
+  var sharers = Map<Pair, List<Int>>()
   for finding in found {
     if not finding.is_misled { continue }
-    for pair in finding.latest.unchanged.pairs() { counts.increment(pair) }
+    for pair in finding.latest.unchanged.pairs() {
+      sharers.get_or_insert(pair, []).push(finding.failure.number)
+    }
   }
 
-  counts.retain((pair, count) => {
-    count >= telling_count
-      and not trials.any(trial => trial.state is :passed and trial.fresh.has_pair(pair))
-  })
+  sharers.retain((_, numbers) => numbers.size >= telling_count)
+  for pair, edit numbers in sharers {
+    passed = last_pass(trials, fresh => fresh.has_pair(pair))
+    numbers.retain(number => number > passed)
+  }
 
+  sharers.retain((_, numbers) => numbers.size >= telling_count)
   for edit finding in found {
-    if not finding.is_misled { continue }
-    common = finding.latest.unchanged.pairs().filter(pair => counts.has(pair))
-    if common.max_by(pair => counts[pair]) is some(pair) {
+    common = finding.latest.unchanged.pairs().filter(pair => {
+      sharers.get(pair) is some(numbers) and numbers.has(finding.failure.number)
+    })
+
+    if common.max_by(pair => sharers[pair].size) is some(pair) {
       finding.suspects = Setup.blank(finding.suspects.values.size).with_pair(pair)
     }
   }

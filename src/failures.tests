@@ -89,10 +89,9 @@ test "the failed variations of a failure that another accounts for aren't lost" 
 }
 
 test "a pass from before a change doesn't clear the suspects" {
-  var history = history_of([("220", :passed)])
+  var history = varied([("110", :failed)])
+  history.assignments.push(assignment("220", :passed))
   history.note_change([Target { factor: "c" }])
-  history.assignments.append([assignment("000", :failed), assignment("110", :failed)])
-  history.assignments[2].purpose = :variation(2)
   expect findings_in(history) is [finding] and finding.suspects == Setup { values: [none, none, 0] }
 }
 
@@ -113,20 +112,23 @@ test "suspects are avoided only until a change touches them" {
 }
 
 test "a pair is blamed once it's in three failures whose variations found nothing" {
-  // The variations leave just c as the suspect, and each of its values has passed.
-  var history = history_of([("220", :passed), ("221", :passed), ("222", :passed)])
+  // The variations leave just c as the suspect, and each of its values then passes. That the pair
+  // passed before them all makes no difference.
+  var history = history_of([(each("002", "222"), :passed)])
   for c in ["0", "1", "2"] {
     expect findings_in(history).all(finding => finding.suspects == finding.failure.setup)
     history.assignments.push(assignment("00{c}", :failed))
     purpose = Purpose.variation(history.assignments.size)
     history.assignments.push(Assignment { ..assignment("11{c}", :failed), purpose })
+    history.assignments.push(assignment("22{c}", :passed))
   }
 
   expect findings_in(history)[0].suspects == Setup { values: [0, 0, none] }
 
-  // It isn't if it has passed, or has changed since.
+  // It isn't if it has passed after one of them, or has changed since.
   if each(true, false) {
-    history.assignments[2] = assignment("002", :passed)
+    history.assignments[6] = assignment("002", :passed)
+    history.assignments.push(assignment("221", :passed))
   } else {
     history.note_change([Target { factor: "a" }])
   }
@@ -154,19 +156,24 @@ test "an undated failure needs a retest only if its setup has a lifetime" {
 }
 
 test "a pass clears the suspects only until it has expired for those values" {
-  var history = dated_history([("220", :passed, 1), ("000", :failed, 9), ("110", :failed, 9)])
-  history.assignments[2].purpose = :variation(2)
+  var history = dated_history([("000", :failed, 9), ("110", :failed, 9), ("220", :passed, 1)])
+  history.assignments[1].purpose = :variation(1)
   expect findings_in(history, cube_on(9, "expire: 7 days for a, b"))[0].is_misled
   expect findings_in(history, cube_on(9, "expire: 7 days for c"))[0].suspects
     == Setup { values: [none, none, 0] }
 }
 
 test "a pass keeps a shared pair from blame only until it has expired for that pair" {
-  var history = dated_history([("220", :passed, 9), ("221", :passed, 9), ("002", :passed, 1)])
+  var history = History {}
   for c in ["0", "1", "2"] {
+    if c == "2" {
+      history.assignments.append(dated_history([("002", :passed, 1)]).assignments)
+    }
+
     history.assignments.push(assignment("00{c}", :failed))
     purpose = Purpose.variation(history.assignments.size)
     history.assignments.push(Assignment { ..assignment("11{c}", :failed), purpose })
+    history.assignments.append(dated_history([("22{c}", :passed, 9)]).assignments)
   }
 
   expect findings_in(history, cube_on(7, "expire: 7 days for a"))[0].suspects

@@ -7,21 +7,25 @@ import ./setups { Choice, Pair, Setup, Space }
 const attempt_count = 20
 
 // Returns an allowed setup that includes `start`, or none if there isn't one. It takes
-// `favored` values wherever it can, even if others have more of the wanted pairs.
+// `favored` values wherever it can, even if others have more of the wanted pairs. Among equals, it
+// takes those with the fewest `doubted` pairs.
 pub fn fill(
   space: Space,
   start: Setup,
   wanted: Set<Pair>,
   favored: Set<Choice>,
+  doubted: Set<Pair>,
   edit rng: Rng,
 ) -> Setup? {
   claim if result is some(setup) { setup.includes(start) }
 
   if not search.can_complete(space, start) { return none }
-  attempts = List.filled_by(attempt_count, _ => fill_once(space, start, wanted, favored, edit rng))
+  attempts =
+    List.filled_by(attempt_count, _ => fill_once(space, start, wanted, favored, doubted, edit rng))
   attempts.max_by(setup => {
     favored_count = setup.choices().count(choice => favored.has(choice))
-    (favored_count, setup.pairs().count(pair => wanted.has(pair)))
+    pairs = setup.pairs()
+    (favored_count, pairs.count(pair => wanted.has(pair)), -pairs.count(pair => doubted.has(pair)))
   })
 }
 
@@ -30,6 +34,7 @@ fn fill_once(
   start: Setup,
   wanted: Set<Pair>,
   favored: Set<Choice>,
+  doubted: Set<Pair>,
   edit rng: Rng,
 ) -> Setup {
   claim result.includes(start)
@@ -40,6 +45,7 @@ fn fill_once(
     chosen = setup.choices()
     var options =
       shuffled_below(space.value_counts[factor], edit rng).map(value => Choice { factor, value })
+    options.sort_by_int(option => chosen.count(other => doubted.has(Pair.of(option, other))))
     options.sort_by_int(option => -chosen.count(other => wanted.has(Pair.of(option, other))))
     options.sort_by(option => not favored.has(option))
     best = options.first_where(option => search.can_complete(space, setup.with_choice(option)))

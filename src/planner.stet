@@ -93,6 +93,7 @@ type Planner {
   size: Size,
   wanted: Set<Pair>,  // The missing pairs that aren't on the sheet yet.
   covered: Set<Pair>,
+  failing: Set<Pair>,  // The missing pairs that failed when they were last tried.
   probes: List<Probe>,
   suspects: List<Rule>,
   often_blocked: List<Choice>,
@@ -141,6 +142,7 @@ fn Planner.new(model: Model, survey: Survey, size: Size) -> Planner {
     size,
     wanted: Set.of(ready),
     covered: survey.covered,
+    failing: Set.of(survey.gaps.filter((_, gap) => gap.reason is :failed | :held).keys()),
     probes: probes.in_turn(survey.findings, survey.trials, model.possible()),
     suspects: failures.suspect_rules(survey.findings),
     often_blocked: blockages.often_blocked(survey.trials),
@@ -276,7 +278,7 @@ fn Planner.retry(edit self, seeds: [Pair], limit: Int) {
     sought = if is_long_stuck { Set<Pair>() } else { @wanted }
     cautions = if is_long_stuck and pass_count == 0 { [] } else { @cautions(favored) }
     space = with_cautions(@space, start, cautions)
-    setup = greedy.fill(space, start, sought, favored, edit @rng)
+    setup = greedy.fill(space, start, sought, favored, Set(), edit @rng)
       else panic("each wanted pair can be run")
     @add(Task { setup, purpose: :cover })
   }
@@ -308,7 +310,9 @@ fn Planner.build(edit self, start: Setup, purpose: Purpose, rules: [Rule] = []) 
   // A variation's new value should be one that's known to work, or it may fail in just the same
   // way.
   sought = if purpose is :variation(_) { @covered } else { @wanted }
-  setup = greedy.fill(with_cautions(space, start, @cautions()), start, sought, Set(), edit @rng)
+  doubted = if purpose is :variation(_) { @failing } else { Set<Pair>() }
+  cautious = with_cautions(space, start, @cautions())
+  setup = greedy.fill(cautious, start, sought, Set(), doubted, edit @rng)
     else panic("the cautions leave a way to complete the setup")
   @add(Task { setup, purpose })
 }

@@ -98,6 +98,13 @@ test "a variation takes a value that has passed with the others, and not one tha
   expect variations_in(history) == ["200"]
 }
 
+test "of two values that are covered alike, a variation avoids one that failed with the others" {
+  (other, expected) = each(("102", "200"), ("202", "100"))
+  var history = history_of([("000", :failed), (other, :failed)])
+  plan(cube(), edit history, 1)
+  expect variations_in(history) == [expected]
+}
+
 test "a blocked variation is assigned again, after the others" {
   var history = history_of([("000", :failed)])
   for _ in 0..4 {
