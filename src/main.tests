@@ -615,6 +615,32 @@ test "a plan renews an expired failure and an expired pass" with scenarios {
   })
 }
 
+test "a pair that went down with a retest gets its own setup above the next one" with scenarios {
+  varies = `, "purpose": {"variation": 1}`
+  changed = `, "changed": ["payment"]`
+  rows = [
+    row("Redmi Hindi Card failed", changed),
+    row("Pixel Hindi Card passed", varies + changed),
+    row("Redmi English Card passed", varies + changed),
+    row("Redmi Hindi UPI failed", varies),
+    row("Redmi English UPI passed"),
+    row("Pixel Hindi UPI passed"),
+    row("Redmi Hindi Card failed", `, "purpose": {"retest": 1}` + changed),
+    row("Pixel Hindi Card passed"),
+    row("Pixel English Card passed"),
+  ]
+  with_past("", rows, () => {
+    expect output_of("plan") == """
+       #  device  language  payment  why
+      10  Redmi   English   Card     adds 1 pair
+      11  Redmi   Hindi     Card     retests #1
+
+      If these all pass, 0 pairs will be missing.
+
+      """
+  })
+}
+
 test "entering old outcomes again makes none younger, and each pair expires by itself"
     with scenarios {
   lines = "expire: 7 days for device=Pixel, payment=Card\nexpire: 4 days for language=Hindi"

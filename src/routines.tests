@@ -117,3 +117,45 @@ test "one steady fault is narrowed down to its own values, whenever it begins" (
 
   expect team.count(:failed) == 0 or team.suspects() == [fault]
 }
+
+const two_of_each = """
+  factor device: Pixel, Redmi
+  factor language: English, Hindi
+  factor payment: UPI, Card
+
+  """
+
+// Returns the most days that went by without these values passing together, up to today.
+fn Team.longest_wait(self, values: Str) -> Int {
+  part = @values(values)
+  var longest = 0, last = march(0).day_number()
+  for row in @history.assignments {
+    if row.state is not :passed or not @model.setup_of(row.setup).includes(part) { continue }
+    day = row.date?.day_number() else panic("each outcome is dated")
+    longest = max(longest, day - last)
+    last = day
+  }
+
+  max(longest, @model.today.day_number() - last)
+}
+
+test "a retest that fails after each day's change doesn't take good pairs down with it" {
+  changed = each("payment", "device", "language=Hindi")
+  var team = Team(two_of_each)
+  fault = team.values("device=Redmi, language=Hindi")
+  for _ in 0..60 {
+    team.start_day(20)
+    team.record(setup => if setup.includes(fault) { :failed } else { :passed })
+    team.change(changed)
+  }
+
+  for payment in ["UPI", "Card"] {
+    if changed != "language=Hindi" {
+      expect team.longest_wait("device=Redmi, payment={payment}") <= 4
+    }
+
+    if changed != "device" {
+      expect team.longest_wait("language=Hindi, payment={payment}") <= 4
+    }
+  }
+}
