@@ -4,7 +4,9 @@ import ./factors_file
 import ./helpers { cube, march }
 import ./history { History, State }
 import ./model { Model, Target }
-import ./plain { FewDays, SheetSize, Step, SwapValues, Value, World, factor_names, pairs_in }
+import ./plain {
+  FactorIndex, FewDays, SheetSize, Step, SwapValues, Value, World, factor_names, pairs_in,
+}
 import ./planner
 import ./search
 import ./setups { Choice, Condition, Pair, Rule, Setup, Space }
@@ -32,6 +34,17 @@ test "a campaign agrees with the plain model at each step" (steps: Steps) {
         )
       )
     )
+  }
+}
+
+type Days = List<(SheetSize, u64, FactorIndex)> where it.size <= 6
+
+test "days that each end with a change agree with the plain model" (days: Days) {
+  set_time_limit(120s)
+  var world = World {}, history = History {}
+  for (size, outcomes, factor) in days {
+    world.apply(edit history, :day(size, outcomes))
+    world.apply(edit history, :change_factor(factor))
   }
 }
 

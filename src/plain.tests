@@ -201,6 +201,7 @@ fn World.check_sheet(self, history: History, size: Size) {
         expect original.state is :failed and run.setup.any(name => original.setup.has(name))
         if history.assignments[index].purpose is :retest(_) {
           @check_retest(original, run)
+          if run.planned_at == @now { @check_own_setups(history, run, settled) }
         } else {
           @check_variation(original, run)
         }
@@ -223,6 +224,25 @@ fn World.check_retest(self, original: Run, retest: Run) {
   latest = @runs.last_where(run => run.state is :failed and @listed_in(run) == @listed_in(original))
     else panic("the original has failed")
   expect @unchanged_in(original).size < @factor_count or @is_too_old(latest, retest.setup)
+}
+
+// A pair that went down with a retest is higher up the sheet than its next one, if another setup
+// can have it. The model knows that a lapsed pair isn't waiting for a fix.
+fn World.check_own_setups(self, history: History, retest: Run, settled: Set<(Text, Text)>) {
+  for pair, (reason, last) in @gaps() {
+    number = last else continue
+    if reason != "lapsed after a change"
+        or not pairs_in(retest.setup).has(pair)
+        or @runs[number - 1].state is not :failed
+        or history.assignments[number - 1].purpose is not :retest(_) {
+      continue
+    }
+
+    failed = @listed_in(@runs[number - 1])
+    expect settled.has(pair) or @runnable_setups().all(setup => {
+      not pairs_in(setup).has(pair) or failed.all(name => setup.has(name))
+    })
+  }
 }
 
 // A variation drops one value, and no allowed setup without that one keeps more of the others.

@@ -1,4 +1,5 @@
 // Follows a team for weeks on end, to see that each kind of work gets done.
+import ./coverage
 import ./factors_file
 import ./helpers { march }
 import ./history { Assignment, History, State }
@@ -157,5 +158,40 @@ test "a retest that fails after each day's change doesn't take good pairs down w
     if changed != "device" {
       expect team.longest_wait("language=Hindi, payment={payment}") <= 4
     }
+  }
+}
+
+type Faults = List<Fault> where 1 <= it.size <= 2
+type Upkeeps = List<Upkeep> where 1 <= it.size <= 2
+
+fn all_setups() -> List<Setup> {
+  List.filled_by(81, number => Setup { values: [1, 3, 9, 27].map(unit => Size(number / unit % 3)) })
+}
+
+test "whatever comes of other setups, a pair that can pass does, unless it waits for a fix" (
+  faults: Faults,
+  upkeeps: Upkeeps,
+  size: SheetSize,
+) {
+  set_time_limit(120s)
+  var team = Team(World {}.factors_text())
+  failing = faults.map(values => part_with(values))
+  working = all_setups().filter(setup => not failing.any(part => setup.includes(part)))
+
+  // The first weeks don't count, since a pair may pass once before it gets into bad company.
+  var unseen = Set.of(working.flat_map(setup => setup.pairs()))
+  while team.day < 20 or not unseen.is_empty() {
+    expect team.day < 20 + 600 / size
+    team.start_day(size)
+    gaps = Survey.of(team.model, team.history).gaps
+    team.record(setup => if working.has(setup) { :passed } else { :failed })
+    if team.day >= 20 {
+      passed = coverage.passed_pairs(team.model, team.history.assignments)
+      unseen.retain(pair => {
+        gaps.get(pair) is some(gap) and gap.reason is not :held and not passed.has(pair)
+      })
+    }
+
+    for upkeep in upkeeps { team.keep_up(upkeep) }
   }
 }
