@@ -21,6 +21,8 @@ None.
 12. A swap leaves as many assignments open as before, and touches no other assignment.
 13. An outcome counts for the values that were swapped in, never for those swapped out.
 14. One steady fault is narrowed down as well when it begins late as when it's there from the start.
+15. Other setups' failures, blocks and withdrawals never keep a pair from passing, unless it's waiting
+    for equipment or a fix.
 
 ## Other rules that a user would notice
 - Each `plan` is one day's sheet, whatever its date. An expired pair is planned like a lapsed one, and
@@ -59,8 +61,12 @@ None.
   After that second failure, changes no longer hold back its variations.
 - A failure with its own entry in `status` is also retested once its setup's latest failure has
   expired. Age alone neither holds back its variations nor drops its suspects. Such a retest takes its
-  turn after the failure's variations. If a missing pair of that setup was last tried in a retest
-  that failed, and isn't waiting for anything, it first gets a setup of its own, out of the same half.
+  turn after the failure's variations.
+- A missing pair that was last tried in a failed retest, and isn't waiting for anything, gets a setup of
+  its own above the next retest that has it, whatever has changed since. That comes out of the failures'
+  half, and isn't the setup that failed, so a pair that no other setup has is left to the retest. It
+  avoids all suspects if it can, even changed ones. If it can't, the pairs that went down with any other
+  repeated failure go above it, as far as there's room.
 - A setup's latest failure is the one with the highest number, whatever the dates.
 - If the factors are edited so that a failed setup is no longer whole, what's left of it is retested.
 - Each open failure is listed once. It isn't investigated separately if it has another's suspects, or

@@ -96,10 +96,10 @@ type Planner {
   failing: Set<Pair>,  // The missing pairs that failed when they were last tried.
   probes: List<Probe>,
   suspects: List<Rule>,
+  all_suspects: List<Rule>,  // With those that a change may have fixed.
   often_blocked: List<Choice>,
   stuck: Map<Pair, Int>,  // The missing pairs that keep being blocked, with their streaks.
-  // Those that were last tried in a retest that failed, and might still pass.
-  stranded: List<Pair>,
+  stranded: List<Stranded>,
   passes: List<Setup>,  // Every setup that has passed, oldest first.
   rng: Rng,
   sheet: List<Task> = [],
@@ -137,23 +137,38 @@ fn Planner.new(model: Model, survey: Survey, size: Size) -> Planner {
 
   ready = survey.gaps.keys().filter(pair => survey.gaps[pair].reason.is_ready)
   blocked = ready.filter(pair => survey.gaps[pair].reason is :blocked)
+  due = probes.in_turn(survey.findings, survey.trials, model.possible())
   Planner {
     space: model.runnable(),
     size,
     wanted: Set.of(ready),
     covered: survey.covered,
     failing: Set.of(survey.gaps.filter((_, gap) => gap.reason is :failed | :held).keys()),
-    probes: probes.in_turn(survey.findings, survey.trials, model.possible()),
+    probes: due,
     suspects: failures.suspect_rules(survey.findings),
+    all_suspects: survey.findings.map(finding => Rule.against(finding.suspects.choices())),
     often_blocked: blockages.often_blocked(survey.trials),
     stuck: blockages.stuck_pairs(survey.trials, blocked),
-    stranded: ready.filter(pair => {
-      survey.gaps[pair] is Gap { reason: :failed, last_tried: some(number) }
-        and survey.trials[number - 1].purpose is :retest(_)
-    }),
+    stranded: stranded_pairs(survey, ready, due),
     passes: survey.trials.filter(trial => trial.state is :passed).map(trial => trial.setup),
     rng: random.new(survey.trials.size),
   }
+}
+
+// A missing pair that was last tried in a setup that has failed more than once.
+data Stranded { pair: Pair, failed: Setup, was_retest: Bool }
+
+// Returns those of these pairs that are stranded, and that a retest is due to take along.
+fn stranded_pairs(survey: Survey, pairs: [Pair], due: [Probe]) -> List<Stranded> {
+  repeated = survey.findings.filter(finding => finding.latest.number != finding.failure.number)
+  repeats = Set.of(repeated.map(finding => finding.latest.number))
+  pairs.filter_map(pair => {
+    last = survey.trials[(try survey.gaps[pair].last_tried) - 1]
+    was_retest = last.state is :failed and last.purpose is :retest(_)
+    if not was_retest and not repeats.has(last.number) { return none }
+    if not due.any(probe => probe.is_retest() and probe.kept.has_pair(pair)) { return none }
+    some(Stranded { pair, failed: last.setup, was_retest })
+  })
 }
 
 // Returns what to keep out of a setup if it can do without, most important first.
@@ -230,20 +245,44 @@ fn Planner.fill_sheet(edit self, gaps: Map<Pair, Gap>, earlier_count: Size) {
 
 // Adds retests and variations, until the sheet has `limit` in all.
 fn Planner.investigate(edit self, limit: Int) {
-  for probe in copy @probes {
+  for at, probe in copy @probes {
     if @sheet.size >= limit { return }
     if not @needs(probe) { continue }
 
-    // A retest that's due again and again would take the same pairs down with it every time. So
-    // those that the last one did get setups of their own first.
-    if probe.is_for_age {
-      @cover(@stranded.filter(pair => probe.kept.has_pair(pair)), limit)
+    // The next retest may be this probe, or one that's further down the same sheet.
+    if @probes[at..].first_items(@size - @sheet.size).any(next => next.is_retest()) {
+      @rescue(probe, limit)
       if @sheet.size >= limit { return }
     }
 
     var rules = @sheet.map(task => Rule.against(task.setup.choices()))
     if probe.dropped is some(choice) { rules.push(Rule.against([choice])) }
-    @build(probe.kept, probe.purpose, rules)
+    @build(probe.kept, probe.purpose, rules, is_wary: probe.purpose is :variation(_))
+  }
+}
+
+// A retest that's due again and again would take the same pairs down with it every time. So before
+// the probe can take them along, those that the last one did get setups of their own.
+fn Planner.rescue(edit self, probe: Probe, limit: Int) {
+  own = @stranded.filter(seed => seed.was_retest and probe.may_have(seed.pair))
+  @cover_apart(own, limit, keeps_clear: true)
+  if not own.any(seed => @wanted.has(seed.pair)) { return }
+
+  // Those that are left will probably fail again, and would take other stranded pairs along in
+  // their turn. Those leave them a place, or the retest could be put off for good.
+  @cover_apart(copy @stranded, limit - 1, keeps_clear: true)
+  @cover_apart(own, limit, keeps_clear: false)
+}
+
+// Like `cover`, but with other setups than the ones that failed. With `keeps_clear`, it passes over
+// the pairs that need an often blocked value or any suspects.
+fn Planner.cover_apart(edit self, seeds: [Stranded], limit: Int, keeps_clear: Bool) {
+  for seed in seeds {
+    if @sheet.size >= limit { return }
+    if not @wanted.has(seed.pair) { continue }
+    var rules: List<Rule> = [Rule.against(seed.failed.choices())]
+    if keeps_clear { rules.append(@cautions() + @all_suspects) }
+    @build(@space.blank().with_pair(seed.pair), :cover, rules, is_wary: not keeps_clear)
   }
 }
 
@@ -296,8 +335,16 @@ fn likeliest(space: Space, pairs: [Pair], favored: Set<Choice>) -> Pair? {
   }) else pairs.max_by(pair => favored.has(pair.first) or favored.has(pair.second))
 }
 
-// Adds a setup that includes `start` and keeps these rules too, if there is one.
-fn Planner.build(edit self, start: Setup, purpose: Purpose, rules: [Rule] = []) {
+// Adds a setup that includes `start` and keeps these rules too, if there is one. A wary one is
+// filled in with values that are known to work, and not with the wanted pairs: a variation could
+// otherwise fail in just the same way, and a setup that's likely to fail would take them along.
+fn Planner.build(
+  edit self,
+  start: Setup,
+  purpose: Purpose,
+  rules: [Rule] = [],
+  is_wary: Bool = false,
+) {
   claim if rules.is_empty() {
     search.is_dead_end(@space, start) or every pair: Pair {
       not (pair.first.factor < pair.second.factor and start.has_pair(pair) and @wanted.has(pair))
@@ -307,10 +354,8 @@ fn Planner.build(edit self, start: Setup, purpose: Purpose, rules: [Rule] = []) 
   space = @space.with_rules(rules)
   if not search.can_complete(space, start) { return }
 
-  // A variation's new value should be one that's known to work, or it may fail in just the same
-  // way.
-  sought = if purpose is :variation(_) { @covered } else { @wanted }
-  doubted = if purpose is :variation(_) { @failing } else { Set<Pair>() }
+  sought = if is_wary { @covered } else { @wanted }
+  doubted = if is_wary { @failing } else { Set<Pair>() }
   cautious = with_cautions(space, start, @cautions())
   setup = greedy.fill(cautious, start, sought, Set(), doubted, edit @rng)
     else panic("the cautions leave a way to complete the setup")

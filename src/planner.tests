@@ -138,7 +138,10 @@ test "a failure that has failed its retest is varied, even if a change comes bef
   history.assignments[1].purpose = :retest(1)
   history.note_change([Target { factor: "a" }])
   plan(cube(), edit history, 100)
-  expect history.assignments[2].purpose == :retest(1) and variations_in(history).size == 3
+
+  // The setups above the retest are for the pairs that went down with the last one.
+  added = history.assignments[2..].filter(row => row.purpose is not :cover)
+  expect added[0].purpose == :retest(1) and variations_in(history).size == 3
 }
 
 test "an expired failure is retested, with the variations that it hasn't had and no others" {

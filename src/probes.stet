@@ -2,20 +2,24 @@
 import ./failures { Finding, Trial }
 import ./history { Purpose }
 import ./search
-import ./setups { Choice, Rule, Setup, Space }
+import ./setups { Choice, Pair, Rule, Setup, Space }
 
 // Asks for a setup that has all of `kept`, and doesn't have `dropped`.
-pub data Probe {
-  purpose: Purpose,
-  kept: Setup,
-  dropped: Choice? = none,
-  is_for_age: Bool = false,  // Whether it's a retest that no change calls for.
-}
+pub data Probe { purpose: Purpose, kept: Setup, dropped: Choice? = none }
+
+pub fn Probe.is_retest(self) -> Bool { @purpose is :retest(_) }
 
 pub fn Probe.is_met_by(self, purpose: Purpose, setup: Setup) -> Bool {
   purpose == @purpose
     and setup.includes(@kept)
     and not (@dropped is some(choice) and setup.has(choice))
+}
+
+// Returns whether a setup that meets the probe could have this pair.
+pub fn Probe.may_have(self, pair: Pair) -> Bool {
+  [pair.first, pair.second].all(
+    choice => @kept.has(choice) or @kept.value_of(choice.factor) is none
+  )
 }
 
 // Returns the probes of all these findings, with those that have waited longest first. One goes to
@@ -54,9 +58,7 @@ pub fn probes_for(finding: Finding, possible: Space) -> List<Probe> {
   }
 
   // A retest for age alone comes last. It may be due at every plan, and would take all their turns.
-  if finding.needs_retest() and not finding.has_changed() {
-    probes.push(Probe { ..retest, is_for_age: true })
-  }
+  if finding.needs_retest() and not finding.has_changed() { probes.push(retest) }
 
   probes
 }
