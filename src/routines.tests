@@ -195,3 +195,16 @@ test "whatever comes of other setups, a pair that can pass does, unless it waits
     for upkeep in upkeeps { team.keep_up(upkeep) }
   }
 }
+
+test "a team of two narrows down a fault, although each day's change calls for a retest" {
+  set_time_limit(120s)
+  var team = example_team()
+  fault = team.values("device=Redmi 12, language=Urdu")
+  for _ in 0..100 {
+    team.start_day(2)
+    team.record(setup => if setup.includes(fault) { :failed } else { :passed })
+    team.change("checkout")
+  }
+
+  expect team.suspects() == [fault]
+}
