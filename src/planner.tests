@@ -483,6 +483,27 @@ test "each retest and variation gets its turn, however often the others are bloc
   expect due.all(probe => trials.any(trial => probe.is_met_by(trial.purpose, trial.setup)))
 }
 
+test "each failure is varied, however often changes call for retests that fail" (
+  failed: Setups,
+  size: SmallSize,
+) {
+  set_time_limit(120s)
+  var history = failures_of(failed)
+  failing = history.assignments.map(row => digits_of(row))
+  for _ in 0..150 / size {
+    history.note_change([Target { factor: "a" }])
+    run_day(cube(), edit history, size, digits => if failing.has(digits) {
+      :failed
+    } else {
+      :passed
+    })
+  }
+
+  for finding in Survey.of(cube(), history).findings {
+    expect probes.probes_for(finding, cube().possible()).all(probe => probe.is_retest())
+  }
+}
+
 // The team finishes the first `done_count` setups of each sheet, and the others stay open.
 test "each kind of work gets its share, whatever the sheet's size and however much is left over" (
   size: SmallSize,
