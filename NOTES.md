@@ -51,7 +51,8 @@ None.
 - The pairs that have waited longest since they were last tried are planned first, except where
   they're drawn by lot.
 - Retests and variations get half of the new assignments, and more if there's nothing else to try.
-- Retests and variations take turns. One that's blocked is assigned again, after the others.
+- Retests and variations take turns. One that's blocked is assigned again, after the others, and so
+  is a retest that keeps failing.
 - A planned variation changes more than one value only where the forbidden combinations tie them
   together. One that needs unavailable equipment waits for it. The new value is the one that's covered
   with the most of the others, and among equals has failed with the fewest. A swapped variation may change other values too. Its outcome still

@@ -46,6 +46,7 @@ pub fn trials_of(model: Model, history: History) -> List<Trial> {
 pub data Finding {
   failure: Trial,
   latest: Trial,  // The last time that this setup failed, which may be a retest.
+  confirmed_at: Int?,  // The number of the first time that it failed again.
   variations: List<Trial>,  // Those that were completed.
   suspects: Setup,  // The values that may be the cause.
   is_misled: Bool,  // Whether the variations cleared a value that must be part of the cause.
@@ -125,6 +126,8 @@ fn last_pass(trials: [Trial], has_values: fn(Setup) -> Bool) -> Int {
   trials.last_where(trial => trial.state is :passed and has_values(trial.fresh))?.number else 0
 }
 
+fn Trial.repeats(self, failure: Trial) -> Bool { @state is :failed and @setup == failure.setup }
+
 fn examine(failure: Trial, trials: [Trial]) -> Finding {
   later = trials[failure.number..]
   variations = later.filter(
@@ -140,8 +143,8 @@ fn examine(failure: Trial, trials: [Trial]) -> Finding {
     or last_pass(trials, fresh => fresh.includes(suspects)) > failure.number
   Finding {
     failure,
-    latest: later.last_where(trial => trial.state is :failed and trial.setup == failure.setup)
-      else failure,
+    latest: later.last_where(trial => trial.repeats(failure)) else failure,
+    confirmed_at: later.first_where(trial => trial.repeats(failure))?.number,
     variations,
     suspects: if is_misled { failure.setup } else { suspects },
     is_misled,

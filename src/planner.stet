@@ -160,7 +160,7 @@ data Stranded { pair: Pair, failed: Setup, was_retest: Bool }
 
 // Returns those of these pairs that are stranded, and that a retest is due to take along.
 fn stranded_pairs(survey: Survey, pairs: [Pair], due: [Probe]) -> List<Stranded> {
-  repeated = survey.findings.filter(finding => finding.latest.number != finding.failure.number)
+  repeated = survey.findings.filter(finding => finding.confirmed_at is not none)
   repeats = Set.of(repeated.map(finding => finding.latest.number))
   pairs.filter_map(pair => {
     last = survey.trials[(try survey.gaps[pair].last_tried) - 1]

@@ -23,14 +23,21 @@ pub fn Probe.may_have(self, pair: Pair) -> Bool {
 }
 
 // Returns the probes of all these findings, with those that have waited longest first. One goes to
-// the back when it's blocked or its failure fails again, so that the others get their turn.
+// the back when it's blocked, and a retest also when its failure fails again, so that the others
+// get their turn.
 pub fn in_turn(findings: [Finding], trials: [Trial], possible: Space) -> List<Probe> {
   blocked = trials.filter(trial => trial.state is :blocked and trial.purpose is not :cover)
   var waiting = List<(Int, Probe)>()
   for finding in findings {
     for probe in probes_for(finding, possible) {
       last_blocked = blocked.last_where(trial => probe.is_met_by(trial.purpose, trial.setup))
-      waiting.push((max(finding.latest.number, last_blocked?.number else 0), probe))
+      due_since = if probe.is_retest() {
+        finding.latest.number
+      } else {
+        finding.confirmed_at else finding.failure.number
+      }
+
+      waiting.push((max(due_since, last_blocked?.number else 0), probe))
     }
   }
 
@@ -46,7 +53,7 @@ pub fn probes_for(finding: Finding, possible: Space) -> List<Probe> {
 
     // What may have been fixed isn't varied until it has failed again. It waits only once, since
     // with a change before each plan it would otherwise never be varied.
-    if finding.latest.number == failure.number { return probes }
+    if finding.confirmed_at is none { return probes }
   }
 
   for dropped in finding.suspects.choices() {
