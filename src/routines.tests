@@ -208,3 +208,27 @@ test "a team of two narrows down a fault, although each day's change calls for a
 
   expect team.suspects() == [fault]
 }
+
+test "a variation that's always blocked doesn't keep its pairs from being renewed" {
+  set_time_limit(120s)
+  has_lifetime = each(true, false)
+  lifetime = if has_lifetime { "expire: 7 days for language=Hindi" } else { "" }
+  var team = Team("{two_of_each}factor theme: Light, Dark\n{lifetime}")
+  fault = team.values("language=Hindi, theme=Dark")
+  block = team.values("device=Redmi, payment=Card")
+  for day in 1..=365 {
+    team.start_day(20)
+    team.record(setup => if day >= 2 and setup.includes(block) {
+      :blocked
+    } else if setup.includes(fault) {
+      :failed
+    } else {
+      :passed
+    })
+
+    if not has_lifetime and day % 7 == 0 { team.change("language=Hindi") }
+  }
+
+  expect team.longest_wait("device=Redmi, language=Hindi") <= 14
+  expect team.longest_wait("language=Hindi, payment=Card") <= 14
+}
