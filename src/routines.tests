@@ -6,6 +6,7 @@ import ./history { Assignment, History, State }
 import ./model { Model, Target }
 import ./plain { FactorIndex, FewDays, SheetSize, Value, World, factor_names }
 import ./planner
+import ./search
 import ./setups { Choice, Setup }
 import ./survey { Survey }
 
@@ -162,38 +163,97 @@ test "a retest that fails after each day's change doesn't take good pairs down w
 }
 
 type Faults = List<Fault> where 1 <= it.size <= 2
+type Blocks = List<(Value, Value)> where it.size <= 2
 type Upkeeps = List<Upkeep> where 1 <= it.size <= 2
 
-fn all_setups() -> List<Setup> {
-  List.filled_by(81, number => Setup { values: [1, 3, 9, 27].map(unit => Size(number / unit % 3)) })
+// The outcome of a setup, where these combinations fail or are blocked.
+fn outcome_in(setup: Setup, failing: [Setup], blocked: [Setup]) -> State {
+  if blocked.any(part => setup.includes(part)) { return :blocked }
+  if failing.any(part => setup.includes(part)) { :failed } else { :passed }
+}
+
+fn Team.all_setups(self) -> List<Setup> {
+  var setups: List<Setup> = [Setup.blank(@model.factors.size)]
+  for factor, listed in @model.factors {
+    setups = setups.flat_map(start => {
+      List.filled_by(listed.values.size, value => start.with_choice(Choice { factor, value }))
+    })
+  }
+
+  setups
+}
+
+// What a team is up against. The blocks begin on day 2.
+data Troubles { failing: List<Setup>, blocked: List<Setup>, upkeeps: List<Upkeep> }
+
+// Goes on until each pair that can pass has been covered or has waited for a fix, which has to be
+// within `day_limit` days. The first weeks don't count, since a pair may pass once before it gets
+// into bad company.
+fn Team.outlast(edit self, troubles: Troubles, size: Size, day_limit: Int) {
+  Troubles { failing, blocked, upkeeps } = troubles
+  working = @all_setups().filter(setup => outcome_in(setup, failing, blocked) is :passed)
+  var unseen = Set.of(working.flat_map(setup => setup.pairs()))
+  for day in 1..20 + day_limit {
+    @start_day(size)
+    gaps = Survey.of(@model, @history).gaps
+    @record(setup => outcome_in(setup, failing, if day >= 2 { blocked } else { [] }))
+    if day >= 20 {
+      passed = coverage.passed_pairs(@model, @history.assignments)
+      unseen.retain(pair => {
+        gaps.get(pair) is some(gap) and gap.reason is not :held and not passed.has(pair)
+      })
+
+      if unseen.is_empty() { break }
+    }
+
+    for upkeep in upkeeps { @keep_up(upkeep) }
+  }
+
+  expect unseen.is_empty()
 }
 
 test "whatever comes of other setups, a pair that can pass does, unless it waits for a fix" (
   faults: Faults,
+  blocks: Blocks,
   upkeeps: Upkeeps,
   size: SheetSize,
 ) {
   set_time_limit(120s)
   var team = Team(World {}.factors_text())
-  failing = faults.map(values => part_with(values))
-  working = all_setups().filter(setup => not failing.any(part => setup.includes(part)))
+  blocked = blocks.map(((one, other)) => part_with([one, other]))
 
-  // The first weeks don't count, since a pair may pass once before it gets into bad company.
-  var unseen = Set.of(working.flat_map(setup => setup.pairs()))
-  while team.day < 20 or not unseen.is_empty() {
-    expect team.day < 20 + 600 / size
-    team.start_day(size)
-    gaps = Survey.of(team.model, team.history).gaps
-    team.record(setup => if working.has(setup) { :passed } else { :failed })
-    if team.day >= 20 {
-      passed = coverage.passed_pairs(team.model, team.history.assignments)
-      unseen.retain(pair => {
-        gaps.get(pair) is some(gap) and gap.reason is not :held and not passed.has(pair)
-      })
-    }
+  // Stuck pairs share a tenth of the sheets, by lot, and nearly every draw avoids the suspects. Two
+  // faults can mislead those, and then no limit is safe.
+  failing = faults.first_items(if blocks.is_empty() { 2 } else { 1 }).map(one => part_with(one))
+  setup_limit = if blocks.is_empty() { 600 } else { 2000 }
+  team.outlast(Troubles { failing, blocked, upkeeps }, size, setup_limit / size)
+}
 
-    for upkeep in upkeeps { team.keep_up(upkeep) }
-  }
+// Generated runs of the test above found these.
+test "neither daily renewals nor likelier pairs keep a pair out of the draws" {
+  (fails_with, blocks, expiring, size) = each<(Str, List<Text>, FactorIndex, Size)>(
+    ("c=2, d=2", ["a=0, b=2"], 1, 7),
+    ("b=0", ["a=0, b=1", "a=1, b=1"], 3, 1),
+    ("a=1", ["a=0, b=1", "a=2, b=0"], 2, 1),
+    ("a=1", ["a=0, c=1", "b=2"], 1, 1),
+  )
+
+  set_time_limit(120s)
+  var team = Team(World {}.factors_text())
+  failing: List<Setup> = [team.values(fails_with)]
+  blocked = blocks.map(text => team.values(text))
+  team.outlast(Troubles { failing, blocked, upkeeps: [:lifetime(1, expiring)] }, size, 2000 / size)
+}
+
+// With two values for each factor, a blocked variation has no other value to turn to.
+test "whichever pair fails and whichever is blocked, the others go on passing" {
+  set_time_limit(120s)
+  var team = Team("factor a: 0, 1\nfactor b: 0, 1\nfactor c: 0, 1\nfactor d: 0, 1")
+  pairs = search.possible_pairs(team.model.possible()).keys()
+  parts = pairs.map(pair => Setup.blank(4).with_pair(pair))
+  upkeep = each(Upkeep.lifetime(4, 1), Upkeep.change(3, 1))
+  troubles = Troubles { failing: [each(parts)], blocked: [each(parts)], upkeeps: [upkeep] }
+  team.outlast(troubles, 20, 60)
 }
 
 test "a team of two narrows down a fault, although each day's change calls for a retest" {
@@ -215,17 +275,10 @@ test "a variation that's always blocked doesn't keep its pairs from being renewe
   lifetime = if has_lifetime { "expire: 7 days for language=Hindi" } else { "" }
   var team = Team("{two_of_each}factor theme: Light, Dark\n{lifetime}")
   fault = team.values("language=Hindi, theme=Dark")
-  block = team.values("device=Redmi, payment=Card")
+  blocked: List<Setup> = [team.values("device=Redmi, payment=Card")]
   for day in 1..=365 {
     team.start_day(20)
-    team.record(setup => if day >= 2 and setup.includes(block) {
-      :blocked
-    } else if setup.includes(fault) {
-      :failed
-    } else {
-      :passed
-    })
-
+    team.record(setup => outcome_in(setup, [fault], if day >= 2 { blocked } else { [] }))
     if not has_lifetime and day % 7 == 0 { team.change("language=Hindi") }
   }
 
