@@ -86,12 +86,15 @@ None.
   and withdrawn assignments. It counts only against the values that are in all of its tests, and
   neither lengthens nor ends any other's streak, both in `status` and for the sheets. Its pairs
   still show as blocked when last tried.
-- **Stuck pairs are retried by lot.** A pair is stuck if its last three outcomes were all blocked,
-  in an outage or not. It joins the pairs that get the tenth, and the room that's left is drawn among
+- **Stuck pairs are retried by lot.** A pair is stuck if it's been blocked three times since it last
+  passed, in an outage or not, and whether or not it has failed in between. It joins the pairs that get the tenth, and the room that's left is drawn among
   them, ahead of extra retests and variations. Each draw favors the values of the last 0, 1, 2, 4, …
-  or 256 passes, even those that `status` names. Once a pair is blocked twelve times in a row, the
+  or 256 passes, even those that `status` names. Once a pair has been blocked twelve times, the
   tenth is drawn too and heads the sheet, and a draw of 0 can give that pair any setup that can be
   run. So no setup is left out for good, and the blocked values are still tried.
+- A stuck pair goes back to the setup that it last passed in, ahead of a retest or variation that could
+  take it along, or of a tenth that heads the sheet, and out of that share. It doesn't if that setup has
+  suspects, or has failed or been blocked since.
 - Names are matched exactly, but two that differ only in case can't both be listed. A name can't
   have `,`, `=`, `|` or a control character, or end with `!`.
 - A line of factors.txt ends at LF, CRLF or a lone CR, and messages count lines that way. The file is

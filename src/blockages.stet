@@ -1,7 +1,7 @@
 // Notices values and pairs whose tests keep being blocked. Such a value's pairs stay missing, so a
 // greedy planner would put it in more and more setups, and block the other pairs along with it.
 import ./failures { Trial }
-import ./setups { Choice, Pair }
+import ./setups { Choice, Pair, Setup }
 
 // Fewer in a row than this often happens to a value that was only in bad company.
 const telling_streak = 3
@@ -9,7 +9,7 @@ const telling_streak = 3
 // This many blocked tests in a row are an outage, which counts only against the values in them all.
 const outage_length = 6
 
-// A pair that's been blocked this often in a row is retried with no eye to other pairs. If it
+// A pair that's been blocked this often is retried with no eye to other pairs. If it
 // took fewer, a few days' outage would be followed by setups that add very little.
 pub const long_streak = 12
 
@@ -36,19 +36,31 @@ pub fn often_blocked(trials: [Trial]) -> List<Choice> {
     .sorted_by(choice => -streaks[choice])
 }
 
-// Returns those of these pairs whose last few outcomes were all blocked, each with its streak, up
-// to `long_streak`. An outage counts here, since it looks just like a day on which each setup had a
-// value that's always blocked.
+// Returns those of these pairs that have been blocked a few times since they last passed, each with
+// that streak, up to `long_streak`. A failure doesn't end it, since that may be another value's
+// fault. An outage counts here, since it looks just like a day on which each setup had a value
+// that's always blocked.
 pub fn stuck_pairs(trials: [Trial], pairs: [Pair]) -> Map<Pair, Int> {
   streaks = Map.of(pairs, pair => (pair, pair_streak(trials, pair)))
   streaks.filter((_, streak) => streak >= telling_streak)
+}
+
+// Returns the setup in which the pair last passed, unless that has been blocked or has failed
+// since.
+pub fn proven_setup(trials: [Trial], pair: Pair) -> Setup? {
+  pass = try trials.last_where(trial => trial.state is :passed and trial.setup.has_pair(pair))
+  is_spoiled = trials[pass.number..].any(trial => {
+    trial.state is :blocked | :failed and trial.setup == pass.setup
+  })
+
+  if is_spoiled { none } else { pass.setup }
 }
 
 fn pair_streak(trials: [Trial], pair: Pair) -> Int {
   var streak = 0
   for trial in reverse trials {
     if not trial.setup.has_pair(pair) { continue }
-    if trial.state.is_completed() or streak == long_streak { break }
+    if trial.state is :passed or streak == long_streak { break }
     if trial.state is :blocked { streak += 1 }
   }
 

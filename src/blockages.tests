@@ -74,7 +74,7 @@ test "in any history, an outage counts against no value that some of its tests d
   expect named.map(choice => -streak_of(history, choice)).is_sorted()
 }
 
-test "a pair is stuck after three blocked outcomes in a row, whatever comes of other pairs" {
+test "a pair is stuck after three blocked outcomes with no pass, whatever comes of other pairs" {
   state = each(State.all)
   pair = Pair { first: Choice { factor: 0, value: 0 }, second: Choice { factor: 1, value: 0 } }
   history = history_of([
@@ -87,7 +87,7 @@ test "a pair is stuck after three blocked outcomes in a row, whatever comes of o
   trials = failures.trials_of(cube(), history)
   expect stuck_pairs(trials, [pair]).get(pair) == match state {
     :blocked => some(4)
-    :open | :withdrawn => some(3)
-    :passed | :failed => none
+    :open | :withdrawn | :failed => some(3)
+    :passed => none
   }
 }

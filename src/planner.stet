@@ -98,7 +98,8 @@ type Planner {
   suspects: List<Rule>,
   all_suspects: List<Rule>,  // With those that a change may have fixed.
   often_blocked: List<Choice>,
-  stuck: Map<Pair, Int>,  // The missing pairs that keep being blocked, with their streaks.
+  stuck: Map<Pair, Int>,        // The missing pairs that keep being blocked, with their streaks.
+  proven: List<(Pair, Setup)>,  // Those that have passed before, with a setup that may still work.
   stranded: List<Stranded>,
   passes: List<Setup>,  // Every setup that has passed, oldest first.
   rng: Rng,
@@ -136,7 +137,8 @@ fn Planner.new(model: Model, survey: Survey, size: Size) -> Planner {
   }
 
   ready = survey.gaps.keys().filter(pair => survey.gaps[pair].reason.is_ready)
-  blocked = ready.filter(pair => survey.gaps[pair].reason is :blocked)
+  unpassed = ready.filter(pair => survey.last_trial(pair)?.state is some(:blocked | :failed))
+  stuck = blockages.stuck_pairs(survey.trials, unpassed)
   due = probes.in_turn(survey.findings, survey.trials, model.possible())
   Planner {
     space: model.runnable(),
@@ -148,7 +150,8 @@ fn Planner.new(model: Model, survey: Survey, size: Size) -> Planner {
     suspects: failures.suspect_rules(survey.findings),
     all_suspects: survey.findings.map(finding => Rule.against(finding.suspects.choices())),
     often_blocked: blockages.often_blocked(survey.trials),
-    stuck: blockages.stuck_pairs(survey.trials, blocked),
+    stuck,
+    proven: stuck.filter_map((pair, _) => (pair, try blockages.proven_setup(survey.trials, pair))),
     stranded: stranded_pairs(survey, ready, due),
     passes: survey.trials.filter(trial => trial.state is :passed).map(trial => trial.setup),
     rng: random.new(survey.trials.size),
@@ -163,7 +166,7 @@ fn stranded_pairs(survey: Survey, pairs: [Pair], due: [Probe]) -> List<Stranded>
   repeated = survey.findings.filter(finding => finding.confirmed_at is not none)
   repeats = Set.of(repeated.map(finding => finding.latest.number))
   pairs.filter_map(pair => {
-    last = survey.trials[(try survey.gaps[pair].last_tried) - 1]
+    last = try survey.last_trial(pair)
     was_retest = last.state is :failed and last.purpose is :retest(_)
     if not was_retest and not repeats.has(last.number) { return none }
     if not due.any(probe => probe.is_retest() and probe.kept.has_pair(pair)) { return none }
@@ -230,7 +233,7 @@ fn Planner.fill_sheet(edit self, gaps: Map<Pair, Gap>, earlier_count: Size) {
   // A setup higher up the sheet, even a variation, could take a stuck pair along and block it every
   // day. So once one has been stuck for long, the tenth goes first.
   if @stuck.any((_, streak) => streak == blockages.long_streak) {
-    @retry(risky, @sheet.size + risky_share)
+    @lead_with(risky, @sheet.size + risky_share)
     risky_share = 0
   }
 
@@ -243,21 +246,45 @@ fn Planner.fill_sheet(edit self, gaps: Map<Pair, Gap>, earlier_count: Size) {
   @cover(risky, @size)
 }
 
+// Heads the sheet with these pairs, until it has `limit` in all. Renewals can be due every day, and
+// a draw prefers values that have passed lately. So half of the time, a place is open to all alike.
+fn Planner.lead_with(edit self, seeds: [Pair], limit: Int) {
+  has_open_place = @rng.below(2) == 0
+  @renew(copy @proven, if has_open_place { limit - 1 } else { limit })
+  left = seeds.filter(pair => @wanted.has(pair))
+  if has_open_place and @rng.choice(left) is some(seed) { @retry([seed], limit) }
+  @retry(seeds, limit)
+}
+
 // Adds retests and variations, until the sheet has `limit` in all.
 fn Planner.investigate(edit self, limit: Int) {
   for at, probe in copy @probes {
     if @sheet.size >= limit { return }
     if not @needs(probe) { continue }
+    @renew(@proven.filter(((pair, _)) => probe.may_have(pair)), limit)
 
     // The next retest may be this probe, or one that's further down the same sheet.
     if @probes[at..].first_items(@size - @sheet.size).any(next => next.is_retest()) {
       @rescue(probe, limit)
-      if @sheet.size >= limit { return }
     }
 
+    if @sheet.size >= limit { return }
     var rules = @sheet.map(task => Rule.against(task.setup.choices()))
     if probe.dropped is some(choice) { rules.push(Rule.against([choice])) }
     @build(probe.kept, probe.purpose, rules, is_wary: probe.purpose is :variation(_))
+  }
+}
+
+// Puts stuck pairs back in the setups that they last passed in, before a variation or a draw that's
+// always blocked can take them along again.
+fn Planner.renew(edit self, proven: [(Pair, Setup)], limit: Int) {
+  for (pair, setup) in proven {
+    if @sheet.size >= limit { return }
+    if @wanted.has(pair)
+        and @space.allows(setup)
+        and not @suspects.any(rule => rule.excludes(setup)) {
+      @add(Task { setup, purpose: :cover })
+    }
   }
 }
 
@@ -307,14 +334,15 @@ fn Planner.retry(edit self, seeds: [Pair], limit: Int) {
     var left = seeds.filter(pair => @wanted.has(pair))
     @rng.shuffle(edit left)
     pass_count = pass_counts[@rng.below(pass_counts.size)]
-    favored = Set.of(@passes.last_items(pass_count).flat_map(setup => setup.choices()))
+    recent = @passes.last_items(pass_count)
+    favored = Set.of(recent.flat_map(setup => setup.choices()))
     seed = likeliest(@space, left, favored) else return
 
     // The wanted pairs can lead straight back to what's blocked, and even the cautions can mislead.
-    // A draw that does without both gives every setup a chance.
+    // A draw that does without both, and goes by no passes, gives every setup a chance.
     start = @space.blank().with_pair(seed)
     is_long_stuck = @stuck.get(seed) == blockages.long_streak
-    sought = if is_long_stuck { Set<Pair>() } else { @wanted }
+    sought = if is_long_stuck { Set.of(recent.flat_map(setup => setup.pairs())) } else { @wanted }
     cautions = if is_long_stuck and pass_count == 0 { [] } else { @cautions(favored) }
     space = with_cautions(@space, start, cautions)
     setup = greedy.fill(space, start, sought, favored, Set(), edit @rng)

@@ -28,6 +28,11 @@ pub data Survey {
   findings: List<Finding>,
 }
 
+// Returns the last assignment that has an outcome for this missing pair.
+pub fn Survey.last_trial(self, pair: Pair) -> read Trial? {
+  @trials[(try @gaps[pair].last_tried) - 1]
+}
+
 spec fn has_outcome_for(model: Model, assignment: Assignment, pair: Pair) -> Bool {
   assignment.state is :passed | :failed | :blocked
     and model.is_named_in(pair.first, assignment.setup)
