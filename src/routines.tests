@@ -9,6 +9,7 @@ import ./planner
 import ./search
 import ./setups { Choice, Setup }
 import ./survey { Survey }
+import ./swaps
 
 const shopping_app: [u8] = embed "../example/factors.txt"
 
@@ -284,4 +285,55 @@ test "a variation that's always blocked doesn't keep its pairs from being renewe
 
   expect team.longest_wait("device=Redmi, language=Hindi") <= 14
   expect team.longest_wait("language=Hindi, payment=Card") <= 14
+}
+
+// Swaps in another value of the factor, for the last open assignment that allows it.
+fn Team.swap_one(edit self, factor: Size) {
+  for number in reverse @history.open_numbers() {
+    for value in 0..@model.factors[factor].values.size {
+      swaps.make(@model, edit @history, number, [Choice { factor, value }]) catch _ { continue }
+      return
+    }
+  }
+}
+
+fn Team.was_run(self) -> List<Assignment> {
+  @history.assignments.filter(row => row.state is :passed | :failed | :blocked)
+}
+
+test "a value that was blocked is tried again, despite a swap or another plan each day" {
+  set_time_limit(120s)
+  (size, blocked_days, is_swapping) = each((9, 1, true), (5, 5, false))
+  var team = example_team()
+  slow = team.values("network=2G")
+  for day in 1..=120 {
+    team.start_day(Size(size))
+    if is_swapping { team.swap_one(6) }
+    team.record(setup => if day <= blocked_days and setup.includes(slow) {
+      :blocked
+    } else {
+      :passed
+    })
+
+    if not is_swapping { team.plan(Size(size)) }
+    team.change("checkout")
+  }
+
+  expect team.longest_wait("network=2G") <= 10
+}
+
+test "a team of one looks into its failures, despite another plan each day" {
+  set_time_limit(120s)
+  var team = example_team()
+  fault = team.values("device=Redmi 12")
+  for _ in 0..100 {
+    team.plan(1)
+    team.change("checkout")
+    team.start_day(1)
+    team.record(setup => outcome_in(setup, [fault], []))
+  }
+
+  // Some of the half goes to the pairs that a retest took down.
+  expect team.was_run().count(row => row.purpose is not :cover) >= 20
+  expect team.suspects() == [fault]
 }
