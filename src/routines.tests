@@ -1,7 +1,9 @@
 // Follows a team for weeks on end, to see that each kind of work gets done.
+import ./blockages
 import ./coverage
 import ./factors_file
-import ./helpers { march }
+import ./failures
+import ./helpers { assignment, history_of, march }
 import ./history { Assignment, History, State }
 import ./model { Model, Target }
 import ./plain { FactorIndex, FewDays, SheetSize, Value, World, factor_names }
@@ -336,4 +338,56 @@ test "a team of one looks into its failures, despite another plan each day" {
   // Some of the half goes to the pairs that a retest took down.
   expect team.was_run().count(row => row.purpose is not :cover) >= 20
   expect team.suspects() == [fault]
+}
+
+type Habit =
+  | swap
+  | plan_ahead             // A change then withdraws all of that sheet,
+  | plan_ahead_in_part     // or just the setups with some values.
+  | cut_down(SheetSize)    // The first plan has this many more places.
+  | fall_short(SheetSize)  // So many are left over, until a change withdraws them.
+
+test "each kind of work gets its share of the tests that are run, whatever is withdrawn" (
+  habit: Habit,
+  size: SheetSize,
+) {
+  set_time_limit(120s)
+
+  // There's more of each kind than fits: retests, pairs with a=0, and other pairs.
+  ten = "0, 1, 2, 3, 4, 5, 6, 7, 8, 9"
+  var team = Team("factor a: {ten}\nfactor b: {ten}\nfactor c: {ten}\nfactor d: {ten}")
+  team.history = history_of([("0111", :blocked), ("0222", :blocked), ("0333", :blocked)])
+  for number in 10..90 {
+    team.history.assignments.push(assignment("1{number}1", :failed))
+  }
+
+  team.change("a=1")
+  blocked = team.values("a=0")
+
+  // The habit can't be known on the first day.
+  var earlier_count = 0, risky_count = 0
+  while team.day <= 1 or team.was_run().size < earlier_count + 60 {
+    if team.day == 1 { earlier_count = team.was_run().size }
+    team.start_day(size + (if habit is :cut_down(more) | :fall_short(more) { more } else { 0 }))
+    if habit is :swap { team.swap_one(3) }
+    if habit is :cut_down(_) { team.plan(size) }
+
+    // Besides a=0, these may have a value that was beside it three times.
+    named = blockages.often_blocked(failures.trials_of(team.model, team.history))
+    for number in team.history.open_numbers().first_items(size) {
+      edit row = team.history.assignments[number - 1]
+      setup = team.model.setup_of(row.setup)
+      row.state = outcome_in(setup, [], [blocked])
+      if team.day > 1 and row.purpose is :cover and named.any(choice => setup.has(choice)) {
+        risky_count += 1
+      }
+    }
+
+    if habit is :plan_ahead | :plan_ahead_in_part { team.plan(size) }
+    team.change(if habit is :plan_ahead_in_part { "a=0|1" } else { "d" })
+  }
+
+  run = team.was_run()[earlier_count..]
+  expect run.count(row => row.purpose is not :cover) - run.size / 2 is 0 | 1
+  expect risky_count - run.size / 10 is 0 | 1
 }
