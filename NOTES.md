@@ -23,6 +23,7 @@ None.
 14. One steady fault is narrowed down as well when it begins late as when it's there from the start.
 15. Other setups' failures, blocks and withdrawals never keep a pair from passing, unless it's waiting
     for equipment or a fix.
+16. Failures get their half, and blocked values their tenth, of the tests that are really run.
 
 ## Other rules that a user would notice
 - Each `plan` is one day's sheet, whatever its date. An expired pair is planned like a lapsed one, and
@@ -81,7 +82,12 @@ None.
 - A value whose last three outcomes that count were all blocked is kept out of other pairs' setups,
   except in a draw by lot. Pairs that need such a value, or a failure's suspects, get a tenth of the
   new assignments and any room that's left. Over several small sheets, the half and the tenth still
-  add up. They go by the assignments' numbers, so a place that falls on a swap's number is passed over.
+  add up. They go by the count of assignments that are open or have an outcome, so a withdrawn one
+  takes no place.
+- Retests and variations usually come first on a sheet, and the tenth last. But once ten tests have been
+  run, if anything has been withdrawn since the first of the last ten, the kinds of work alternate, and
+  the assignments that are kept count toward their shares. So the top of a sheet has the shares too, if
+  it's cut down or left unfinished. A tenth that's due to head such a sheet does so half of the time.
 - Six or more blocked outcomes in a row are an outage. That goes by their numbers, leaving out open
   and withdrawn assignments. It counts only against the values that are in all of its tests, and
   neither lengthens nor ends any other's streak, both in `status` and for the sheets. Its pairs

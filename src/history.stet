@@ -10,6 +10,8 @@ pub type State = open | withdrawn | passed | failed | blocked
 // The states that the lead can enter. Only a plan or a swap opens or withdraws an assignment.
 pub type Outcome = State where it is :passed | :failed | :blocked
 
+pub fn State.is_outcome(self) -> Bool { self is :passed | :failed | :blocked }
+
 // Blocked and withdrawn tests were never run to the end, so they say nothing about their setups.
 pub fn State.is_completed(self) -> Bool { self is :passed | :failed }
 

@@ -66,7 +66,8 @@ pub fn plan(model: Model, edit history: History, size: Size) {
   }
 
   kept_count = planner.sheet.size
-  planner.fill_sheet(survey.gaps, survey.trials.size)
+  run_count = history.assignments.count(assignment => assignment.state.is_outcome())
+  planner.fill_sheet(survey.gaps, run_count, has_late_withdrawals(history))
   for at, task in planner.sheet[kept_count..] {
     invariant history.open_count() == kept_count + at
     invariant every pair: Pair {
@@ -84,6 +85,19 @@ pub fn plan(model: Model, edit history: History, size: Size) {
   if not audit.is_sound(model, history, size) {
     panic("the planner made a sheet that breaks a rule")
   }
+}
+
+// Returns whether ten tests have been run, which is one round of the shares, and anything has been
+// withdrawn since the first of the last ten.
+fn has_late_withdrawals(history: History) -> Bool {
+  var run_count = 0, has_any = false
+  for assignment in reverse history.assignments {
+    if assignment.state is :withdrawn { has_any = true }
+    if assignment.state.is_outcome() { run_count += 1 }
+    if run_count == 10 { return has_any }
+  }
+
+  false
 }
 
 data Task { setup: Setup, purpose: Purpose }
@@ -212,38 +226,85 @@ fn Planner.keep(edit self, task: Task) -> Bool {
   is_useful
 }
 
-// Failures get half of the new assignments, so that a bad day doesn't stop the coverage from
-// growing. A tenth is kept for pairs that are stuck or can't avoid a caution, to find out whether
-// it still applies. Each kind can use what the others leave.
-fn Planner.fill_sheet(edit self, gaps: Map<Pair, Gap>, earlier_count: Size) {
+// The wanted pairs, in order. The risky ones are stuck or can't avoid a caution.
+data Seeds { safe: List<Pair>, risky: List<Pair> }
+
+// Failures get half of the tests, so that a bad day doesn't stop the coverage from growing. A tenth
+// is kept for risky pairs, to find out whether their cautions still apply.
+type Share = failures | risky | safe
+
+// Returns whose place it is, if it's counted among all of the tests that are run. So a few each day
+// still add up to the shares, and what's withdrawn takes no place.
+fn share_at(place: Int) -> Share {
+  if place % 2 == 1 { :failures } else if place % 10 == 0 { :risky } else { :safe }
+}
+
+fn Planner.fill_sheet(edit self, gaps: Map<Pair, Gap>, run_count: Size, has_withdrawals: Bool) {
   claim @sheet.size >= @size or every pair: Pair { not @could_add(pair) }
 
-  seeds = @seeds(gaps)
-  stuck = Set.of(@stuck.keys())
-  safe_pairs = search.possible_pairs(@space.with_rules(@cautions())).difference(stuck)
-  safe = seeds.filter(pair => safe_pairs.has(pair))
-  risky = seeds.filter(pair => not safe_pairs.has(pair))
+  all = @seeds(gaps)
+  safe_pairs =
+    search.possible_pairs(@space.with_rules(@cautions())).difference(Set.of(@stuck.keys()))
+  seeds = Seeds {
+    safe: all.filter(pair => safe_pairs.has(pair)),
+    risky: all.filter(pair => not safe_pairs.has(pair)),
+  }
 
-  // The shares go by the new assignments' numbers, so that a few each day still add up to them.
-  // Failures get one place for each odd number, and risky pairs one for each tenth.
-  last_number = earlier_count + @size - @sheet.size
-  failure_share = last_number.ceil_div(2) - earlier_count.ceil_div(2)
-  var risky_share = last_number / 10 - earlier_count / 10
+  // These count what `share_at` says of the places that are left.
+  last_taken = run_count + @sheet.size
+  last_place = run_count + @size
+  failure_share = last_place.ceil_div(2) - last_taken.ceil_div(2)
+  var risky_share = last_place / 10 - last_taken / 10
 
   // A setup higher up the sheet, even a variation, could take a stuck pair along and block it every
-  // day. So once one has been stuck for long, the tenth goes first.
-  if @stuck.any((_, streak) => streak == blockages.long_streak) {
-    @lead_with(risky, @sheet.size + risky_share)
+  // day. So once one has been stuck for long, the tenth goes first, but not every time if the rest
+  // may be withdrawn.
+  if @stuck.any((_, streak) => streak == blockages.long_streak)
+      and (not has_withdrawals or @rng.below(2) == 0) {
+    @lead_with(seeds.risky, @sheet.size + risky_share)
     risky_share = 0
   }
 
-  @investigate(@sheet.size + failure_share)
-  @cover(safe, @size - risky_share)
-  @cover(risky, min(@sheet.size + risky_share, @size))
-  @cover(safe, @size)
-  if @wanted.has_any(stuck) { @retry(risky, @size) }
-  @investigate(@size)
-  @cover(risky, @size)
+  if has_withdrawals { @deal_singly(seeds, run_count) }
+  @deal(seeds, @size, failure_share, risky_share)
+}
+
+// Adds setups until the sheet has `limit` in all. Each share can use what the others leave.
+fn Planner.deal(edit self, seeds: Seeds, limit: Int, failure_share: Int, risky_share: Int) {
+  claim @sheet.size >= limit
+    or ((every seed in seeds.safe { not @could_add(seed) })
+      and (every seed in seeds.risky { not @could_add(seed) }))
+
+  @investigate(min(@sheet.size + failure_share, limit))
+  @cover(seeds.safe, limit - risky_share)
+  @cover(seeds.risky, min(@sheet.size + risky_share, limit))
+  @cover(seeds.safe, limit)
+  if @stuck.any((pair, _) => @wanted.has(pair)) { @retry(seeds.risky, limit) }
+  @investigate(limit)
+  @cover(seeds.risky, limit)
+}
+
+// Withdrawals can hit the same share every day, such as the one at the foot of the sheet. So this
+// fills the places in order, skipping as many of each share's as the sheet has already.
+fn Planner.deal_singly(edit self, seeds: Seeds, run_count: Size) {
+  var taken = @sheet.map(task => @share_of(task))
+  for place in run_count + 1..=run_count + @size {
+    if @sheet.size >= @size or @wanted.is_empty() { return }
+    share = share_at(place)
+    if taken.find(share) is some(at) {
+      _ = taken.remove(at)
+      continue
+    }
+
+    @deal(seeds, @sheet.size + 1, Int(share is :failures), Int(share is :risky))
+  }
+}
+
+fn Planner.share_of(self, task: Task) -> Share {
+  if task.purpose is not :cover { return :failures }
+  is_risky = @cautions().any(rule => rule.excludes(task.setup))
+    or task.setup.pairs().any(pair => @stuck.has(pair))
+  if is_risky { :risky } else { :safe }
 }
 
 // Heads the sheet with these pairs, until it has `limit` in all. Renewals can be due every day, and
@@ -309,7 +370,11 @@ fn Planner.cover_apart(edit self, seeds: [Stranded], limit: Int, keeps_clear: Bo
     if not @wanted.has(seed.pair) { continue }
     var rules: List<Rule> = [Rule.against(seed.failed.choices())]
     if keeps_clear { rules.append(@cautions() + @all_suspects) }
-    @build(@space.blank().with_pair(seed.pair), :cover, rules, is_wary: not keeps_clear)
+
+    // The fewer setups these take, the more of the half is left for the probes.
+    fellows = seeds.filter(other => other.failed == seed.failed and @wanted.has(other.pair))
+    favored = Set.of(fellows.flat_map(other => [other.pair.first, other.pair.second]))
+    @build(@space.blank().with_pair(seed.pair), :cover, rules, not keeps_clear, favored)
   }
 }
 
@@ -372,6 +437,7 @@ fn Planner.build(
   purpose: Purpose,
   rules: [Rule] = [],
   is_wary: Bool = false,
+  favored: Set<Choice> = Set(),
 ) {
   claim if rules.is_empty() {
     search.is_dead_end(@space, start) or every pair: Pair {
@@ -385,7 +451,7 @@ fn Planner.build(
   sought = if is_wary { @covered } else { @wanted }
   doubted = if is_wary { @failing } else { Set<Pair>() }
   cautious = with_cautions(space, start, @cautions())
-  setup = greedy.fill(cautious, start, sought, Set(), doubted, edit @rng)
+  setup = greedy.fill(cautious, start, sought, favored, doubted, edit @rng)
     else panic("the cautions leave a way to complete the setup")
   @add(Task { setup, purpose })
 }
