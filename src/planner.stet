@@ -173,7 +173,12 @@ fn Planner.new(model: Model, survey: Survey, size: Size) -> Planner {
 }
 
 // A missing pair that was last tried in a setup that has failed more than once.
-data Stranded { pair: Pair, failed: Setup, was_retest: Bool }
+data Stranded {
+  pair: Pair,
+  failed: Setup,
+  was_retest: Bool,
+  spare: Setup?,  // Another that has failed with it since the first such retest, and is due again.
+}
 
 // Returns those of these pairs that are stranded, and that a retest is due to take along.
 fn stranded_pairs(survey: Survey, pairs: [Pair], due: [Probe]) -> List<Stranded> {
@@ -184,7 +189,15 @@ fn stranded_pairs(survey: Survey, pairs: [Pair], due: [Probe]) -> List<Stranded>
     was_retest = last.state is :failed and last.purpose is :retest(_)
     if not was_retest and not repeats.has(last.number) { return none }
     if not due.any(probe => probe.is_retest() and probe.kept.has_pair(pair)) { return none }
-    some(Stranded { pair, failed: last.setup, was_retest })
+    first = repeated.first_where(finding => finding.failure.setup.has_pair(pair))
+    spare = survey.findings.last_where(finding => {
+      finding.failure.setup.has_pair(pair)
+        and finding.failure.setup != last.setup
+        and finding.failure.number > (first?.confirmed_at else last.number)
+        and finding.needs_retest()
+    })
+
+    some(Stranded { pair, failed: last.setup, was_retest, spare: spare?.failure.setup })
   })
 }
 
@@ -368,6 +381,13 @@ fn Planner.cover_apart(edit self, seeds: [Stranded], limit: Int, keeps_clear: Bo
   for seed in seeds {
     if @sheet.size >= limit { return }
     if not @wanted.has(seed.pair) { continue }
+
+    // A new setup that fails would be one more to retest after each change.
+    if not keeps_clear and seed.spare is some(setup) and @space.allows(setup) {
+      @add(Task { setup, purpose: :cover })
+      continue
+    }
+
     var rules: List<Rule> = [Rule.against(seed.failed.choices())]
     if keeps_clear { rules.append(@cautions() + @all_suspects) }
 

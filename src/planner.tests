@@ -144,6 +144,18 @@ test "a failure that has failed its retest is varied, even if a change comes bef
   expect added[0].purpose == :retest(1) and variations_in(history).size == 3
 }
 
+test "after a change to the suspects, they get their own setup too, and the same one each time" {
+  var history = history_of([("0000", :failed), ("0011", :failed), ("0000", :failed)])
+  history.assignments[1].purpose = :variation(1)
+  history.assignments[2].purpose = :retest(1)
+  history.assignments.append([assignment("0021", :failed), history.assignments[2]])
+  history.note_change([Target { factor: "a" }])
+  plan(cube("factor d: 0, 1, 2"), edit history, 100)
+  suspect = history.assignments[5..].filter(row => digits_of(row).starts_with("00"))
+  expect suspect[..2].map(row => (digits_of(row), row.purpose))
+    == [("0021", Purpose.cover), ("0000", :retest(1))]
+}
+
 test "an expired failure is retested, with the variations that it hasn't had and no others" {
   var history = dated_history([("000", :failed, 1), ("100", :passed, 1)])
   history.assignments[1].purpose = :variation(1)
