@@ -817,6 +817,32 @@ test "a swap has to serve the old assignment's purpose, as of its date" with sce
   })
 }
 
+test "reprinting the sheet keeps a variation whose phone was swapped" with scenarios {
+  varies = `, "purpose": {"variation": 1}`
+  rows = [
+    row("Pixel Hindi Card failed"),
+    row("iPhone Hindi Card open", varies),
+    row("Pixel English Card open", varies),
+    row("Pixel Hindi UPI open", varies),
+  ]
+  with_past("", rows, () => {
+    write_file("factors.txt", phones)
+    expect output_of("swap 4 device=Redmi")
+      == "Swapped #4 for #5: device=Redmi, language=Hindi, payment=UPI\n"
+    expect output_of("plan -n 3") == """
+      #  device  language  payment  why
+      2  iPhone  Hindi     Card     varies #1: device
+      3  Pixel   English   Card     varies #1: language
+      5  Redmi   Hindi     UPI      varies #1: device, payment
+
+      If these all pass, 7 pairs will be missing.
+
+      """
+    expect output_of("record --passed 2-3,5 --date 2024-03-01")
+      == "Recorded. No outcomes are awaited.\n"
+  })
+}
+
 test "a swap prints the factors in the order that the file has now" with scenarios {
   with_sheet("", () => {
     write_file("factors.txt", phones.lines().reversed().join("\n"))

@@ -81,8 +81,8 @@ test "a change counts against the new assignment only if it comes after the swap
   expect coverage.measure(cube(), history).covered == Set.of([Pair.of(a(1), b(0))])
 }
 
-test "a variation stays one, and a plan keeps it if it still changes just one value" {
-  (given, is_kept) = each((c(2), true), (a(1), false))
+test "a variation stays one, and a plan keeps it however many values it changes" {
+  given = each(c(2), a(1))
   var history = history_of([("000", :failed), ("001", :open)])
   history.assignments[1].purpose = :variation(1)
   expect make(cube(), edit history, 2, [c(0)]) fails :flawed(:not_a_variation(1))
@@ -90,7 +90,7 @@ test "a variation stays one, and a plan keeps it if it still changes just one va
   make(cube(), edit history, 2, [given])
   expect history.assignments[2].purpose == :variation(1)
   planner.plan(cube(), edit history, 1)
-  expect (history.assignments[2].state is :open) == is_kept
+  expect history.assignments[2].state is :open
 }
 
 test "a retest can be swapped only in a value that its failure doesn't have" {
