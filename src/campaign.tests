@@ -113,6 +113,22 @@ test "whatever has happened since a plan, just the swaps that keep the rules are
   }
 }
 
+test "after any campaign, planning again withdraws nothing that a plan and its swaps put there" (
+  days: Days,
+  steps: Steps,
+  size: SheetSize,
+  swaps: Swaps,
+) {
+  set_time_limit(120s)
+  var world = World {}, history = History {}
+  for (day_size, outcomes, _) in days { world.apply(edit history, :day(day_size, outcomes)) }
+  for step in steps + [Step.plan(size)] { world.apply(edit history, step) }
+  for (position, given) in swaps { world.apply(edit history, :swap(position, given)) }
+  open = history.open_numbers()
+  world.apply(edit history, :plan(size))
+  expect history.open_numbers().first_items(open.size) == open
+}
+
 const shopping_app: [u8] = embed "../example/factors.txt"
 
 // Returns a fault for each way to take the first few values of two factors.

@@ -44,7 +44,13 @@ pub fn pairs_in(setup: [Text]) -> List<(Text, Text)> {
   setup.flat_map(one => setup.filter(other => one < other).map(other => (one, other)))
 }
 
-pub data Run { setup: List<Text>, planned_at: Int, state: State, day: Int? = none }
+pub data Run {
+  setup: List<Text>,
+  planned_at: Int,
+  state: State,
+  day: Int? = none,
+  is_swapped: Bool = false,
+}
 
 pub data World {
   factor_count: Size = 4,
@@ -245,10 +251,13 @@ fn World.check_own_setups(self, history: History, retest: Run, settled: Set<(Tex
   }
 }
 
-// A variation drops one value, and no allowed setup without that one keeps more of the others.
+// A planned variation drops one value, and no allowed setup without that one keeps more of the
+// others. A swapped one may drop more.
 fn World.check_variation(self, original: Run, variation: Run) {
   failed = @listed_in(original)
   kept = failed.filter(name => variation.setup.has(name))
+  expect kept.size < failed.size
+  if variation.is_swapped { return }
   closer = @allowed_setups().filter(setup => {
     kept.all(name => setup.has(name)) and failed.count(name => setup.has(name)) > kept.size
   })
@@ -315,7 +324,7 @@ fn World.swap(edit self, edit history: History, number: Int, given: [Value]) {
   allowed = @swapped_setup(history, number, given)
   if allowed is some(setup) {
     @runs[number - 1].state = :withdrawn
-    @runs.push(Run { setup, planned_at: @now, state: :open })
+    @runs.push(Run { setup, planned_at: @now, state: :open, is_swapped: true })
     expected.assignments[number - 1].state = :withdrawn
     expected.assignments.push(Assignment {
       setup: Map.of(setup, name => (name[..1], name[2..])),
