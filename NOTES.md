@@ -24,6 +24,7 @@ None.
 15. Other setups' failures, blocks and withdrawals never keep a pair from passing, unless it's waiting
     for equipment or a fix.
 16. Failures get their half, and blocked values their tenth, of the tests that are really run.
+17. After a plan and a swap, another plan of the same size keeps the swapped assignment.
 
 ## Other rules that a user would notice
 - Each `plan` is one day's sheet, whatever its date. An expired pair is planned like a lapsed one, and
@@ -57,7 +58,10 @@ None.
 - A planned variation changes more than one value only where the forbidden combinations tie them
   together. One that needs unavailable equipment waits for it. The new value is the one that's covered
   with the most of the others, and among equals has failed with the fewest. A swapped variation may change other values too. Its outcome still
-  counts as a variation's, but a plan that finds it open withdraws it.
+  counts as a variation's.
+- A plan keeps a swapped variation while the one that it replaced is still called for, and may assign
+  that one again too. Once the swapped one has an outcome, the original waits for the others' turns.
+  A swapped setup for coverage is kept even if its only new pair is waiting for a fix.
 - A failure stays open until the same setup passes, is forbidden, or has its outcome amended. It's
   retested after a change to any of its values, and isn't varied further until it has failed again.
   After that second failure, changes no longer hold back its variations.

@@ -33,8 +33,9 @@ the build that you have then.
 
 A swap is refused if the new setup would be forbidden, need unavailable equipment, be on the sheet
 already, or not serve the purpose: one for coverage has to add a pair, a retest has to keep its
-failure's values, and a variation has to keep some but not all. The next `plan` withdraws the new one if
-it's no longer useful, like any other. That includes a variation in which a second value was swapped.
+failure's values, and a variation has to keep some but not all. Having been swapped is no reason for
+`plan` to withdraw it, though a change, unavailable equipment or a closed failure still is. A sheet with
+room may get a swapped variation's original again too.
 
 A failure is followed by variations that each change one of its values. The values that are in all
 of the variations that fail too are its *suspects*, which other setups then avoid. A pass with a higher

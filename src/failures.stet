@@ -15,6 +15,9 @@ pub data Trial {
   state: State,
   purpose: Purpose,
   date: Date?,
+  is_swapped: Bool,
+  // The setup that it replaced. An old history doesn't record swaps, so there it's the trial's own.
+  stands_for: Setup?,
 }
 
 pub fn trials_of(model: Model, history: History) -> List<Trial> {
@@ -31,6 +34,8 @@ pub fn trials_of(model: Model, history: History) -> List<Trial> {
   List.filled_by(history.assignments.size, index => {
     assignment = history.assignments[index]
     unchanged = assignment.unchanged_part(model)
+    is_swapped = assignment.planned_as is some(number) and number != index + 1
+    original = history.assignments.get((assignment.planned_as else index + 1) - 1)
     Trial {
       number: index + 1,
       setup: model.setup_of(assignment.setup),
@@ -39,6 +44,12 @@ pub fn trials_of(model: Model, history: History) -> List<Trial> {
       state: assignment.state,
       purpose: assignment.purpose,
       date: assignment.date,
+      is_swapped,
+      stands_for: if assignment.planned_as == index + 1 {
+        none
+      } else {
+        original.map(row => model.setup_of(row.setup))
+      },
     }
   })
 }

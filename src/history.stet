@@ -24,6 +24,7 @@ pub data Assignment {
   state: State = :open,
   changed: Set<Text> = Set(),  // The factors whose value here a change has touched since.
   date: Date? = none,          // The day of its outcome. Old histories have none.
+  planned_as: Size? = none,    // The number that a plan gave it, before any swap. Likewise.
 }
 
 // Whether the assignment has this value, and no change has touched it since.

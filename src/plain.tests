@@ -329,6 +329,7 @@ fn World.swap(edit self, edit history: History, number: Int, given: [Value]) {
     expected.assignments.push(Assignment {
       setup: Map.of(setup, name => (name[..1], name[2..])),
       purpose: history.assignments[number - 1].purpose,
+      planned_as: history.assignments[number - 1].planned_as,
     })
   }
 

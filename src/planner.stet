@@ -3,7 +3,7 @@ import random { Rng }
 import ./audit
 import ./blockages
 import ./coverage
-import ./failures
+import ./failures { Trial }
 import ./greedy
 import ./history { Assignment, History, Purpose }
 import ./model { Model }
@@ -60,7 +60,7 @@ pub fn plan(model: Model, edit history: History, size: Size) {
 
     if assignment.state is not :open { continue }
     task = Task { setup: model.setup_of(assignment.setup), purpose: assignment.purpose }
-    if not assignment.is_up_to_date(model) or not planner.keep(task) {
+    if not assignment.is_up_to_date(model) or not planner.keep(task, survey.trials[at]) {
       assignment.state = :withdrawn
     }
   }
@@ -79,6 +79,7 @@ pub fn plan(model: Model, edit history: History, size: Size) {
     history.assignments.push(Assignment {
       setup: model.names_of(task.setup),
       purpose: task.purpose,
+      planned_as: Size(history.assignments.size + 1),
     })
   }
 
@@ -224,15 +225,22 @@ fn Planner.needs(self, probe: Probe) -> Bool {
 }
 
 // Puts an open assignment on the new sheet, if it still belongs there.
-fn Planner.keep(edit self, task: Task) -> Bool {
+fn Planner.keep(edit self, task: Task, trial: Trial) -> Bool {
   claim @sheet == if result { old @sheet + [task] } else { old @sheet }
 
   if @sheet.size >= @size or not @space.allows(task.setup) { return false }
   if @sheet.any(other => other.setup == task.setup) { return false }
   is_useful = match task.purpose {
-    :cover => task.setup.pairs().any(pair => @wanted.has(pair))
-    :variation(_) | :retest(_) =>
-      @probes.any(probe => probe.is_met_by(task.purpose, task.setup) and @needs(probe))
+    // A swap may be for the sake of a pair that a plan would leave waiting for a fix.
+    :cover => task.setup.pairs().any(pair => {
+      @wanted.has(pair)
+        or (trial.is_swapped
+          and @failing.has(pair)
+          and not @sheet.any(other => other.setup.has_pair(pair)))
+    })
+    :variation(_) | :retest(_) => @probes.any(probe => {
+      (probe.is_met_by(task.purpose, task.setup) and @needs(probe)) or probe.is_replaced_by(trial)
+    })
   }
 
   if is_useful { @add(task) }

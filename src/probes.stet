@@ -5,7 +5,7 @@ import ./search
 import ./setups { Choice, Pair, Rule, Setup, Space }
 
 // Asks for a setup that has all of `kept`, and doesn't have `dropped`.
-pub data Probe { purpose: Purpose, kept: Setup, dropped: Choice? = none }
+pub data Probe { purpose: Purpose, failed: Setup, kept: Setup, dropped: Choice? = none }
 
 pub fn Probe.is_retest(self) -> Bool { @purpose is :retest(_) }
 
@@ -13,6 +13,16 @@ pub fn Probe.is_met_by(self, purpose: Purpose, setup: Setup) -> Bool {
   purpose == @purpose
     and setup.includes(@kept)
     and not (@dropped is some(choice) and setup.has(choice))
+}
+
+// Returns whether the trial was swapped in for this variation, and still varies the failure.
+pub fn Probe.is_replaced_by(self, trial: Trial) -> Bool {
+  trial.purpose == @purpose
+    and @dropped is some(choice)
+    and trial.stands_for is some(original)
+    and not original.has(choice)
+    and @failed.choices().any(other => trial.setup.has(other))
+    and not trial.setup.includes(@failed)
 }
 
 // Returns whether a setup that meets the probe could have this pair.
@@ -23,21 +33,28 @@ pub fn Probe.may_have(self, pair: Pair) -> Bool {
 }
 
 // Returns the probes of all these findings, with those that have waited longest first. One goes to
-// the back when it's blocked, and a retest also when its failure fails again, so that the others
-// get their turn.
+// the back when it's blocked or is run with a swap, and a retest also when its failure fails again,
+// so that the others get their turn.
 pub fn in_turn(findings: [Finding], trials: [Trial], possible: Space) -> List<Probe> {
-  blocked = trials.filter(trial => trial.state is :blocked and trial.purpose is not :cover)
+  turns = trials.filter(trial => {
+    trial.purpose is not :cover
+      and (trial.state is :blocked or (trial.is_swapped and trial.state.is_completed()))
+  })
+
   var waiting = List<(Int, Probe)>()
   for finding in findings {
     for probe in probes_for(finding, possible) {
-      last_blocked = blocked.last_where(trial => probe.is_met_by(trial.purpose, trial.setup))
+      last_turn = turns.last_where(trial => {
+        probe.is_met_by(trial.purpose, trial.stands_for else trial.setup)
+      })
+
       due_since = if probe.is_retest() {
         finding.latest.number
       } else {
         finding.confirmed_at else finding.failure.number
       }
 
-      waiting.push((max(due_since, last_blocked?.number else 0), probe))
+      waiting.push((max(due_since, last_turn?.number else 0), probe))
     }
   }
 
@@ -47,7 +64,7 @@ pub fn in_turn(findings: [Finding], trials: [Trial], possible: Space) -> List<Pr
 pub fn probes_for(finding: Finding, possible: Space) -> List<Probe> {
   var probes = List<Probe>()
   failure = finding.failure
-  retest = Probe { purpose: :retest(failure.number), kept: failure.setup }
+  retest = Probe { purpose: :retest(failure.number), failed: failure.setup, kept: failure.setup }
   if finding.has_changed() {
     probes.push(retest)
 
@@ -58,7 +75,7 @@ pub fn probes_for(finding: Finding, possible: Space) -> List<Probe> {
 
   for dropped in finding.suspects.choices() {
     kept = most_without(possible, failure.setup, dropped) else continue
-    probe = Probe { purpose: :variation(failure.number), kept, dropped }
+    probe = Probe { purpose: :variation(failure.number), failed: failure.setup, kept, dropped }
     if not finding.variations.any(trial => probe.is_met_by(trial.purpose, trial.setup)) {
       probes.push(probe)
     }

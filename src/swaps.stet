@@ -76,7 +76,7 @@ pub fn make(model: Model, edit history: History, number: Int, given: [Choice]) {
   if not 1 <= number <= history.assignments.size { fail SwapError.no_such_assignment }
   was = history.assignments[number - 1]
   if was.state is not :open { fail SwapError.not_open(was.state) }
-  replacement = replacement_for(model, was, given)
+  replacement = replacement_for(model, was, Size(number), given)
 
   var after = copy history
   after.assignments[number - 1].state = :withdrawn
@@ -86,9 +86,13 @@ pub fn make(model: Model, edit history: History, number: Int, given: [Choice]) {
 }
 
 // It's planned now, so it has none of the old one's marks of changes.
-fn replacement_for(model: Model, was: Assignment, given: [Choice]) -> Assignment {
+fn replacement_for(model: Model, was: Assignment, number: Size, given: [Choice]) -> Assignment {
   claim if succeeds {
-    identical(result, Assignment { setup: result.setup, purpose: was.purpose })
+    identical(result, Assignment {
+      setup: result.setup,
+      purpose: was.purpose,
+      planned_as: result.planned_as,
+    })
       and every choice: Choice {
         model.is_named_in(choice, result.setup) == is_asked_for(model, was, given, choice)
       }
@@ -109,5 +113,9 @@ fn replacement_for(model: Model, was: Assignment, given: [Choice]) -> Assignment
   }
 
   if given.all(choice => old_setup.has(choice)) { fail SwapError.no_difference }
-  Assignment { setup: model.names_of(setup), purpose: was.purpose }
+  Assignment {
+    setup: model.names_of(setup),
+    purpose: was.purpose,
+    planned_as: was.planned_as else number,
+  }
 }
