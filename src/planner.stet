@@ -378,8 +378,8 @@ fn Planner.rescue(edit self, probe: Probe, limit: Int) {
   if not own.any(seed => @wanted.has(seed.pair)) { return }
 
   // Those that are left will probably fail again, and would take other stranded pairs along in
-  // their turn. Those leave them a place, or the retest could be put off for good.
-  @cover_apart(copy @stranded, limit - 1, keeps_clear: true)
+  // their turn. The last place goes to either by lot, or one could be put off for good.
+  @cover_apart(copy @stranded, limit - @rng.below(2), keeps_clear: true)
   @cover_apart(own, limit, keeps_clear: false)
 }
 

@@ -391,3 +391,20 @@ test "each kind of work gets its share of the tests that are run, whatever is wi
   expect run.count(row => row.purpose is not :cover) - run.size / 2 is 0 | 1
   expect risky_count - run.size / 10 is 0 | 1
 }
+
+test "the suspects' own setup doesn't always take the same pair down, on short days either" {
+  var team = Team("factor a: 0, 1\nfactor b: 0, 1, 2\nfactor c: 0, 1")
+  fault = team.values("a=0, b=0")
+  for day in 1..=200 {
+    team.start_day(20)
+    for number in team.history.open_numbers().first_items(3) {
+      edit row = team.history.assignments[number - 1]
+      row.state = outcome_in(team.model.setup_of(row.setup), [fault], [])
+      row.date = team.model.today
+    }
+
+    if day % 2 == 0 { team.change("b") }
+  }
+
+  expect team.longest_wait("b=0, c=0") <= 40 and team.longest_wait("b=0, c=1") <= 40
+}
