@@ -3,7 +3,7 @@ import random { Rng }
 import ./audit
 import ./blockages
 import ./coverage
-import ./failures { Trial }
+import ./failures { Finding, Trial }
 import ./greedy
 import ./history { Assignment, History, Purpose }
 import ./model { Model }
@@ -173,33 +173,45 @@ fn Planner.new(model: Model, survey: Survey, size: Size) -> Planner {
   }
 }
 
-// A missing pair that was last tried in a setup that has failed more than once.
+// A missing pair that was last tried in a retest that failed, or another setup that keeps failing.
 data Stranded {
   pair: Pair,
   failed: Setup,
-  was_retest: Bool,
-  spare: Setup?,  // Another that has failed with it since the first such retest, and is due again.
+  awaits_retest: Bool,  // Whether that was a retest, and another with the pair is due.
+  spare: Setup?,
 }
 
-// Returns those of these pairs that are stranded, and that a retest is due to take along.
 fn stranded_pairs(survey: Survey, pairs: [Pair], due: [Probe]) -> List<Stranded> {
-  repeated = survey.findings.filter(finding => finding.confirmed_at is not none)
-  repeats = Set.of(repeated.map(finding => finding.latest.number))
+  var failure_counts = Map<Setup, Int>()
+  for trial in survey.trials {
+    if trial.state is :failed { failure_counts.increment(trial.setup) }
+  }
+
   pairs.filter_map(pair => {
     last = try survey.last_trial(pair)
-    was_retest = last.state is :failed and last.purpose is :retest(_)
-    if not was_retest and not repeats.has(last.number) { return none }
-    if not due.any(probe => probe.is_retest() and probe.kept.has_pair(pair)) { return none }
-    first = repeated.first_where(finding => finding.failure.setup.has_pair(pair))
-    spare = survey.findings.last_where(finding => {
-      finding.failure.setup.has_pair(pair)
-        and finding.failure.setup != last.setup
-        and finding.failure.number > (first?.confirmed_at else last.number)
-        and finding.needs_retest()
-    })
-
-    some(Stranded { pair, failed: last.setup, was_retest, spare: spare?.failure.setup })
+    if last.state is not :failed { return none }
+    awaits_retest = last.purpose is :retest(_)
+      and due.any(probe => probe.is_retest() and probe.kept.has_pair(pair))
+    if not awaits_retest and failure_counts[last.setup] < 2 { return none }
+    spare = if awaits_retest { spare_setup(survey.findings, pair, last) } else { none }
+    some(Stranded { pair, failed: last.setup, awaits_retest, spare })
   })
+}
+
+// Returns another setup with the pair that's due for a retest, and that first failed after a retest
+// with the pair had. That's most likely the setup that the pair got of its own then.
+fn spare_setup(findings: [Finding], pair: Pair, last: Trial) -> Setup? {
+  first = try findings.first_where(finding => {
+    finding.confirmed_at is not none and finding.failure.setup.has_pair(pair)
+  })
+
+  findings.last_where(finding => {
+    finding.failure.setup.has_pair(pair)
+      and finding.failure.setup != last.setup
+      and first.confirmed_at is some(number)
+      and finding.failure.number > number
+      and finding.needs_retest()
+  })?.failure.setup
 }
 
 // Returns what to keep out of a setup if it can do without, most important first.
@@ -373,7 +385,7 @@ fn Planner.renew(edit self, proven: [(Pair, Setup)], limit: Int) {
 // A retest that's due again and again would take the same pairs down with it every time. So before
 // the probe can take them along, those that the last one did get setups of their own.
 fn Planner.rescue(edit self, probe: Probe, limit: Int) {
-  own = @stranded.filter(seed => seed.was_retest and probe.may_have(seed.pair))
+  own = @stranded.filter(seed => seed.awaits_retest and probe.may_have(seed.pair))
   @cover_apart(own, limit, keeps_clear: true)
   if not own.any(seed => @wanted.has(seed.pair)) { return }
 

@@ -392,6 +392,12 @@ test "each kind of work gets its share of the tests that are run, whatever is wi
   expect risky_count - run.size / 10 is 0 | 1
 }
 
+test "a value that always fails takes no good pair down in the setups that it gets of its own" {
+  var team = Team("factor a: 0, 1\nfactor b: 0, 1\nfactor c: 0, 1")
+  fault = team.values(each("b=0", "b=1", "c=0", "c=1"))
+  team.outlast(Troubles { failing: [fault], blocked: [], upkeeps: [:change(1, 0)] }, 20, 5)
+}
+
 test "the suspects' own setup doesn't always take the same pair down, on short days either" {
   var team = Team("factor a: 0, 1\nfactor b: 0, 1, 2\nfactor c: 0, 1")
   fault = team.values("a=0, b=0")
