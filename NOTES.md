@@ -71,7 +71,7 @@ None.
 - A missing pair that was last tried in a failed retest, and isn't waiting for anything, gets a setup of
   its own above the next retest that has it, whatever has changed since. That comes out of the failures'
   half, and isn't the setup that failed, so a pair that no other setup has is left to the retest. It
-  avoids all suspects if it can, even changed ones. If it can't, the pairs that went down with any other
+  avoids each suspect that it can, even a changed one. If some are left, the pairs that went down with any other
   repeated failure go above it, and a last place goes by lot. It then repeats a newer failure's setup, in place
   of that one's retest, so that each change doesn't add a failure.
 - A setup's latest failure is the one with the highest number, whatever the dates.

@@ -3,13 +3,14 @@ import random { Rng }
 import ./audit
 import ./blockages
 import ./coverage
-import ./failures { Finding, Trial }
+import ./failures { Trial }
 import ./greedy
 import ./history { Assignment, History, Purpose }
 import ./model { Model }
 import ./probes { Probe }
 import ./search
 import ./setups { Choice, Pair, Rule, Setup, Space }
+import ./stranded { Stranded }
 import ./survey { Gap, Survey, failed_last }
 
 // Keeps the open assignments that are still worth trying, withdraws the others, and adds new ones
@@ -115,7 +116,7 @@ type Planner {
   often_blocked: List<Choice>,
   stuck: Map<Pair, Int>,        // The missing pairs that keep being blocked, with their streaks.
   proven: List<(Pair, Setup)>,  // Those that have passed before, with a setup that may still work.
-  stranded: List<Stranded>,
+  stranded: Map<Pair, Stranded>,
   passes: List<Setup>,  // Every setup that has passed, oldest first.
   rng: Rng,
   sheet: List<Task> = [],
@@ -167,51 +168,10 @@ fn Planner.new(model: Model, survey: Survey, size: Size) -> Planner {
     often_blocked: blockages.often_blocked(survey.trials),
     stuck,
     proven: stuck.filter_map((pair, _) => (pair, try blockages.proven_setup(survey.trials, pair))),
-    stranded: stranded_pairs(survey, ready, due),
+    stranded: Map.of(stranded.among(ready, survey, due), seed => (seed.pair, seed)),
     passes: survey.trials.filter(trial => trial.state is :passed).map(trial => trial.setup),
     rng: random.new(survey.trials.size),
   }
-}
-
-// A missing pair that was last tried in a retest that failed, or another setup that keeps failing.
-data Stranded {
-  pair: Pair,
-  failed: Setup,
-  awaits_retest: Bool,  // Whether that was a retest, and another with the pair is due.
-  spare: Setup?,
-}
-
-fn stranded_pairs(survey: Survey, pairs: [Pair], due: [Probe]) -> List<Stranded> {
-  var failure_counts = Map<Setup, Int>()
-  for trial in survey.trials {
-    if trial.state is :failed { failure_counts.increment(trial.setup) }
-  }
-
-  pairs.filter_map(pair => {
-    last = try survey.last_trial(pair)
-    if last.state is not :failed { return none }
-    awaits_retest = last.purpose is :retest(_)
-      and due.any(probe => probe.is_retest() and probe.kept.has_pair(pair))
-    if not awaits_retest and failure_counts[last.setup] < 2 { return none }
-    spare = if awaits_retest { spare_setup(survey.findings, pair, last) } else { none }
-    some(Stranded { pair, failed: last.setup, awaits_retest, spare })
-  })
-}
-
-// Returns another setup with the pair that's due for a retest, and that first failed after a retest
-// with the pair had. That's most likely the setup that the pair got of its own then.
-fn spare_setup(findings: [Finding], pair: Pair, last: Trial) -> Setup? {
-  first = try findings.first_where(finding => {
-    finding.confirmed_at is not none and finding.failure.setup.has_pair(pair)
-  })
-
-  findings.last_where(finding => {
-    finding.failure.setup.has_pair(pair)
-      and finding.failure.setup != last.setup
-      and first.confirmed_at is some(number)
-      and finding.failure.number > number
-      and finding.needs_retest()
-  })?.failure.setup
 }
 
 // Returns what to keep out of a setup if it can do without, most important first.
@@ -385,36 +345,48 @@ fn Planner.renew(edit self, proven: [(Pair, Setup)], limit: Int) {
 // A retest that's due again and again would take the same pairs down with it every time. So before
 // the probe can take them along, those that the last one did get setups of their own.
 fn Planner.rescue(edit self, probe: Probe, limit: Int) {
-  own = @stranded.filter(seed => seed.awaits_retest and probe.may_have(seed.pair))
+  own = @stranded.filter((pair, seed) => seed.awaits_retest and probe.may_have(pair)).values()
   @cover_apart(own, limit, keeps_clear: true)
-  if not own.any(seed => @wanted.has(seed.pair)) { return }
+  var left = own.filter(seed => @wanted.has(seed.pair))
+  if left.is_empty() { return }
 
   // Those that are left will probably fail again, and would take other stranded pairs along in
-  // their turn. The last place goes to either by lot, or one could be put off for good.
-  @cover_apart(copy @stranded, limit - @rng.below(2), keeps_clear: true)
-  @cover_apart(own, limit, keeps_clear: false)
+  // their turn. Their order and the last place go by lot, or a pair could be put off for good.
+  @rng.shuffle(edit left)
+  @cover_apart(@stranded.values(), limit - @rng.below(2), keeps_clear: true)
+  @cover_apart(left, limit, keeps_clear: false)
 }
 
 // Like `cover`, but with other setups than the ones that failed. With `keeps_clear`, it passes over
-// the pairs that need an often blocked value or any suspects.
+// the pairs that need an often blocked value or any suspects. Without, it avoids those that it can.
 fn Planner.cover_apart(edit self, seeds: [Stranded], limit: Int, keeps_clear: Bool) {
+  if seeds.is_empty() { return }
+  cautions = @cautions() + @all_suspects
   for seed in seeds {
     if @sheet.size >= limit { return }
     if not @wanted.has(seed.pair) { continue }
+    start = @space.blank().with_pair(seed.pair)
+    other = @space.with_rules([Rule.against(seed.failed.choices())])
 
     // A new setup that fails would be one more to retest after each change.
-    if not keeps_clear and seed.spare is some(setup) and @space.allows(setup) {
-      @add(Task { setup, purpose: :cover })
-      continue
+    if not keeps_clear and seed.spare is some(setup) {
+      others = cautions.filter(rule => rule != Rule.against(setup.choices()))
+      if with_cautions(other, start, others).allows(setup) {
+        @add(Task { setup, purpose: :cover })
+        continue
+      }
     }
 
-    var rules: List<Rule> = [Rule.against(seed.failed.choices())]
-    if keeps_clear { rules.append(@cautions() + @all_suspects) }
-
     // The fewer setups these take, the more of the half is left for the probes.
-    fellows = seeds.filter(other => other.failed == seed.failed and @wanted.has(other.pair))
-    favored = Set.of(fellows.flat_map(other => [other.pair.first, other.pair.second]))
-    @build(@space.blank().with_pair(seed.pair), :cover, rules, not keeps_clear, favored)
+    fellows = seeds.filter(fellow => fellow.failed == seed.failed and @wanted.has(fellow.pair))
+    favored = Set.of(fellows.flat_map(fellow => [fellow.pair.first, fellow.pair.second]))
+    space = if keeps_clear {
+      other.with_rules(cautions)
+    } else {
+      with_cautions(other, start, cautions)
+    }
+
+    @build(start, :cover, space.rules[@space.rules.size..], not keeps_clear, favored)
   }
 }
 
@@ -423,6 +395,11 @@ fn Planner.cover(edit self, seeds: [Pair], limit: Int) {
   claim @sheet.size >= limit or every seed in seeds { not @could_add(seed) }
 
   for seed in seeds {
+    // Suspects that have changed could lure a pair straight back to the setup that keeps failing.
+    if @wanted.has(seed) and @stranded.get(seed) is some(known) {
+      @cover_apart([known], limit, keeps_clear: true)
+    }
+
     if @sheet.size >= limit { return }
     if @wanted.has(seed) { @build(@space.blank().with_pair(seed), :cover) }
   }

@@ -398,6 +398,31 @@ test "a value that always fails takes no good pair down in the setups that it ge
   team.outlast(Troubles { failing: [fault], blocked: [], upkeeps: [:change(1, 0)] }, 20, 5)
 }
 
+test "a pair that two faults have put under suspicion still gets away from each of them" {
+  var team = Team("factor a: 0, 1, 2\nfactor b: 0, 1\nfactor c: 0, 1\nfactor d: 0, 1, 2")
+  failing: List<Setup> = [team.values("b=1, d=1"), team.values("a=1, d=1")]
+  for day in 1..=80 {
+    team.start_day(20)
+    team.record(setup => outcome_in(setup, failing, []))
+    team.change(if day % 7 == 0 { "d" } else { "d=1" })
+  }
+
+  expect team.longest_wait("a=0, d=1") <= 20
+}
+
+test "a good pair isn't lured back to changed suspects by their missing pair" {
+  var team = Team("factor a: 0, 1\nfactor b: 0, 1, 2\nfactor c: 0, 1\nexpire: 2 days for b=1")
+  fault = team.values("a=1, c=1")
+  for _ in 0..80 {
+    team.start_day(20)
+    team.plan(3)
+    team.record(setup => outcome_in(setup, [fault], []))
+    team.change("c=1")
+  }
+
+  expect team.longest_wait("b=2, c=1") <= 20
+}
+
 test "the suspects' own setup doesn't always take the same pair down, on short days either" {
   var team = Team("factor a: 0, 1\nfactor b: 0, 1, 2\nfactor c: 0, 1")
   fault = team.values("a=0, b=0")
