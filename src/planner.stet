@@ -3,7 +3,7 @@ import random { Rng }
 import ./audit
 import ./blockages
 import ./coverage
-import ./failures { Trial }
+import ./failures { Finding, Trial }
 import ./greedy
 import ./history { Assignment, History, Purpose }
 import ./model { Model }
@@ -110,6 +110,7 @@ type Planner {
   wanted: Set<Pair>,  // The missing pairs that aren't on the sheet yet.
   covered: Set<Pair>,
   failing: Set<Pair>,  // The missing pairs that failed when they were last tried.
+  findings: List<Finding>,
   probes: List<Probe>,
   suspects: List<Rule>,
   all_suspects: List<Rule>,  // With those that a change may have fixed.
@@ -162,6 +163,7 @@ fn Planner.new(model: Model, survey: Survey, size: Size) -> Planner {
     wanted: Set.of(ready),
     covered: survey.covered,
     failing: Set.of(survey.gaps.filter((_, gap) => gap.reason is :failed | :held).keys()),
+    findings: survey.findings,
     probes: due,
     suspects: failures.suspect_rules(survey.findings),
     all_suspects: survey.findings.map(finding => Rule.against(finding.suspects.choices())),
@@ -312,6 +314,7 @@ fn Planner.lead_with(edit self, seeds: [Pair], limit: Int) {
 
 // Adds retests and variations, until the sheet has `limit` in all.
 fn Planner.investigate(edit self, limit: Int) {
+  if @sheet.size >= limit { return }  // This saves the copy.
   for at, probe in copy @probes {
     if @sheet.size >= limit { return }
     if not @needs(probe) { continue }
@@ -369,7 +372,7 @@ fn Planner.cover_apart(edit self, seeds: [Stranded], limit: Int, keeps_clear: Bo
     other = @space.with_rules([Rule.against(seed.failed.choices())])
 
     // A new setup that fails would be one more to retest after each change.
-    if not keeps_clear and seed.spare is some(setup) {
+    if not keeps_clear and seed.spare_setup(@findings) is some(setup) {
       others = cautions.filter(rule => rule != Rule.against(setup.choices()))
       if with_cautions(other, start, others).allows(setup) {
         @add(Task { setup, purpose: :cover })
@@ -395,12 +398,13 @@ fn Planner.cover(edit self, seeds: [Pair], limit: Int) {
   claim @sheet.size >= limit or every seed in seeds { not @could_add(seed) }
 
   for seed in seeds {
+    if @sheet.size >= limit { return }
+
     // Suspects that have changed could lure a pair straight back to the setup that keeps failing.
     if @wanted.has(seed) and @stranded.get(seed) is some(known) {
       @cover_apart([known], limit, keeps_clear: true)
     }
 
-    if @sheet.size >= limit { return }
     if @wanted.has(seed) { @build(@space.blank().with_pair(seed), :cover) }
   }
 }

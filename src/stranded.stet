@@ -1,5 +1,5 @@
 // Finds the missing pairs that a failing setup could take down with it again and again.
-import ./failures { Finding, Trial }
+import ./failures { Finding }
 import ./probes { Probe }
 import ./setups { Pair, Setup }
 import ./survey { Survey }
@@ -9,7 +9,6 @@ pub data Stranded {
   pair: Pair,
   failed: Setup,
   awaits_retest: Bool,  // Whether that was a retest, and another with the pair is due.
-  spare: Setup?,        // A setup for it that would add no failure to retest, if it failed too.
 }
 
 // Returns those of these pairs that are stranded, given the probes that are due.
@@ -25,21 +24,20 @@ pub fn among(pairs: [Pair], survey: Survey, due: [Probe]) -> List<Stranded> {
     awaits_retest = last.purpose is :retest(_)
       and due.any(probe => probe.is_retest() and probe.kept.has_pair(pair))
     if not awaits_retest and failure_counts[last.setup] < 2 { return none }
-    spare = if awaits_retest { spare_setup(survey.findings, pair, last) } else { none }
-    some(Stranded { pair, failed: last.setup, awaits_retest, spare })
+    some(Stranded { pair, failed: last.setup, awaits_retest })
   })
 }
 
 // Returns another setup with the pair that's due for a retest, and that first failed after a retest
 // with the pair had. That's most likely the setup that the pair got of its own then.
-fn spare_setup(findings: [Finding], pair: Pair, last: Trial) -> Setup? {
+pub fn Stranded.spare_setup(self, findings: [Finding]) -> Setup? {
   first = try findings.first_where(finding => {
-    finding.confirmed_at is not none and finding.failure.setup.has_pair(pair)
+    finding.confirmed_at is not none and finding.failure.setup.has_pair(@pair)
   })
 
   findings.last_where(finding => {
-    finding.failure.setup.has_pair(pair)
-      and finding.failure.setup != last.setup
+    finding.failure.setup.has_pair(@pair)
+      and finding.failure.setup != @failed
       and first.confirmed_at is some(number)
       and finding.failure.number > number
       and finding.needs_retest()

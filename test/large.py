@@ -73,6 +73,14 @@ missing = total - len(covered)
 assert run("status").startswith(f"Covered {len(covered):,} of {total:,} pairs, with {missing:,} missing.")
 assert len(run("missing").splitlines()) == missing
 
+# Each of those failures fails its retest before another change, and a sheet is withdrawn.
+retests = [dict(row, purpose={"retest": index + 1}, changed=["f1"])
+           for index, row in enumerate(past) if row["state"] == "failed"]
+withdrawn = [{"setup": setup, "state": "withdrawn"} for setup in planned]
+with open("history.json", "w") as file:
+    json.dump({"assignments": past + retests + withdrawn}, file)
+assert len(run("plan").splitlines()) == 1 + 20 + 2
+
 # Now nothing has changed, and the five years' outcomes only age. Each value has its own lifetime.
 lifetimes = {(factor, value): rng.randrange(7, 2000) for factor in factors for value in values}
 with open("factors.txt", "a") as file:
