@@ -1,7 +1,9 @@
 # Notes
 
 ## Open questions about the spec
-None.
+- Should the setups that a failed retest's pairs get of their own count as the failures' half? They do,
+  as they did for a retest for age. So with a change each day, a team of one spends only about a fifth of
+  its tests on the retests and variations themselves. Otherwise they could take all of the other half.
 
 ## Rules that must always hold
 1. Nobody is given a setup that has a forbidden combination or unavailable equipment.
@@ -57,8 +59,8 @@ None.
   is a retest that keeps failing.
 - A planned variation changes more than one value only where the forbidden combinations tie them
   together. One that needs unavailable equipment waits for it. The new value is the one that's covered
-  with the most of the others, and among equals has failed with the fewest. A swapped variation may change other values too. Its outcome still
-  counts as a variation's.
+  with the most of the others, and among equals has failed with the fewest. A swapped variation may
+  change other values too. Its outcome still counts as a variation's.
 - A plan keeps a swapped variation while the one that it replaced is still called for, and may assign
   that one again too. Once the swapped one has an outcome, the original waits for the others' turns.
   A swapped setup for coverage is kept even if its only new pair is waiting for a fix.
@@ -71,9 +73,9 @@ None.
 - A missing pair that was last tried in a failed retest, and isn't waiting for anything, gets a setup of
   its own above the next retest that has it, whatever has changed since. That comes out of the failures'
   half, and isn't the setup that failed, so a pair that no other setup has is left to the retest. It
-  avoids each suspect that it can, even a changed one. If some are left, the pairs that went down with any other
-  repeated failure go above it, and a last place goes by lot. It then repeats a newer failure's setup, in place
-  of that one's retest, so that each change doesn't add a failure.
+  avoids each suspect that it can, even a changed one. If some are left, the pairs that went down with
+  any other repeated failure go above it, and a last place goes by lot. It then repeats a newer
+  failure's setup, in place of that one's retest, so that each change doesn't add a failure.
 - A setup's latest failure is the one with the highest number, whatever the dates.
 - If the factors are edited so that a failed setup is no longer whole, what's left of it is retested.
 - Each open failure is listed once. It isn't investigated separately if it has another's suspects, or
@@ -98,11 +100,12 @@ None.
   neither lengthens nor ends any other's streak, both in `status` and for the sheets. Its pairs
   still show as blocked when last tried.
 - **Stuck pairs are retried by lot.** A pair is stuck if it's been blocked three times since it last
-  passed, in an outage or not, and whether or not it has failed in between. It joins the pairs that get the tenth, and the room that's left is drawn among
-  them, ahead of extra retests and variations. Each draw favors the values of the last 0, 1, 2, 4, …
-  or 256 passes, even those that `status` names. Once a pair has been blocked twelve times, the
-  tenth is drawn too and heads the sheet, and a draw of 0 can give that pair any setup that can be
-  run. So no setup is left out for good, and the blocked values are still tried.
+  passed, in an outage or not, and whether or not it has failed in between. It joins the pairs that get
+  the tenth, and the room that's left is drawn among them, ahead of extra retests and variations. Each
+  draw favors the values of the last 0, 1, 2, 4, … or 256 passes, even those that `status` names. Once a
+  pair has been blocked twelve times, the tenth is drawn too and heads the sheet, and a draw of 0 can
+  give that pair any setup that can be run. So no setup is left out for good, and the blocked values are
+  still tried.
 - A stuck pair goes back to the setup that it last passed in, ahead of a retest or variation that could
   take it along, or of a tenth that heads the sheet, and out of that share. It doesn't if that setup has
   suspects, or has failed or been blocked since.

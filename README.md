@@ -52,9 +52,14 @@ The values that it names are a guess:
 - It knows nothing of values that are blocked only in combination.
 
 Named or not, a blocked value doesn't keep the other pairs from being covered, since a pair that keeps
-being blocked is retried by lot, mostly with values that have passed lately. That can take hundreds
-of setups if few can be run, so mark what you know to be missing as `unavailable`. Until you do, its
-pairs keep being assigned.
+being blocked is retried, in the setup that it last passed in or by lot, mostly with values that have
+passed lately. That can take hundreds of setups if few can be run, or a thousand for a team of one, so
+mark what you know to be missing as `unavailable`. Until you do, its pairs keep being assigned.
+
+Failures get half of the tests that are run, and blocked values a tenth, however often you swap or plan
+again. When a retest fails, its missing pairs get setups of their own above the next one, out of that
+half. Give `-n` the number that you can really run: an assignment that waits for days may be withdrawn by
+a change each time before its turn comes.
 
 The exit code is 0 for success, 2 for a wrong command line, and 1 for anything else that's refused.
 It's also 1 if the output can't be written, although the command may have saved its changes by then.
@@ -169,7 +174,7 @@ Checked on every `plan`, which stops without saving if the check fails:
 It's proved that just these sheets pass the check. That the planner always makes one, so that `plan`
 doesn't stop, is only tested.
 
-Only tested (REVIEWS.md has cases where daily changes keep a pair or a variation from its turn):
+Only tested:
 - Reading factors.txt and the command line, reading and writing history.json, and all that's printed.
   Generated campaigns run the commands, and compare the sheets, the counts, the missing pairs and what's
   next to expire with a model that tries every setup and every day.
@@ -177,15 +182,20 @@ Only tested (REVIEWS.md has cases where daily changes keep a pair or a variation
 - That short lifetimes keep no pair from its turn, and no failure from its variations. They do slow
   things down: with three of the example's payments always blocked, every other pair had passed after
   60 setups, but it took up to 400 with lifetimes of one day.
-- That the sheets are economical, how they're shared between failures and coverage, that planning
-  twice changes nothing, and that planning comes to an end when some setups always fail.
+- That the sheets are economical, how the tests are shared between failures and coverage, that planning
+  twice changes nothing, that planning again keeps a swap, and that planning comes to an end when some
+  setups always fail.
+- That other setups' failures, blocks and withdrawals keep no pair from passing, and that one steady
+  fault is narrowed down whenever it begins.
 - Which values count as often blocked, and that blocked tests keep no pair that can pass from being
   covered. An outage of up to 60 tests usually adds under five setups to the example's 31, but one
   of 200 can add nearly 30, since its pairs are then retried by lot.
 - Which failures are open, when they're retested, the choice of variations, and the suspects. Those
   are a guide: two faults in one setup, one that takes in several values, or one that comes and goes
   can mislead them. A pair that could pass may then be left waiting for a fix. It counts as missing.
+  If the wrong suspects are changed before every plan, it may instead go on being assigned to setups
+  that fail.
 - That history.json survives a crash, a power cut, and two people's commands at once.
 - Speed: with 20 factors of 10 values, 100 rules, 200 lifetimes and 25,000 past assignments, each
-  command takes about a second or less. Hundreds of rules that together leave hardly any setups can
-  take minutes.
+  command takes under two seconds. Thousands of open failures make that several. Hundreds of rules that
+  together leave hardly any setups can take minutes.

@@ -1,4 +1,6 @@
 # Reviews
+The six bugs below have since been fixed. The owner settled the questions in favor of the behavior that
+they describe, except that `plan` now keeps a swapped variation.
 
 ## 2027-01-09, at 2ff89e9
 Three bugs, all in how the sheets are shared out when a change is entered every day. I saw no wrong
