@@ -2,6 +2,7 @@
 import random { Rng }
 import ./audit
 import ./blockages
+import ./cautions { Cautions, with_cautions }
 import ./coverage
 import ./failures { Finding, Trial }
 import ./greedy
@@ -112,9 +113,7 @@ type Planner {
   failing: Set<Pair>,  // The missing pairs that failed when they were last tried.
   findings: List<Finding>,
   probes: List<Probe>,
-  suspects: List<Rule>,
-  all_suspects: List<Rule>,  // With those that a change may have fixed.
-  often_blocked: List<Choice>,
+  cautions: Cautions,
   stuck: Map<Pair, Int>,        // The missing pairs that keep being blocked, with their streaks.
   proven: List<(Pair, Setup)>,  // Those that have passed before, with a setup that may still work.
   stranded: Map<Pair, Stranded>,
@@ -165,21 +164,13 @@ fn Planner.new(model: Model, survey: Survey, size: Size) -> Planner {
     failing: Set.of(survey.gaps.filter((_, gap) => gap.reason is :failed | :held).keys()),
     findings: survey.findings,
     probes: due,
-    suspects: failures.suspect_rules(survey.findings),
-    all_suspects: survey.findings.map(finding => Rule.against(finding.suspects.choices())),
-    often_blocked: blockages.often_blocked(survey.trials),
+    cautions: Cautions.of(survey),
     stuck,
     proven: stuck.filter_map((pair, _) => (pair, try blockages.proven_setup(survey.trials, pair))),
     stranded: Map.of(stranded.among(ready, survey, due), seed => (seed.pair, seed)),
     passes: survey.trials.filter(trial => trial.state is :passed).map(trial => trial.setup),
     rng: random.new(survey.trials.size),
   }
-}
-
-// Returns what to keep out of a setup if it can do without, most important first.
-fn Planner.cautions(self, favored: Set<Choice> = Set()) -> List<Rule> {
-  avoided = @often_blocked.filter(choice => not favored.has(choice))
-  @suspects + avoided.map(choice => Rule.against([choice]))
 }
 
 fn Planner.add(edit self, task: Task) {
@@ -239,7 +230,7 @@ fn Planner.fill_sheet(edit self, gaps: Map<Pair, Gap>, run_count: Size, has_with
 
   all = @seeds(gaps)
   safe_pairs =
-    search.possible_pairs(@space.with_rules(@cautions())).difference(Set.of(@stuck.keys()))
+    search.possible_pairs(@space.with_rules(@cautions.usual())).difference(Set.of(@stuck.keys()))
   seeds = Seeds {
     safe: all.filter(pair => safe_pairs.has(pair)),
     risky: all.filter(pair => not safe_pairs.has(pair)),
@@ -297,7 +288,7 @@ fn Planner.deal_singly(edit self, seeds: Seeds, run_count: Size) {
 
 fn Planner.share_of(self, task: Task) -> Share {
   if task.purpose is not :cover { return :failures }
-  is_risky = @cautions().any(rule => rule.excludes(task.setup))
+  is_risky = @cautions.usual().any(rule => rule.excludes(task.setup))
     or task.setup.pairs().any(pair => @stuck.has(pair))
   if is_risky { :risky } else { :safe }
 }
@@ -337,9 +328,7 @@ fn Planner.investigate(edit self, limit: Int) {
 fn Planner.renew(edit self, proven: [(Pair, Setup)], limit: Int) {
   for (pair, setup) in proven {
     if @sheet.size >= limit { return }
-    if @wanted.has(pair)
-        and @space.allows(setup)
-        and not @suspects.any(rule => rule.excludes(setup)) {
+    if @wanted.has(pair) and @space.allows(setup) and not @cautions.expects_failure(setup) {
       @add(Task { setup, purpose: :cover })
     }
   }
@@ -364,7 +353,7 @@ fn Planner.rescue(edit self, probe: Probe, limit: Int) {
 // the pairs that need an often blocked value or any suspects. Without, it avoids those that it can.
 fn Planner.cover_apart(edit self, seeds: [Stranded], limit: Int, keeps_clear: Bool) {
   if seeds.is_empty() { return }
-  cautions = @cautions() + @all_suspects
+  cautions = @cautions.strict()
   for seed in seeds {
     if @sheet.size >= limit { return }
     if not @wanted.has(seed.pair) { continue }
@@ -429,7 +418,7 @@ fn Planner.retry(edit self, seeds: [Pair], limit: Int) {
     start = @space.blank().with_pair(seed)
     is_long_stuck = @stuck.get(seed) == blockages.long_streak
     sought = if is_long_stuck { Set.of(recent.flat_map(setup => setup.pairs())) } else { @wanted }
-    cautions = if is_long_stuck and pass_count == 0 { [] } else { @cautions(favored) }
+    cautions = if is_long_stuck and pass_count == 0 { [] } else { @cautions.usual(favored) }
     space = with_cautions(@space, start, cautions)
     setup = greedy.fill(space, start, sought, favored, Set(), edit @rng)
       else panic("each wanted pair can be run")
@@ -471,25 +460,10 @@ fn Planner.build(
 
   sought = if is_wary { @covered } else { @wanted }
   doubted = if is_wary { @failing } else { Set<Pair>() }
-  cautious = with_cautions(space, start, @cautions())
+  cautious = with_cautions(space, start, @cautions.usual())
   setup = greedy.fill(cautious, start, sought, favored, doubted, edit @rng)
     else panic("the cautions leave a way to complete the setup")
   @add(Task { setup, purpose })
-}
-
-// Narrows the space by each caution that still leaves a setup with `start` in it.
-fn with_cautions(space: Space, start: Setup, cautions: [Rule]) -> Space {
-  narrowest = space.with_rules(cautions)
-  if search.can_complete(narrowest, start) { return narrowest }
-
-  var narrowed = copy space
-  for caution in cautions {
-    if caution.is_escaped_by(start) { continue }
-    narrowed.rules.push(caution)
-    if not search.can_complete(narrowed, start) { _ = narrowed.rules.pop() }
-  }
-
-  narrowed
 }
 
 // Returns the wanted pairs, in the order to build setups around them. Those that have waited
