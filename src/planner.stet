@@ -1,12 +1,11 @@
 // Makes a day's sheet. The sheet is the history's open assignments.
-import random { Rng }
 import ./audit
 import ./blockages
-import ./cautions { Cautions, with_cautions }
+import ./cautions { with_cautions }
 import ./coverage
+import ./drafts { Draft, Filling, Recipe, Task, has_pair }
 import ./failures { Finding, Trial }
-import ./greedy
-import ./history { Assignment, History, Purpose }
+import ./history { Assignment, History }
 import ./model { Model }
 import ./probes { Probe }
 import ./search
@@ -52,12 +51,15 @@ pub fn plan(model: Model, edit history: History, size: Size) {
   }
 
   var planner = Planner.new(model, survey, size)
-  spec fresh = planner
+  spec fresh = planner.draft
   for at, edit assignment in history.assignments {
-    invariant planner.follows(fresh)
-    invariant planner.sheet.size == history.assignments[..at].count(done => done.state is :open)
+    invariant planner.draft.follows(fresh)
+    invariant planner.draft.tasks.size
+      == history.assignments[..at].count(done => done.state is :open)
     invariant every pair: Pair {
-      if has_pair(planner.sheet, pair) { audit.is_planned(model, history.assignments[..at], pair) }
+      if has_pair(planner.draft.tasks, pair) {
+        audit.is_planned(model, history.assignments[..at], pair)
+      }
     }
 
     if assignment.state is not :open { continue }
@@ -67,13 +69,13 @@ pub fn plan(model: Model, edit history: History, size: Size) {
     }
   }
 
-  kept_count = planner.sheet.size
+  kept_count = planner.draft.tasks.size
   run_count = history.assignments.count(assignment => assignment.state.is_outcome())
   planner.fill_sheet(survey.gaps, run_count, has_late_withdrawals(history))
-  for at, task in planner.sheet[kept_count..] {
+  for at, task in planner.draft.tasks[kept_count..] {
     invariant history.open_count() == kept_count + at
     invariant every pair: Pair {
-      if has_pair(planner.sheet[..kept_count + at], pair) {
+      if has_pair(planner.draft.tasks[..kept_count + at], pair) {
         audit.is_planned(model, history.assignments, pair)
       }
     }
@@ -103,112 +105,57 @@ fn has_late_withdrawals(history: History) -> Bool {
   false
 }
 
-data Task { setup: Setup, purpose: Purpose }
-
 type Planner {
-  space: Space,
-  size: Size,
-  wanted: Set<Pair>,  // The missing pairs that aren't on the sheet yet.
-  covered: Set<Pair>,
-  failing: Set<Pair>,  // The missing pairs that failed when they were last tried.
+  draft: Draft,
   findings: List<Finding>,
   probes: List<Probe>,
-  cautions: Cautions,
   stuck: Map<Pair, Int>,        // The missing pairs that keep being blocked, with their streaks.
   proven: List<(Pair, Setup)>,  // Those that have passed before, with a setup that may still work.
   stranded: Map<Pair, Stranded>,
   passes: List<Setup>,  // Every setup that has passed, oldest first.
-  rng: Rng,
-  sheet: List<Task> = [],
 }
-  claim every method { @follows(old self) }
-
-spec fn has_pair(sheet: [Task], pair: Pair) -> Bool {
-  any task in sheet { task.setup.has_pair(pair) }
-}
-
-// Whether all that has happened since `earlier` is that setups were added, and pairs of theirs
-// crossed off.
-spec fn Planner.follows(self, earlier: Planner) -> Bool {
-  @space == earlier.space
-    and @size == earlier.size
-    and earlier.sheet.is_prefix_of(@sheet)
-    and (every pair: Pair {
-      if @wanted.has(pair) { earlier.wanted.has(pair) }
-    })
-    and (every pair: Pair {
-      if earlier.wanted.has(pair) { @wanted.has(pair) or has_pair(@sheet, pair) }
-    })
-}
-
-// Whether the pair is still wanted, and a setup could be built around it.
-spec fn Planner.could_add(self, pair: Pair) -> Bool {
-  @wanted.has(pair) and search.is_possible(@space, pair)
-}
+  claim every method { @draft.follows(old @draft) }
 
 fn Planner.new(model: Model, survey: Survey, size: Size) -> Planner {
-  claim result.space == model.runnable() and result.size == size and result.sheet.is_empty()
-  claim every pair, gap in survey.gaps {
-    gap.reason is :no_equipment | :held or result.wanted.has(pair)
-  }
-
-  ready = survey.gaps.keys().filter(pair => survey.gaps[pair].reason.is_ready)
+  ready = survey.ready_pairs()
   unpassed = ready.filter(pair => survey.last_trial(pair)?.state is some(:blocked | :failed))
   stuck = blockages.stuck_pairs(survey.trials, unpassed)
   due = probes.in_turn(survey.findings, survey.trials, model.possible())
   Planner {
-    space: model.runnable(),
-    size,
-    wanted: Set.of(ready),
-    covered: survey.covered,
-    failing: Set.of(survey.gaps.filter((_, gap) => gap.reason is :failed | :held).keys()),
+    draft: Draft.new(model, survey, size),
     findings: survey.findings,
     probes: due,
-    cautions: Cautions.of(survey),
     stuck,
     proven: stuck.filter_map((pair, _) => (pair, try blockages.proven_setup(survey.trials, pair))),
     stranded: Map.of(stranded.among(ready, survey, due), seed => (seed.pair, seed)),
     passes: survey.trials.filter(trial => trial.state is :passed).map(trial => trial.setup),
-    rng: random.new(survey.trials.size),
   }
-}
-
-fn Planner.add(edit self, task: Task) {
-  claim @sheet == old @sheet + [task]
-  claim every pair: Pair {
-    @wanted.has(pair)
-      == ((old @wanted).has(pair)
-        and not (pair.first.factor < pair.second.factor and task.setup.has_pair(pair)))
-  }
-
-  for pair in task.setup.pairs() { @wanted.swap_remove(pair) }
-  @sheet.push(task)
 }
 
 fn Planner.needs(self, probe: Probe) -> Bool {
-  not @sheet.any(task => probe.is_met_by(task.purpose, task.setup))
+  not @draft.tasks.any(task => probe.is_met_by(task.purpose, task.setup))
 }
 
 // Puts an open assignment on the new sheet, if it still belongs there.
 fn Planner.keep(edit self, task: Task, trial: Trial) -> Bool {
-  claim @sheet == if result { old @sheet + [task] } else { old @sheet }
+  claim @draft.tasks == if result { old @draft.tasks + [task] } else { old @draft.tasks }
 
-  if @sheet.size >= @size or not @space.allows(task.setup) { return false }
-  if @sheet.any(other => other.setup == task.setup) { return false }
+  if @draft.tasks.size >= @draft.size or not @draft.space.allows(task.setup) { return false }
+  if @draft.tasks.any(other => other.setup == task.setup) { return false }
   is_useful = match task.purpose {
     // A swap may be for the sake of a pair that a plan would leave waiting for a fix.
     :cover => task.setup.pairs().any(pair => {
-      @wanted.has(pair)
+      @draft.wanted.has(pair)
         or (trial.is_swapped
-          and @failing.has(pair)
-          and not @sheet.any(other => other.setup.has_pair(pair)))
+          and @draft.failing.has(pair)
+          and not @draft.tasks.any(other => other.setup.has_pair(pair)))
     })
     :variation(_) | :retest(_) => @probes.any(probe => {
       (probe.is_met_by(task.purpose, task.setup) and @needs(probe)) or probe.is_replaced_by(trial)
     })
   }
 
-  if is_useful { @add(task) }
+  if is_useful { @draft.add(task) }
   is_useful
 }
 
@@ -226,19 +173,19 @@ fn share_at(place: Int) -> Share {
 }
 
 fn Planner.fill_sheet(edit self, gaps: Map<Pair, Gap>, run_count: Size, has_withdrawals: Bool) {
-  claim @sheet.size >= @size or every pair: Pair { not @could_add(pair) }
+  claim @draft.tasks.size >= @draft.size or every pair: Pair { not @draft.could_add(pair) }
 
   all = @seeds(gaps)
-  safe_pairs =
-    search.possible_pairs(@space.with_rules(@cautions.usual())).difference(Set.of(@stuck.keys()))
+  safe_pairs = search.possible_pairs(@draft.space.with_rules(@draft.cautions.usual()))
+    .difference(Set.of(@stuck.keys()))
   seeds = Seeds {
     safe: all.filter(pair => safe_pairs.has(pair)),
     risky: all.filter(pair => not safe_pairs.has(pair)),
   }
 
   // These count what `share_at` says of the places that are left.
-  last_taken = run_count + @sheet.size
-  last_place = run_count + @size
+  last_taken = run_count + @draft.tasks.size
+  last_place = run_count + @draft.size
   failure_share = last_place.ceil_div(2) - last_taken.ceil_div(2)
   var risky_share = last_place / 10 - last_taken / 10
 
@@ -246,26 +193,26 @@ fn Planner.fill_sheet(edit self, gaps: Map<Pair, Gap>, run_count: Size, has_with
   // day. So once one has been stuck for long, the tenth goes first, but not every time if the rest
   // may be withdrawn.
   if @stuck.any((_, streak) => streak == blockages.long_streak)
-      and (not has_withdrawals or @rng.below(2) == 0) {
-    @lead_with(seeds.risky, @sheet.size + risky_share)
+      and (not has_withdrawals or @draft.toss_coin()) {
+    @lead_with(seeds.risky, @draft.tasks.size + risky_share)
     risky_share = 0
   }
 
   if has_withdrawals { @deal_singly(seeds, run_count) }
-  @deal(seeds, @size, failure_share, risky_share)
+  @deal(seeds, @draft.size, failure_share, risky_share)
 }
 
 // Adds setups until the sheet has `limit` in all. Each share can use what the others leave.
 fn Planner.deal(edit self, seeds: Seeds, limit: Int, failure_share: Int, risky_share: Int) {
-  claim @sheet.size >= limit
-    or ((every seed in seeds.safe { not @could_add(seed) })
-      and (every seed in seeds.risky { not @could_add(seed) }))
+  claim @draft.tasks.size >= limit
+    or ((every seed in seeds.safe { not @draft.could_add(seed) })
+      and (every seed in seeds.risky { not @draft.could_add(seed) }))
 
-  @investigate(min(@sheet.size + failure_share, limit))
+  @investigate(min(@draft.tasks.size + failure_share, limit))
   @cover(seeds.safe, limit - risky_share)
-  @cover(seeds.risky, min(@sheet.size + risky_share, limit))
+  @cover(seeds.risky, min(@draft.tasks.size + risky_share, limit))
   @cover(seeds.safe, limit)
-  if @stuck.any((pair, _) => @wanted.has(pair)) { @retry(seeds.risky, limit) }
+  if @stuck.any((pair, _) => @draft.wanted.has(pair)) { @retry(seeds.risky, limit) }
   @investigate(limit)
   @cover(seeds.risky, limit)
 }
@@ -273,22 +220,22 @@ fn Planner.deal(edit self, seeds: Seeds, limit: Int, failure_share: Int, risky_s
 // Withdrawals can hit the same share every day, such as the one at the foot of the sheet. So this
 // fills the places in order, skipping as many of each share's as the sheet has already.
 fn Planner.deal_singly(edit self, seeds: Seeds, run_count: Size) {
-  var taken = @sheet.map(task => @share_of(task))
-  for place in run_count + 1..=run_count + @size {
-    if @sheet.size >= @size or @wanted.is_empty() { return }
+  var taken = @draft.tasks.map(task => @share_of(task))
+  for place in run_count + 1..=run_count + @draft.size {
+    if @draft.tasks.size >= @draft.size or @draft.wanted.is_empty() { return }
     share = share_at(place)
     if taken.find(share) is some(at) {
       _ = taken.remove(at)
       continue
     }
 
-    @deal(seeds, @sheet.size + 1, Int(share is :failures), Int(share is :risky))
+    @deal(seeds, @draft.tasks.size + 1, Int(share is :failures), Int(share is :risky))
   }
 }
 
 fn Planner.share_of(self, task: Task) -> Share {
   if task.purpose is not :cover { return :failures }
-  is_risky = @cautions.usual().any(rule => rule.excludes(task.setup))
+  is_risky = @draft.cautions.usual().any(rule => rule.excludes(task.setup))
     or task.setup.pairs().any(pair => @stuck.has(pair))
   if is_risky { :risky } else { :safe }
 }
@@ -296,30 +243,31 @@ fn Planner.share_of(self, task: Task) -> Share {
 // Heads the sheet with these pairs, until it has `limit` in all. Renewals can be due every day, and
 // a draw prefers values that have passed lately. So half of the time, a place is open to all alike.
 fn Planner.lead_with(edit self, seeds: [Pair], limit: Int) {
-  has_open_place = @rng.below(2) == 0
+  has_open_place = @draft.toss_coin()
   @renew(copy @proven, if has_open_place { limit - 1 } else { limit })
-  left = seeds.filter(pair => @wanted.has(pair))
-  if has_open_place and @rng.choice(left) is some(seed) { @retry([seed], limit) }
+  left = seeds.filter(pair => @draft.wanted.has(pair))
+  if has_open_place and @draft.draw(left) is some(seed) { @retry([seed], limit) }
   @retry(seeds, limit)
 }
 
 // Adds retests and variations, until the sheet has `limit` in all.
 fn Planner.investigate(edit self, limit: Int) {
-  if @sheet.size >= limit { return }  // This saves the copy.
+  if @draft.tasks.size >= limit { return }  // This saves the copy.
   for at, probe in copy @probes {
-    if @sheet.size >= limit { return }
+    if @draft.tasks.size >= limit { return }
     if not @needs(probe) { continue }
     @renew(@proven.filter(((pair, _)) => probe.may_have(pair)), limit)
 
     // The next retest may be this probe, or one that's further down the same sheet.
-    if @probes[at..].first_items(@size - @sheet.size).any(next => next.is_retest()) {
+    if @probes[at..].first_items(@draft.size - @draft.tasks.size).any(next => next.is_retest()) {
       @rescue(probe, limit)
     }
 
-    if @sheet.size >= limit { return }
-    var rules = @sheet.map(task => Rule.against(task.setup.choices()))
+    if @draft.tasks.size >= limit { return }
+    var rules = @draft.tasks.map(task => Rule.against(task.setup.choices()))
     if probe.dropped is some(choice) { rules.push(Rule.against([choice])) }
-    @build(probe.kept, probe.purpose, rules, is_wary: probe.purpose is :variation(_))
+    filling: Filling = if probe.is_retest() { :wanted } else { :known_to_work }
+    @draft.build_and_add(Recipe { start: probe.kept, rules, filling }, probe.purpose)
   }
 }
 
@@ -327,9 +275,11 @@ fn Planner.investigate(edit self, limit: Int) {
 // always blocked can take them along again.
 fn Planner.renew(edit self, proven: [(Pair, Setup)], limit: Int) {
   for (pair, setup) in proven {
-    if @sheet.size >= limit { return }
-    if @wanted.has(pair) and @space.allows(setup) and not @cautions.expects_failure(setup) {
-      @add(Task { setup, purpose: :cover })
+    if @draft.tasks.size >= limit { return }
+    if @draft.wanted.has(pair)
+        and @draft.space.allows(setup)
+        and not @draft.cautions.expects_failure(setup) {
+      @draft.add(Task { setup, purpose: :cover })
     }
   }
 }
@@ -339,13 +289,18 @@ fn Planner.renew(edit self, proven: [(Pair, Setup)], limit: Int) {
 fn Planner.rescue(edit self, probe: Probe, limit: Int) {
   own = @stranded.filter((pair, seed) => seed.awaits_retest and probe.may_have(pair)).values()
   @cover_apart(own, limit, keeps_clear: true)
-  var left = own.filter(seed => @wanted.has(seed.pair))
+  var left = own.filter(seed => @draft.wanted.has(seed.pair))
   if left.is_empty() { return }
 
   // Those that are left will probably fail again, and would take other stranded pairs along in
   // their turn. Their order and the last place go by lot, or a pair could be put off for good.
-  @rng.shuffle(edit left)
-  @cover_apart(@stranded.values(), limit - @rng.below(2), keeps_clear: true)
+  @draft.shuffle(edit left)
+  others_get_last_place = @draft.toss_coin()
+  @cover_apart(
+    @stranded.values(),
+    if others_get_last_place { limit } else { limit - 1 },
+    keeps_clear: true,
+  )
   @cover_apart(left, limit, keeps_clear: false)
 }
 
@@ -353,48 +308,51 @@ fn Planner.rescue(edit self, probe: Probe, limit: Int) {
 // the pairs that need an often blocked value or any suspects. Without, it avoids those that it can.
 fn Planner.cover_apart(edit self, seeds: [Stranded], limit: Int, keeps_clear: Bool) {
   if seeds.is_empty() { return }
-  cautions = @cautions.strict()
+  cautions = @draft.cautions.strict()
   for seed in seeds {
-    if @sheet.size >= limit { return }
-    if not @wanted.has(seed.pair) { continue }
-    start = @space.blank().with_pair(seed.pair)
-    other = @space.with_rules([Rule.against(seed.failed.choices())])
+    if @draft.tasks.size >= limit { return }
+    if not @draft.wanted.has(seed.pair) { continue }
+    start = @draft.space.blank().with_pair(seed.pair)
+    other = @draft.space.with_rules([Rule.against(seed.failed.choices())])
 
     // A new setup that fails would be one more to retest after each change.
     if not keeps_clear and seed.spare_setup(@findings) is some(setup) {
       others = cautions.filter(rule => rule != Rule.against(setup.choices()))
       if with_cautions(other, start, others).allows(setup) {
-        @add(Task { setup, purpose: :cover })
+        @draft.add(Task { setup, purpose: :cover })
         continue
       }
     }
 
     // The fewer setups these take, the more of the half is left for the probes.
-    fellows = seeds.filter(fellow => fellow.failed == seed.failed and @wanted.has(fellow.pair))
+    fellows =
+      seeds.filter(fellow => fellow.failed == seed.failed and @draft.wanted.has(fellow.pair))
     favored = Set.of(fellows.flat_map(fellow => [fellow.pair.first, fellow.pair.second]))
-    space = if keeps_clear {
-      other.with_rules(cautions)
+    var rules: List<Rule> = [Rule.against(seed.failed.choices())]
+    if keeps_clear {
+      rules.extend(cautions)
+      @draft.build_and_add(Recipe { start, rules, favored })
     } else {
-      with_cautions(other, start, cautions)
+      @draft.build_and_add(Recipe { start, rules, cautions, favored, filling: :known_to_work })
     }
-
-    @build(start, :cover, space.rules[@space.rules.size..], not keeps_clear, favored)
   }
 }
 
 // Builds setups around the wanted pairs, until the sheet has `limit` in all.
 fn Planner.cover(edit self, seeds: [Pair], limit: Int) {
-  claim @sheet.size >= limit or every seed in seeds { not @could_add(seed) }
+  claim @draft.tasks.size >= limit or every seed in seeds { not @draft.could_add(seed) }
 
   for seed in seeds {
-    if @sheet.size >= limit { return }
+    if @draft.tasks.size >= limit { return }
 
     // Suspects that have changed could lure a pair straight back to the setup that keeps failing.
-    if @wanted.has(seed) and @stranded.get(seed) is some(known) {
+    if @draft.wanted.has(seed) and @stranded.get(seed) is some(known) {
       @cover_apart([known], limit, keeps_clear: true)
     }
 
-    if @wanted.has(seed) { @build(@space.blank().with_pair(seed), :cover) }
+    if @draft.wanted.has(seed) {
+      @draft.build_and_add(Recipe { start: @draft.space.blank().with_pair(seed) })
+    }
   }
 }
 
@@ -405,24 +363,28 @@ const pass_counts: List<Size> = [0, 1, 2, 4, 8, 16, 32, 64, 128, 256]
 // Like `cover`, but draws the seeds by lot, and favors the values that have passed lately. Any
 // fixed order or greedy choice could put a pair beside a blocked value every time.
 fn Planner.retry(edit self, seeds: [Pair], limit: Int) {
-  while @sheet.size < limit {
-    var left = seeds.filter(pair => @wanted.has(pair))
-    @rng.shuffle(edit left)
-    pass_count = pass_counts[@rng.below(pass_counts.size)]
+  while @draft.tasks.size < limit {
+    var left = seeds.filter(pair => @draft.wanted.has(pair))
+    @draft.shuffle(edit left)
+    pass_count = @draft.draw(pass_counts) else panic("there are several")
     recent = @passes.last_items(pass_count)
     favored = Set.of(recent.flat_map(setup => setup.choices()))
-    seed = likeliest(@space, left, favored) else return
+    seed = likeliest(@draft.space, left, favored) else return
 
     // The wanted pairs can lead straight back to what's blocked, and even the cautions can mislead.
     // A draw that does without both, and goes by no passes, gives every setup a chance.
-    start = @space.blank().with_pair(seed)
+    start = @draft.space.blank().with_pair(seed)
     is_long_stuck = @stuck.get(seed) == blockages.long_streak
-    sought = if is_long_stuck { Set.of(recent.flat_map(setup => setup.pairs())) } else { @wanted }
-    cautions = if is_long_stuck and pass_count == 0 { [] } else { @cautions.usual(favored) }
-    space = with_cautions(@space, start, cautions)
-    setup = greedy.fill(space, start, sought, favored, Set(), edit @rng)
+    cautions = if is_long_stuck and pass_count == 0 { [] } else { @draft.cautions.usual(favored) }
+    filling: Filling = if is_long_stuck {
+      :these(Set.of(recent.flat_map(setup => setup.pairs())))
+    } else {
+      :wanted
+    }
+
+    setup = @draft.build(Recipe { start, cautions, favored, filling })
       else panic("each wanted pair can be run")
-    @add(Task { setup, purpose: :cover })
+    @draft.add(Task { setup, purpose: :cover })
   }
 }
 
@@ -438,44 +400,16 @@ fn likeliest(space: Space, pairs: [Pair], favored: Set<Choice>) -> Pair? {
   }) else pairs.max_by(pair => favored.has(pair.first) or favored.has(pair.second))
 }
 
-// Adds a setup that includes `start` and keeps these rules too, if there is one. A wary one is
-// filled in with values that are known to work, and not with the wanted pairs: a variation could
-// otherwise fail in just the same way, and a setup that's likely to fail would take them along.
-fn Planner.build(
-  edit self,
-  start: Setup,
-  purpose: Purpose,
-  rules: [Rule] = [],
-  is_wary: Bool = false,
-  favored: Set<Choice> = Set(),
-) {
-  claim if rules.is_empty() {
-    search.is_dead_end(@space, start) or every pair: Pair {
-      not (pair.first.factor < pair.second.factor and start.has_pair(pair) and @wanted.has(pair))
-    }
-  }
-
-  space = @space.with_rules(rules)
-  if not search.can_complete(space, start) { return }
-
-  sought = if is_wary { @covered } else { @wanted }
-  doubted = if is_wary { @failing } else { Set<Pair>() }
-  cautious = with_cautions(space, start, @cautions.usual())
-  setup = greedy.fill(cautious, start, sought, favored, doubted, edit @rng)
-    else panic("the cautions leave a way to complete the setup")
-  @add(Task { setup, purpose })
-}
-
 // Returns the wanted pairs, in the order to build setups around them. Those that have waited
 // longest come first, so that frequent changes can't keep a pair from ever being tried. Among
 // equals, those of the largest factors come first, since they take the most setups and the others
 // can ride along.
 fn Planner.seeds(edit self, gaps: Map<Pair, Gap>) -> List<Pair> {
-  claim every pair: Pair { result.has(pair) == @wanted.has(pair) }
+  claim every pair: Pair { result.has(pair) == @draft.wanted.has(pair) }
 
-  var seeds = @wanted.keys()
-  @rng.shuffle(edit seeds)
-  counts = @space.value_counts
+  var seeds = @draft.wanted.keys()
+  @draft.shuffle(edit seeds)
+  counts = @draft.space.value_counts
   seeds.sort_by_int(pair => -counts[pair.first.factor] * counts[pair.second.factor])
   seeds.sort_by_int(pair => gaps[pair].last_tried else 0)
   seeds

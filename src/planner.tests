@@ -3,7 +3,7 @@ import ./factors_file
 import ./helpers {
   assignment, cube, cube_on, dated_history, digits_of, history_of, march, sheet_of,
 }
-import ./history { State }
+import ./history { Purpose, State }
 import ./model { Target }
 
 // Plans a day, and gives each assignment the outcome that `outcome_of` picks for its setup.

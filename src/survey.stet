@@ -28,6 +28,11 @@ pub data Survey {
   findings: List<Finding>,
 }
 
+// Returns the missing pairs that aren't waiting for anything.
+pub fn Survey.ready_pairs(self) -> List<Pair> {
+  @gaps.keys().filter(pair => @gaps[pair].reason.is_ready)
+}
+
 // Returns the last assignment that has an outcome for this missing pair.
 pub fn Survey.last_trial(self, pair: Pair) -> read Trial? {
   @trials[(try @gaps[pair].last_tried) - 1]
