@@ -1,6 +1,5 @@
 // Makes a day's sheet. The sheet is the history's open assignments.
 import ./audit
-import ./blockages
 import ./cautions { with_cautions }
 import ./coverage
 import ./drafts { Draft, Filling, Recipe, Task, has_pair }
@@ -11,6 +10,7 @@ import ./probes { Probe }
 import ./search
 import ./setups { Choice, Pair, Rule, Setup, Space }
 import ./stranded { Stranded }
+import ./stuck { StuckPairs }
 import ./survey { Gap, Survey, failed_last }
 
 // Keeps the open assignments that are still worth trying, withdraws the others, and adds new ones
@@ -109,26 +109,20 @@ type Planner {
   draft: Draft,
   findings: List<Finding>,
   probes: List<Probe>,
-  stuck: Map<Pair, Int>,        // The missing pairs that keep being blocked, with their streaks.
-  proven: List<(Pair, Setup)>,  // Those that have passed before, with a setup that may still work.
+  stuck: StuckPairs,
   stranded: Map<Pair, Stranded>,
-  passes: List<Setup>,  // Every setup that has passed, oldest first.
 }
   claim every method { @draft.follows(old @draft) }
 
 fn Planner.new(model: Model, survey: Survey, size: Size) -> Planner {
   ready = survey.ready_pairs()
-  unpassed = ready.filter(pair => survey.last_trial(pair)?.state is some(:blocked | :failed))
-  stuck = blockages.stuck_pairs(survey.trials, unpassed)
   due = probes.in_turn(survey.findings, survey.trials, model.possible())
   Planner {
     draft: Draft.new(model, survey, size),
     findings: survey.findings,
     probes: due,
-    stuck,
-    proven: stuck.filter_map((pair, _) => (pair, try blockages.proven_setup(survey.trials, pair))),
+    stuck: StuckPairs.of(survey),
     stranded: Map.of(stranded.among(ready, survey, due), seed => (seed.pair, seed)),
-    passes: survey.trials.filter(trial => trial.state is :passed).map(trial => trial.setup),
   }
 }
 
@@ -176,8 +170,8 @@ fn Planner.fill_sheet(edit self, gaps: Map<Pair, Gap>, run_count: Size, has_with
   claim @draft.tasks.size >= @draft.size or every pair: Pair { not @draft.could_add(pair) }
 
   all = @seeds(gaps)
-  safe_pairs = search.possible_pairs(@draft.space.with_rules(@draft.cautions.usual()))
-    .difference(Set.of(@stuck.keys()))
+  var safe_pairs = search.possible_pairs(@draft.space.with_rules(@draft.cautions.usual()))
+  safe_pairs.retain(pair => not @stuck.has(pair))
   seeds = Seeds {
     safe: all.filter(pair => safe_pairs.has(pair)),
     risky: all.filter(pair => not safe_pairs.has(pair)),
@@ -192,9 +186,8 @@ fn Planner.fill_sheet(edit self, gaps: Map<Pair, Gap>, run_count: Size, has_with
   // A setup higher up the sheet, even a variation, could take a stuck pair along and block it every
   // day. So once one has been stuck for long, the tenth goes first, but not every time if the rest
   // may be withdrawn.
-  if @stuck.any((_, streak) => streak == blockages.long_streak)
-      and (not has_withdrawals or @draft.toss_coin()) {
-    @lead_with(seeds.risky, @draft.tasks.size + risky_share)
+  if @stuck.is_any_long_stuck() and (not has_withdrawals or @draft.toss_coin()) {
+    @stuck.cover_proven_then_by_lot(edit @draft, seeds.risky, @draft.tasks.size + risky_share)
     risky_share = 0
   }
 
@@ -212,7 +205,7 @@ fn Planner.deal(edit self, seeds: Seeds, limit: Int, failure_share: Int, risky_s
   @cover(seeds.safe, limit - risky_share)
   @cover(seeds.risky, min(@draft.tasks.size + risky_share, limit))
   @cover(seeds.safe, limit)
-  if @stuck.any((pair, _) => @draft.wanted.has(pair)) { @retry(seeds.risky, limit) }
+  if @stuck.is_any_wanted(@draft) { @stuck.cover_by_lot(edit @draft, seeds.risky, limit) }
   @investigate(limit)
   @cover(seeds.risky, limit)
 }
@@ -240,23 +233,13 @@ fn Planner.share_of(self, task: Task) -> Share {
   if is_risky { :risky } else { :safe }
 }
 
-// Heads the sheet with these pairs, until it has `limit` in all. Renewals can be due every day, and
-// a draw prefers values that have passed lately. So half of the time, a place is open to all alike.
-fn Planner.lead_with(edit self, seeds: [Pair], limit: Int) {
-  has_open_place = @draft.toss_coin()
-  @renew(copy @proven, if has_open_place { limit - 1 } else { limit })
-  left = seeds.filter(pair => @draft.wanted.has(pair))
-  if has_open_place and @draft.draw(left) is some(seed) { @retry([seed], limit) }
-  @retry(seeds, limit)
-}
-
 // Adds retests and variations, until the sheet has `limit` in all.
 fn Planner.investigate(edit self, limit: Int) {
   if @draft.tasks.size >= limit { return }  // This saves the copy.
   for at, probe in copy @probes {
     if @draft.tasks.size >= limit { return }
     if not @needs(probe) { continue }
-    @renew(@proven.filter(((pair, _)) => probe.may_have(pair)), limit)
+    @stuck.cover_in_proven_setups(edit @draft, limit, pair => probe.may_have(pair))
 
     // The next retest may be this probe, or one that's further down the same sheet.
     if @probes[at..].first_items(@draft.size - @draft.tasks.size).any(next => next.is_retest()) {
@@ -268,19 +251,6 @@ fn Planner.investigate(edit self, limit: Int) {
     if probe.dropped is some(choice) { rules.push(Rule.against([choice])) }
     filling: Filling = if probe.is_retest() { :wanted } else { :known_to_work }
     @draft.build_and_add(Recipe { start: probe.kept, rules, filling }, probe.purpose)
-  }
-}
-
-// Puts stuck pairs back in the setups that they last passed in, before a variation or a draw that's
-// always blocked can take them along again.
-fn Planner.renew(edit self, proven: [(Pair, Setup)], limit: Int) {
-  for (pair, setup) in proven {
-    if @draft.tasks.size >= limit { return }
-    if @draft.wanted.has(pair)
-        and @draft.space.allows(setup)
-        and not @draft.cautions.expects_failure(setup) {
-      @draft.add(Task { setup, purpose: :cover })
-    }
   }
 }
 
@@ -354,50 +324,6 @@ fn Planner.cover(edit self, seeds: [Pair], limit: Int) {
       @draft.build_and_add(Recipe { start: @draft.space.blank().with_pair(seed) })
     }
   }
-}
-
-// How many of the latest passes a retry goes by. A few of them leave out a value that has only just
-// broken down, and many leave more room to add pairs.
-const pass_counts: List<Size> = [0, 1, 2, 4, 8, 16, 32, 64, 128, 256]
-
-// Like `cover`, but draws the seeds by lot, and favors the values that have passed lately. Any
-// fixed order or greedy choice could put a pair beside a blocked value every time.
-fn Planner.retry(edit self, seeds: [Pair], limit: Int) {
-  while @draft.tasks.size < limit {
-    var left = seeds.filter(pair => @draft.wanted.has(pair))
-    @draft.shuffle(edit left)
-    pass_count = @draft.draw(pass_counts) else panic("there are several")
-    recent = @passes.last_items(pass_count)
-    favored = Set.of(recent.flat_map(setup => setup.choices()))
-    seed = likeliest(@draft.space, left, favored) else return
-
-    // The wanted pairs can lead straight back to what's blocked, and even the cautions can mislead.
-    // A draw that does without both, and goes by no passes, gives every setup a chance.
-    start = @draft.space.blank().with_pair(seed)
-    is_long_stuck = @stuck.get(seed) == blockages.long_streak
-    cautions = if is_long_stuck and pass_count == 0 { [] } else { @draft.cautions.usual(favored) }
-    filling: Filling = if is_long_stuck {
-      :these(Set.of(recent.flat_map(setup => setup.pairs())))
-    } else {
-      :wanted
-    }
-
-    setup = @draft.build(Recipe { start, cautions, favored, filling })
-      else panic("each wanted pair can be run")
-    @draft.add(Task { setup, purpose: :cover })
-  }
-}
-
-// Returns the first pair that can be run with favored values alone, or else the first that has one,
-// or else the first of all.
-fn likeliest(space: Space, pairs: [Pair], favored: Set<Choice>) -> Pair? {
-  others = space.choices().filter(choice => not favored.has(choice))
-  narrowed = space.with_rules(others.map(choice => Rule.against([choice])))
-  pairs.first_where(pair => {
-    favored.has(pair.first)
-      and favored.has(pair.second)
-      and search.can_complete(narrowed, space.blank().with_pair(pair))
-  }) else pairs.max_by(pair => favored.has(pair.first) or favored.has(pair.second))
 }
 
 // Returns the wanted pairs, in the order to build setups around them. Those that have waited

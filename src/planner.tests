@@ -5,6 +5,7 @@ import ./helpers {
 }
 import ./history { Purpose, State }
 import ./model { Target }
+import ./blockages
 
 // Plans a day, and gives each assignment the outcome that `outcome_of` picks for its setup.
 fn run_day(model: Model, edit history: History, size: Size, outcome_of: fn(Str) -> State) {
