@@ -1,15 +1,14 @@
 // Makes a day's sheet. The sheet is the history's open assignments.
 import ./audit
-import ./cautions { with_cautions }
 import ./coverage
 import ./drafts { Draft, Filling, Recipe, Task, has_pair }
-import ./failures { Finding, Trial }
+import ./failures { Trial }
 import ./history { Assignment, History }
 import ./model { Model }
 import ./probes { Probe }
 import ./search
 import ./setups { Choice, Pair, Rule, Setup, Space }
-import ./stranded { Stranded }
+import ./stranded { StrandedPairs }
 import ./stuck { StuckPairs }
 import ./survey { Gap, Survey, failed_last }
 
@@ -105,24 +104,16 @@ fn has_late_withdrawals(history: History) -> Bool {
   false
 }
 
-type Planner {
-  draft: Draft,
-  findings: List<Finding>,
-  probes: List<Probe>,
-  stuck: StuckPairs,
-  stranded: Map<Pair, Stranded>,
-}
+type Planner { draft: Draft, probes: List<Probe>, stuck: StuckPairs, stranded: StrandedPairs }
   claim every method { @draft.follows(old @draft) }
 
 fn Planner.new(model: Model, survey: Survey, size: Size) -> Planner {
-  ready = survey.ready_pairs()
   due = probes.in_turn(survey.findings, survey.trials, model.possible())
   Planner {
     draft: Draft.new(model, survey, size),
-    findings: survey.findings,
     probes: due,
     stuck: StuckPairs.of(survey),
-    stranded: Map.of(stranded.among(ready, survey, due), seed => (seed.pair, seed)),
+    stranded: StrandedPairs.of(survey, due),
   }
 }
 
@@ -243,7 +234,7 @@ fn Planner.investigate(edit self, limit: Int) {
 
     // The next retest may be this probe, or one that's further down the same sheet.
     if @probes[at..].first_items(@draft.size - @draft.tasks.size).any(next => next.is_retest()) {
-      @rescue(probe, limit)
+      @stranded.cover_ahead_of(edit @draft, probe, limit)
     }
 
     if @draft.tasks.size >= limit { return }
@@ -251,60 +242,6 @@ fn Planner.investigate(edit self, limit: Int) {
     if probe.dropped is some(choice) { rules.push(Rule.against([choice])) }
     filling: Filling = if probe.is_retest() { :wanted } else { :known_to_work }
     @draft.build_and_add(Recipe { start: probe.kept, rules, filling }, probe.purpose)
-  }
-}
-
-// A retest that's due again and again would take the same pairs down with it every time. So before
-// the probe can take them along, those that the last one did get setups of their own.
-fn Planner.rescue(edit self, probe: Probe, limit: Int) {
-  own = @stranded.filter((pair, seed) => seed.awaits_retest and probe.may_have(pair)).values()
-  @cover_apart(own, limit, keeps_clear: true)
-  var left = own.filter(seed => @draft.wanted.has(seed.pair))
-  if left.is_empty() { return }
-
-  // Those that are left will probably fail again, and would take other stranded pairs along in
-  // their turn. Their order and the last place go by lot, or a pair could be put off for good.
-  @draft.shuffle(edit left)
-  others_get_last_place = @draft.toss_coin()
-  @cover_apart(
-    @stranded.values(),
-    if others_get_last_place { limit } else { limit - 1 },
-    keeps_clear: true,
-  )
-  @cover_apart(left, limit, keeps_clear: false)
-}
-
-// Like `cover`, but with other setups than the ones that failed. With `keeps_clear`, it passes over
-// the pairs that need an often blocked value or any suspects. Without, it avoids those that it can.
-fn Planner.cover_apart(edit self, seeds: [Stranded], limit: Int, keeps_clear: Bool) {
-  if seeds.is_empty() { return }
-  cautions = @draft.cautions.strict()
-  for seed in seeds {
-    if @draft.tasks.size >= limit { return }
-    if not @draft.wanted.has(seed.pair) { continue }
-    start = @draft.space.blank().with_pair(seed.pair)
-    other = @draft.space.with_rules([Rule.against(seed.failed.choices())])
-
-    // A new setup that fails would be one more to retest after each change.
-    if not keeps_clear and seed.spare_setup(@findings) is some(setup) {
-      others = cautions.filter(rule => rule != Rule.against(setup.choices()))
-      if with_cautions(other, start, others).allows(setup) {
-        @draft.add(Task { setup, purpose: :cover })
-        continue
-      }
-    }
-
-    // The fewer setups these take, the more of the half is left for the probes.
-    fellows =
-      seeds.filter(fellow => fellow.failed == seed.failed and @draft.wanted.has(fellow.pair))
-    favored = Set.of(fellows.flat_map(fellow => [fellow.pair.first, fellow.pair.second]))
-    var rules: List<Rule> = [Rule.against(seed.failed.choices())]
-    if keeps_clear {
-      rules.extend(cautions)
-      @draft.build_and_add(Recipe { start, rules, favored })
-    } else {
-      @draft.build_and_add(Recipe { start, rules, cautions, favored, filling: :known_to_work })
-    }
   }
 }
 
@@ -316,10 +253,7 @@ fn Planner.cover(edit self, seeds: [Pair], limit: Int) {
     if @draft.tasks.size >= limit { return }
 
     // Suspects that have changed could lure a pair straight back to the setup that keeps failing.
-    if @draft.wanted.has(seed) and @stranded.get(seed) is some(known) {
-      @cover_apart([known], limit, keeps_clear: true)
-    }
-
+    if @draft.wanted.has(seed) { @stranded.cover_one(edit @draft, seed, limit) }
     if @draft.wanted.has(seed) {
       @draft.build_and_add(Recipe { start: @draft.space.blank().with_pair(seed) })
     }
