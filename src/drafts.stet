@@ -4,6 +4,7 @@ import ./cautions { Cautions, with_cautions }
 import ./greedy
 import ./history { Purpose }
 import ./model { Model }
+import ./probes { Probe }
 import ./search
 import ./setups { Choice, Pair, Rule, Setup, Space }
 import ./survey { Survey }
@@ -60,6 +61,12 @@ pub fn Draft.new(model: Model, survey: Survey, size: Size) -> Draft {
     failing: Set.of(survey.gaps.filter((_, gap) => gap.reason is :failed | :held).keys()),
     rng: random.new(survey.trials.size),
   }
+}
+
+pub fn Draft.is_full(self) -> Bool { @tasks.size >= @size }
+
+pub fn Draft.meets(self, probe: Probe) -> Bool {
+  @tasks.any(task => probe.is_met_by(task.purpose, task.setup))
 }
 
 pub fn Draft.add(edit self, task: Task) {

@@ -186,7 +186,8 @@ test "a broken pair is found and left alone, and is covered once it's fixed" {
 
   survey = Survey.of(model, history)
   expect survey.gaps.values() is [gap] and gap.reason is :held
-  expect survey.findings is [finding] and finding.suspects == Setup { values: [1, 2, none, none] }
+  expect survey.findings is [finding]
+    and finding.suspects == setups.Setup { values: [1, 2, none, none] }
   plan(model, edit history, 6)
   expect sheet_of(history).is_empty()
 
@@ -488,7 +489,8 @@ test "each retest and variation gets its turn, however often the others are bloc
 ) {
   var history = failures_of(failed)
   if is_changed { history.note_change([Target { factor: "a" }]) }
-  due = Planner.new(cube(), Survey.of(cube(), history), size).probes
+  survey = Survey.of(cube(), history)
+  due = probes.in_turn(survey.findings, survey.trials, cube().possible())
 
   // Each gets at least one place in two days.
   for _ in 0..2 * due.size { run_day(cube(), edit history, size, _ => :blocked) }
@@ -536,7 +538,7 @@ test "each kind of work gets its share, whatever the sheet's size and however mu
     // Besides a=0, these may have a value that was beside it three times.
     trials = failures.trials_of(model, history)
     named = blockages.often_blocked(trials)
-    expect named.has(Choice { factor: 0, value: 0 })
+    expect named.has(setups.Choice { factor: 0, value: 0 })
     plan(model, edit history, size)
     risky_count += history.assignments[trials.size..].count(row => {
       row.setup["a"] == "0"
