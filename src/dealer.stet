@@ -4,32 +4,10 @@ import ./history { History }
 import ./probes { Probe }
 import ./search
 import ./setups { Pair, Rule }
+import ./shares { Quotas, Share }
 import ./stranded { StrandedPairs }
 import ./stuck { StuckPairs }
 import ./survey { Gap, Survey }
-
-// Failures get half of the tests, so that a bad day doesn't stop the coverage from growing. A tenth
-// is kept for risky pairs, to find out whether their cautions still apply.
-type Share = failures | risky | safe
-
-// Returns whose place it is, if it's counted among all of the tests that are run. So a few each day
-// still add up to the shares, and what's withdrawn takes no place.
-fn share_at(place: Int) -> Share {
-  if place % 2 == 1 { :failures } else if place % 10 == 0 { :risky } else { :safe }
-}
-
-// Returns whether ten tests have been run, which is one round of the shares, and anything has been
-// withdrawn since the first of the last ten.
-fn has_late_withdrawals(history: History) -> Bool {
-  var run_count = 0, has_any = false
-  for assignment in reverse history.assignments {
-    if assignment.state is :withdrawn { has_any = true }
-    if assignment.state.is_outcome() { run_count += 1 }
-    if run_count == 10 { return has_any }
-  }
-
-  false
-}
 
 // The work that there is to choose from.
 type Dealer {
@@ -58,57 +36,75 @@ pub fn fill(edit draft: Draft, survey: Survey, due: [Probe], history: History) {
   }
 
   run_count = history.assignments.count(assignment => assignment.state.is_outcome())
-  has_withdrawals = has_late_withdrawals(history)
-
-  // These count what `share_at` says of the places that are left.
-  last_taken = run_count + draft.tasks.size
-  last_place = run_count + draft.size
-  failure_share = last_place.ceil_div(2) - last_taken.ceil_div(2)
-  var risky_share = last_place / 10 - last_taken / 10
+  has_withdrawals = shares.has_late_withdrawals(history)
+  var quotas = Quotas.of(run_count + draft.tasks.size + 1, run_count + draft.size)
 
   // A setup higher up the sheet, even a variation, could take a stuck pair along and block it every
   // day. So once one has been stuck for long, the tenth goes first, but not every time if the rest
   // may be withdrawn.
   if dealer.stuck.is_any_long_stuck() and (not has_withdrawals or draft.toss_coin()) {
-    dealer.stuck.cover_proven_then_by_lot(edit draft, dealer.risky, draft.tasks.size + risky_share)
-    risky_share = 0
+    dealer.stuck.cover_proven_then_by_lot(edit draft, dealer.risky, draft.tasks.size + quotas.risky)
+    quotas.risky = 0
   }
 
-  if has_withdrawals { dealer.deal_singly(edit draft, run_count) }
-  dealer.deal(edit draft, draft.size, failure_share, risky_share)
+  if has_withdrawals {
+    dealer.deal_place_by_place(edit draft, run_count)
+  } else {
+    dealer.deal_quotas(edit draft, quotas, draft.size)
+  }
+
+  dealer.deal_leftovers(edit draft, draft.size)
 }
 
-// Adds setups until the sheet has `limit` in all. Each share can use what the others leave.
-fn Dealer.deal(self, edit draft: Draft, limit: Int, failure_share: Int, risky_share: Int) {
+// Gives each kind of work a block of its own places, out of those up to `limit`.
+fn Dealer.deal_quotas(self, edit draft: Draft, quotas: Quotas, limit: Int) {
+  claim draft.follows(old draft)
+
+  // A probe's setup is mostly fixed, so those go first, and no later setup is spent on their pairs.
+  @investigate(edit draft, min(draft.tasks.size + quotas.failures, limit))
+
+  // The safe pairs take all but the risky ones' places. They go ahead of those, so that a setup
+  // that's likely to be blocked or to fail has fewer wanted pairs to take along.
+  @cover(edit draft, @safe, limit - quotas.risky)
+  @cover(edit draft, @risky, min(draft.tasks.size + quotas.risky, limit))
+}
+
+// Fills the places up to `limit` that a kind of work had no use for.
+fn Dealer.deal_leftovers(self, edit draft: Draft, limit: Int) {
   claim draft.follows(old draft)
   claim draft.tasks.size >= limit
     or ((every seed in @safe { not draft.could_add(seed) })
       and (every seed in @risky { not draft.could_add(seed) }))
 
-  @investigate(edit draft, min(draft.tasks.size + failure_share, limit))
-  @cover(edit draft, @safe, limit - risky_share)
-  @cover(edit draft, @risky, min(draft.tasks.size + risky_share, limit))
+  // The safe pairs are the likeliest to pass.
   @cover(edit draft, @safe, limit)
+
+  // Stuck pairs may need many draws. They'd get none if they came after the probes, since a probe
+  // that's always blocked is always due.
   if @stuck.is_any_wanted(draft) { @stuck.cover_by_lot(edit draft, @risky, limit) }
+
+  // The probes may yet clear the suspects that make a pair risky, so those pairs come last.
   @investigate(edit draft, limit)
   @cover(edit draft, @risky, limit)
 }
 
-// Withdrawals can hit the same share every day, such as the one at the foot of the sheet. So this
-// fills the places in order, skipping as many of each share's as the sheet has already.
-fn Dealer.deal_singly(self, edit draft: Draft, run_count: Size) {
+// Withdrawals can hit the same block every day, such as the one at the foot of the sheet. So this
+// deals the places in order, skipping as many of each share's as the sheet has already. It stops
+// once no pair is wanted, since just the probes are left then.
+fn Dealer.deal_place_by_place(self, edit draft: Draft, run_count: Size) {
   claim draft.follows(old draft)
 
   var taken = draft.tasks.map(task => @share_of(task, draft))
   for place in run_count + 1..=run_count + draft.size {
     if draft.is_full() or draft.wanted.is_empty() { return }
-    share = share_at(place)
-    if taken.find(share) is some(at) {
+    if taken.find(shares.share_at(place)) is some(at) {
       _ = taken.remove(at)
       continue
     }
 
-    @deal(edit draft, draft.tasks.size + 1, Int(share is :failures), Int(share is :risky))
+    limit = draft.tasks.size + 1
+    @deal_quotas(edit draft, Quotas.of(place, place), limit)
+    @deal_leftovers(edit draft, limit)
   }
 }
 
