@@ -1,9 +1,10 @@
-import ./failures
 import ./helpers { assignment, cube, history_of }
 import ./history { Assignment, History, State }
 
+import ./trials { trials_of }
+
 fn often_blocked_in(rows: [(Str, State)]) -> List<Choice> {
-  often_blocked(failures.trials_of(cube(), history_of(rows)))
+  often_blocked(trials_of(cube(), history_of(rows)))
 }
 
 test "it takes three blocked outcomes in a row, and only a completed test breaks the run" {
@@ -66,7 +67,7 @@ test "in any history, an outage counts against no value that some of its tests d
     history.assignments.push(assignment(digits, stretch.last_state))
   }
 
-  named = often_blocked(failures.trials_of(cube(), history))
+  named = often_blocked(trials_of(cube(), history))
   for choice in cube().possible().choices() {
     expect named.has(choice) == (streak_of(history, choice) >= 3)
   }
@@ -84,7 +85,7 @@ test "a pair is stuck after three blocked outcomes with no pass, whatever comes 
     ("010", :passed),
     ("002", :blocked),
   ])
-  trials = failures.trials_of(cube(), history)
+  trials = trials_of(cube(), history)
   expect stuck_pairs(trials, [pair]).get(pair) == match state {
     :blocked => some(4)
     :open | :withdrawn | :failed => some(3)

@@ -1,58 +1,8 @@
 // What's known about the failures that haven't been put right. A failure is narrowed down by
 // variations that each drop one of its values: if one still fails, that value wasn't the cause.
-import time { Date }
-import ./history { History, Purpose, State }
-import ./model { Model }
 import ./search
 import ./setups { Choice, Pair, Rule, Setup, Space }
-
-// An assignment, with its names looked up in today's factors.
-pub data Trial {
-  number: Int,
-  setup: Setup,
-  unchanged: Setup,
-  fresh: Setup,  // The unchanged values for which the outcome hasn't expired.
-  state: State,
-  purpose: Purpose,
-  date: Date?,
-  is_swapped: Bool,
-  // The setup that it replaced. An old history doesn't record swaps, so there it's the trial's own.
-  stands_for: Setup?,
-}
-
-pub fn trials_of(model: Model, history: History) -> List<Trial> {
-  claim result.size == history.assignments.size
-  claim every index, trial in result {
-    assignment = history.assignments[index]
-    trial.number == index + 1 and trial.state == assignment.state and every choice: Choice {
-      trial.setup.has(choice) == model.is_named_in(choice, assignment.setup)
-        and trial.unchanged.has(choice) == assignment.counts_for(model, choice)
-        and trial.fresh.has(choice) == assignment.is_fresh_for(model, choice)
-    }
-  }
-
-  List.filled_by(history.assignments.size, index => {
-    assignment = history.assignments[index]
-    unchanged = assignment.unchanged_part(model)
-    is_swapped = assignment.planned_as is some(number) and number != index + 1
-    original = history.assignments.get((assignment.planned_as else index + 1) - 1)
-    Trial {
-      number: index + 1,
-      setup: model.setup_of(assignment.setup),
-      unchanged,
-      fresh: model.unexpired_part(unchanged, assignment.date),
-      state: assignment.state,
-      purpose: assignment.purpose,
-      date: assignment.date,
-      is_swapped,
-      stands_for: if assignment.planned_as == index + 1 {
-        none
-      } else {
-        original.map(row => model.setup_of(row.setup))
-      },
-    }
-  })
-}
+import ./trials { Trial }
 
 pub data Finding {
   failure: Trial,
@@ -98,10 +48,6 @@ pub fn findings(possible: Space, trials: [Trial]) -> List<Finding> {
 
 fn numbers_of(trials: [Trial]) -> Set<Int> { Set.of(trials.map(trial => trial.number)) }
 
-fn Trial.varies_any(self, numbers: Set<Int>) -> Bool {
-  @purpose is :variation(original) and numbers.has(original)
-}
-
 // Adds each failure to a finding that accounts for it, or else gives it one of its own.
 fn place(edit found: List<Finding>, failures: [Trial], trials: [Trial]) {
   var candidates = failures.map(failure => examine(failure, trials))
@@ -136,8 +82,6 @@ fn is_open_failure(trial: Trial, possible: Space, trials: [Trial]) -> Bool {
 fn last_pass(trials: [Trial], has_values: fn(Setup) -> Bool) -> Int {
   trials.last_where(trial => trial.state is :passed and has_values(trial.fresh))?.number else 0
 }
-
-fn Trial.repeats(self, failure: Trial) -> Bool { @state is :failed and @setup == failure.setup }
 
 fn examine(failure: Trial, trials: [Trial]) -> Finding {
   later = trials[failure.number..]

@@ -1,6 +1,8 @@
 import ./helpers { assignment, cube, cube_on, dated_history, history_of }
-import ./history { Assignment }
-import ./model { Target }
+import ./history { Assignment, History, Purpose, State }
+import ./model { Model, Target }
+
+import ./trials { trials_of }
 
 fn findings_in(history: History, model: Model = cube()) -> List<Finding> {
   findings(model.possible(), trials_of(model, history))

@@ -24,7 +24,9 @@ pub data Assignment {
   state: State = :open,
   changed: Set<Text> = Set(),  // The factors whose value here a change has touched since.
   date: Date? = none,          // The day of its outcome. Old histories have none.
-  planned_as: Size? = none,    // The number that a plan gave it, before any swap. Likewise.
+  // Its own number if a plan made it. A swap passes on that of the assignment that it replaces. Old
+  // histories have none.
+  planned_as: Size? = none,
 }
 
 // Whether the assignment has this value, and no change has touched it since.

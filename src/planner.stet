@@ -3,13 +3,14 @@ import ./audit
 import ./coverage
 import ./dealer
 import ./drafts { Draft, Task, has_pair }
-import ./failures { Trial }
 import ./history { Assignment, History }
 import ./model { Model }
 import ./probes { Probe }
 import ./search
 import ./setups { Pair }
 import ./survey { Survey, failed_last }
+
+import ./trials { Trial }
 
 // Keeps the open assignments that are still worth trying, withdraws the others, and adds new ones
 // until there are `size` or nothing is left to try. So a second call changes nothing.
@@ -97,7 +98,7 @@ fn is_worth_keeping(trial: Trial, draft: Draft, due: [Probe]) -> Bool {
     // A swap may be for the sake of a pair that a plan would leave waiting for a fix.
     :cover => trial.setup.pairs().any(pair => {
       draft.wanted.has(pair)
-        or (trial.is_swapped
+        or (trial.is_known_swap()
           and draft.failing.has(pair)
           and not draft.tasks.any(task => task.setup.has_pair(pair)))
     })

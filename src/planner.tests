@@ -7,6 +7,8 @@ import ./history { Purpose, State }
 import ./model { Target }
 import ./blockages
 
+import ./trials { trials_of }
+
 // Plans a day, and gives each assignment the outcome that `outcome_of` picks for its setup.
 fn run_day(model: Model, edit history: History, size: Size, outcome_of: fn(Str) -> State) {
   plan(model, edit history, size)
@@ -494,7 +496,7 @@ test "each retest and variation gets its turn, however often the others are bloc
 
   // Each gets at least one place in two days.
   for _ in 0..2 * due.size { run_day(cube(), edit history, size, _ => :blocked) }
-  trials = failures.trials_of(cube(), history)
+  trials = trials_of(cube(), history)
   expect due.all(probe => trials.any(trial => probe.is_met_by(trial.purpose, trial.setup)))
 }
 
@@ -536,7 +538,7 @@ test "each kind of work gets its share, whatever the sheet's size and however mu
   var risky_count = 0
   while history.assignments.size < earlier_count + 40 {
     // Besides a=0, these may have a value that was beside it three times.
-    trials = failures.trials_of(model, history)
+    trials = trials_of(model, history)
     named = blockages.often_blocked(trials)
     expect named.has(setups.Choice { factor: 0, value: 0 })
     plan(model, edit history, size)

@@ -1,8 +1,10 @@
 // The tests that a finding still calls for.
-import ./failures { Finding, Trial }
+import ./failures { Finding }
 import ./history { Purpose }
 import ./search
 import ./setups { Choice, Pair, Rule, Setup, Space }
+
+import ./trials { Trial }
 
 // Asks for a setup that has all of `kept`, and doesn't have `dropped`.
 pub data Probe { purpose: Purpose, failed: Setup, kept: Setup, dropped: Choice? = none }
@@ -19,8 +21,7 @@ pub fn Probe.is_met_by(self, purpose: Purpose, setup: Setup) -> Bool {
 pub fn Probe.is_replaced_by(self, trial: Trial) -> Bool {
   trial.purpose == @purpose
     and @dropped is some(choice)
-    and trial.stands_for is some(original)
-    and not original.has(choice)
+    and trial.may_replace_one_without(choice)
     and @failed.choices().any(other => trial.setup.has(other))
     and not trial.setup.includes(@failed)
 }
@@ -38,15 +39,14 @@ pub fn Probe.may_have(self, pair: Pair) -> Bool {
 pub fn in_turn(findings: [Finding], trials: [Trial], possible: Space) -> List<Probe> {
   turns = trials.filter(trial => {
     trial.purpose is not :cover
-      and (trial.state is :blocked or (trial.is_swapped and trial.state.is_completed()))
+      and (trial.state is :blocked or (trial.is_known_swap() and trial.state.is_completed()))
   })
 
   var waiting = List<(Int, Probe)>()
   for finding in findings {
     for probe in probes_for(finding, possible) {
-      last_turn = turns.last_where(trial => {
-        probe.is_met_by(trial.purpose, trial.stands_for else trial.setup)
-      })
+      last_turn =
+        turns.last_where(trial => { probe.is_met_by(trial.purpose, trial.planned_setup()) })
 
       due_since = if probe.is_retest() {
         finding.latest.number

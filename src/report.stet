@@ -3,12 +3,14 @@ import time { Date }
 import unicode
 import ./blockages
 import ./coverage
-import ./failures { Finding, Trial }
+import ./failures { Finding }
 import ./history { History }
 import ./model { Model }
 import ./probes
 import ./setups { Choice, Pair, Setup }
 import ./survey { Reason, Survey }
+
+import ./trials { Trial }
 
 // Lists the open assignments, each with the reason to try it.
 pub fn sheet(model: Model, history: History) -> Text {

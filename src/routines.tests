@@ -2,7 +2,6 @@
 import ./blockages
 import ./coverage
 import ./factors_file
-import ./failures
 import ./helpers { assignment, history_of, march }
 import ./history { Assignment, History, State }
 import ./model { Model, Target }
@@ -12,6 +11,8 @@ import ./search
 import ./setups { Choice, Setup }
 import ./survey { Survey }
 import ./swaps
+
+import ./trials { trials_of }
 
 const shopping_app: [u8] = embed "../example/factors.txt"
 
@@ -373,7 +374,7 @@ test "each kind of work gets its share of the tests that are run, whatever is wi
     if habit is :cut_down(_) { team.plan(size) }
 
     // Besides a=0, these may have a value that was beside it three times.
-    named = blockages.often_blocked(failures.trials_of(team.model, team.history))
+    named = blockages.often_blocked(trials_of(team.model, team.history))
     for number in team.history.open_numbers().first_items(size) {
       edit row = team.history.assignments[number - 1]
       setup = team.model.setup_of(row.setup)

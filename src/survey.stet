@@ -1,10 +1,12 @@
 // Where the testing stands: the open failures, and why each missing pair is missing.
 import ./coverage
-import ./failures { Finding, Trial }
+import ./failures { Finding }
 import ./history { Assignment, History }
 import ./model { Model }
 import ./search
 import ./setups { Pair, Space }
+
+import ./trials { Trial, trials_of }
 
 pub table Reason | label: Str                | is_ready: Bool {
   untried        | "not tried"               | true
@@ -113,7 +115,7 @@ pub fn Survey.of(model: Model, history: History) -> Survey {
   }
 
   measured = coverage.measure(model, history)
-  trials = failures.trials_of(model, history)
+  trials = trials_of(model, history)
   findings = failures.findings(model.possible(), trials)
   last_tried = last_outcomes(trials, measured.missing)
   runnable = model.runnable()
