@@ -17,7 +17,7 @@ pub const long_streak = 12
 // Returns the values whose last few outcomes were all blocked, with the longest streak first.
 pub fn often_blocked(trials: [Trial]) -> List<Choice> {
   var streaks = Map<Choice, Int>()
-  outcomes = trials.filter(trial => trial.state is :passed | :failed | :blocked)
+  outcomes = trials.filter(trial => trial.state.is_outcome())
   for run in outcomes.chunks_by(trial => trial.state) {
     if run[0].state is :blocked and run.size >= outage_length {
       common = run[0].setup.choices().filter(choice => run.all(trial => trial.setup.has(choice)))

@@ -8,8 +8,9 @@ import ./setups { Choice, Setup }
 pub type State = open | withdrawn | passed | failed | blocked
 
 // The states that the lead can enter. Only a plan or a swap opens or withdraws an assignment.
-pub type Outcome = State where it is :passed | :failed | :blocked
+pub type Outcome = State where it.is_outcome()
 
+// The claims spell these states out for themselves, so that they'd catch a slip here.
 pub fn State.is_outcome(self) -> Bool { self is :passed | :failed | :blocked }
 
 // Blocked and withdrawn tests were never run to the end, so they say nothing about their setups.
@@ -230,7 +231,7 @@ pub fn History.record(
   @assignments = List.filled_by(@assignments.size, index => {
     was = @assignments[index]
     is_dated = entries.any(entry => entry.names(index + 1))
-      and (was.state is :open | :withdrawn or (may_amend and given is not none))
+      and (not was.state.is_outcome() or (may_amend and given is not none))
     Assignment {
       ..was,
       state: state_after(was.state, index + 1, entries, may_amend),

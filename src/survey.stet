@@ -187,7 +187,7 @@ fn last_outcomes(trials: [Trial], pairs: Set<Pair>) -> Map<Pair, Int> {
 
   var last = Map<Pair, Int>()
   for trial in trials {
-    if trial.state is :open | :withdrawn { continue }
+    if not trial.state.is_outcome() { continue }
     tried = trial.setup.pairs()
     spec before_trial = last
     for done, pair in tried {
