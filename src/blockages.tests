@@ -1,4 +1,4 @@
-import ./helpers { assignment, cube, history_of }
+import ./helpers { Digit, assignment, cube, history_of }
 import ./history { Assignment, History, State }
 
 import ./trials { trials_of }
@@ -48,7 +48,6 @@ fn streak_of(history: History, choice: Choice) -> Int {
   streak
 }
 
-type Digit = Size where it < 3
 type Setups = List<[Digit; 3]> where it.size <= 8
 
 // Some blocked tests, which may all have the same value of a, and then an assignment in any state.

@@ -1,11 +1,11 @@
 // Runs generated campaigns beside the plain model.
 import ./coverage
 import ./factors_file
-import ./helpers { cube, march }
+import ./helpers { cube, march, shopping_app }
 import ./history { History, State }
 import ./model { Model, Target }
 import ./plain {
-  FactorIndex, FewDays, SheetSize, Step, SwapValues, Value, World, factor_names, pairs_in,
+  FactorIndex, Fault, FewDays, SheetSize, Step, SwapValues, Value, World, factor_names, pairs_in,
 }
 import ./planner
 import ./search
@@ -47,8 +47,6 @@ test "days that each end with a change agree with the plain model" (days: Days) 
     world.apply(edit history, :change_factor(factor))
   }
 }
-
-type Fault = List<Value> where 1 <= it.size <= 3
 
 test "with one fault, planning ends when just the pairs that need it are missing" (
   fault: Fault,
@@ -129,8 +127,6 @@ test "after any campaign, planning again withdraws nothing that a plan and its s
   expect history.open_numbers().first_items(open.size) == open
 }
 
-const shopping_app: [u8] = embed "../example/factors.txt"
-
 // Returns a fault for each way to take the first few values of two factors.
 fn wide_faults(space: Space) -> List<Rule> {
   var conditions = List<Condition>()
@@ -149,8 +145,7 @@ fn wide_faults(space: Space) -> List<Rule> {
 
 test "however many values a fault takes in, planning ends, with the other pairs covered" {
   set_time_limit(120s)
-  example = shopping_app.utf8_lossy()
-  model = factors_file.parse(example)
+  model = factors_file.parse(shopping_app())
   fault = each(wide_faults(model.possible()))
   var history = History {}
   loop {
@@ -164,7 +159,7 @@ test "however many values a fault takes in, planning ends, with the other pairs 
   }
 
   // A pair may be given up on if it passes only with a value that the rules tie to others.
-  untied = factors_file.parse("{example}unavailable: payment=Apple Pay, network=Offline")
+  untied = factors_file.parse(shopping_app("unavailable: payment=Apple Pay, network=Offline"))
   expect coverage.measure(model, history).covered
     .has_all(search.possible_pairs(untied.runnable().with_rules([fault])))
 }
@@ -222,7 +217,7 @@ test "a pair that the rules tie to a blocked value doesn't take the turns of the
 
 test "if half of a factor's values break down at any time, the example's other pairs get covered" {
   set_time_limit(120s)
-  model = factors_file.parse(shopping_app.utf8_lossy())
+  model = factors_file.parse(shopping_app())
   factor = Size(each(0..model.factors.size))
   size = Size(each(3, 20))
   var history = History {}
@@ -336,7 +331,7 @@ test "short lifetimes and blocked values together keep no pair that can pass fro
 test "with more of the example expiring each day than can be tried, every pair gets its turn" {
   set_time_limit(120s)
   lifetime = each("1 day", "1 day for device, language", "2 days for checkout")
-  var model = factors_file.parse("{shopping_app.utf8_lossy()}expire: {lifetime}")
+  var model = factors_file.parse(shopping_app("expire: {lifetime}"))
   var history = History {}
   size = Size(each(1, 5, 20))
   seen = covered_over_time(edit model, edit history, size, 100, _ => :passed)

@@ -1,4 +1,4 @@
-import ./helpers { assignment, cube, cube_on, dated_history, history_of }
+import ./helpers { Digit, assignment, cube, cube_on, dated_history, history_of }
 import ./history { Assignment, History, Purpose, State }
 import ./model { Model, Target }
 
@@ -188,8 +188,6 @@ test "a failure stays closed when the pass that closed it has expired" {
   history = dated_history([("000", :failed, 1), ("000", :passed, 2)])
   expect findings_in(history, cube_on(99, "expire: 1 day")).is_empty()
 }
-
-type Digit = Size where it < 3
 
 // A variation is of one of the assignments before it.
 data Row { digits: [Digit; 3], has_passed: Bool, original: u8? }

@@ -4,10 +4,18 @@ import ./factors_file
 import ./history { Assignment, History, State }
 import ./model { Model }
 
+const example_file: [u8] = embed "../example/factors.txt"
+
+// Returns the example's factors.txt, with any further lines.
+pub fn shopping_app(more_lines: Str = "") -> Text { "{example_file.utf8_lossy()}{more_lines}" }
+
 // Returns this day of March 2024, counting on into other months.
 pub fn march(day: Int) -> Date {
   Date { year: 2024, month: 3, day: 1 }.plus_days(day - 1) else panic("no such date")
 }
+
+// A value of one of the cube's factors.
+pub type Digit = Size where it < 3
 
 // Returns a model whose factors a, b and c each have the values 0, 1 and 2, with any further lines.
 pub fn cube(more_lines: Str = "") -> Model {

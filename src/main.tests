@@ -3,7 +3,7 @@ import server/scenarios {
   CommandResult, check_all_or_nothing, check_concurrent, move_clock, read_file, run_command,
   write_file,
 }
-import ./helpers { march }
+import ./helpers { march, shopping_app }
 import ./history { Assignment, State }
 import ./plain { Step, Value, World, factor_names, pairs_in }
 import ./survey { Reason }
@@ -332,10 +332,8 @@ test "the reports say what's missing and why, and what a failure points to" with
   })
 }
 
-const shopping_app: [u8] = embed "../example/factors.txt"
-
 test "a day on which everything is blocked doesn't add to the work" with scenarios {
-  scenarios.run(main, autostart: false, files: [("factors.txt", shopping_app.utf8_lossy())], () => {
+  scenarios.run(main, autostart: false, files: [("factors.txt", shopping_app())], () => {
     _ = output_of("plan")
     _ = output_of("record --blocked 1-20")
     expect not output_of("status").contains("Blocked again and again")

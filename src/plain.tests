@@ -1,7 +1,7 @@
 // A plain model of the spec, which tries every setup and keeps a set of the pairs that have passed.
 // Each step is taken in the program too, but the model's answers use none of the program's code.
 import ./factors_file
-import ./helpers { march }
+import ./helpers { Digit, march }
 import ./history { Assignment, Entry, History, Purpose, State }
 import ./model { Model }
 import ./planner
@@ -10,7 +10,6 @@ import ./swaps
 pub const factor_names: List<Text> = ["a", "b", "c", "d"]
 
 pub type FactorIndex = Size where it < 4
-pub type Digit = Size where it < 3
 pub type SheetSize = Size where 1 <= it <= 12
 pub type FewDays = Int where 1 <= it <= 4
 pub type Outcome = passed | failed | blocked
@@ -18,6 +17,9 @@ pub type Outcome = passed | failed | blocked
 pub data Value { factor: FactorIndex, digit: Digit }
 
 pub fn Value.name(self) -> Text { "{factor_names[@factor]}={@digit}" }
+
+// A setup fails if it has all of these.
+pub type Fault = List<Value> where 1 <= it.size <= 3
 
 pub type SwapValues = List<Value> where 1 <= it.size <= 3
 

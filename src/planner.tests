@@ -1,7 +1,9 @@
+import ./plain { SheetSize }
 import ./coverage
 import ./factors_file
 import ./helpers {
-  assignment, cube, cube_on, dated_history, digits_of, history_of, march, sheet_of,
+  Digit, assignment, cube, cube_on, dated_history, digits_of, history_of, march, sheet_of,
+  shopping_app,
 }
 import ./history { Purpose, State }
 import ./model { Target }
@@ -358,10 +360,8 @@ test "a setup that shares no value with any other gets no variation" {
   expect variations_in(history).is_empty()
 }
 
-const shopping_app: [u8] = embed "../example/factors.txt"
-
 test "the example takes few more setups than its two largest factors need" {
-  model = factors_file.parse(shopping_app.utf8_lossy())
+  model = factors_file.parse(shopping_app())
   var history = History {}
   plan(model, edit history, 100)
   expect history.assignments.size <= 32  // Five devices in five languages take 25.
@@ -369,7 +369,7 @@ test "the example takes few more setups than its two largest factors need" {
 
 test "whenever an outage comes and however long it lasts, the example takes few more setups" {
   set_time_limit(120s)
-  model = factors_file.parse(shopping_app.utf8_lossy())
+  model = factors_file.parse(shopping_app())
   size = Size(each(2, 5, 20))
   start = each(0, 10, 20)
   length = each(6, 20, 60)
@@ -389,7 +389,7 @@ test "whenever an outage comes and however long it lasts, the example takes few 
 
 test "an odd blocked test adds no more than three setups to the example" {
   set_time_limit(120s)
-  model = factors_file.parse(shopping_app.utf8_lossy())
+  model = factors_file.parse(shopping_app())
   odd_one = each(1..=31)
   var history = History {}
   for _ in 0..3 {
@@ -404,11 +404,10 @@ test "an odd blocked test adds no more than three setups to the example" {
 
 test "with some payments or networks always blocked, the example's other pairs get covered" {
   set_time_limit(120s)
-  example = shopping_app.utf8_lossy()
-  model = factors_file.parse(example)
+  model = factors_file.parse(shopping_app())
   size = Size(each(5, 20))
   blocked = each("payment=UPI|Cash|Apple Pay", "network=2G|Offline")
-  working = factors_file.parse("{example}unavailable: {blocked}").runnable()
+  working = factors_file.parse(shopping_app("unavailable: {blocked}")).runnable()
   var history = History {}
   while not coverage.measure(model, history).covered.has_all(search.possible_pairs(working)) {
     expect history.assignments.size < 200
@@ -421,7 +420,7 @@ test "with some payments or networks always blocked, the example's other pairs g
 }
 
 test "a language that's broken on both iPhones is found, and then left alone" {
-  model = factors_file.parse(shopping_app.utf8_lossy())
+  model = factors_file.parse(shopping_app())
   var history = History {}
   for _ in 0..5 {
     run_day(
@@ -476,9 +475,7 @@ test "a retest that fails every day doesn't keep its other pairs from being cove
   expect lately.any(row => row.purpose == :retest(1))
 }
 
-type Digit = Size where it < 3
 type Setups = List<[Digit; 3]> where 1 <= it.size <= 4
-type SmallSize = Size where 1 <= it <= 12
 
 fn failures_of(setups: Setups) -> History {
   History { assignments: setups.map(([a, b, c]) => assignment("{a}{b}{c}", :failed)) }
@@ -487,7 +484,7 @@ fn failures_of(setups: Setups) -> History {
 test "each retest and variation gets its turn, however often the others are blocked" (
   failed: Setups,
   is_changed: Bool,
-  size: SmallSize,
+  size: SheetSize,
 ) {
   var history = failures_of(failed)
   if is_changed { history.note_change([Target { factor: "a" }]) }
@@ -502,7 +499,7 @@ test "each retest and variation gets its turn, however often the others are bloc
 
 test "each failure is varied, however often changes call for retests that fail" (
   failed: Setups,
-  size: SmallSize,
+  size: SheetSize,
 ) {
   set_time_limit(120s)
   var history = failures_of(failed)
@@ -523,8 +520,8 @@ test "each failure is varied, however often changes call for retests that fail" 
 
 // The team finishes the first `done_count` setups of each sheet, and the others stay open.
 test "each kind of work gets its share, whatever the sheet's size and however much is left over" (
-  size: SmallSize,
-  done_count: SmallSize,
+  size: SheetSize,
+  done_count: SheetSize,
 ) {
   // There's more of each kind than fits: variations, pairs with a=0, and other pairs.
   ten = "0, 1, 2, 3, 4, 5, 6, 7, 8, 9"

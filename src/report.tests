@@ -53,10 +53,10 @@ test "only the assignments that this plan withdrew are named" {
   expect withdrawals([3], history) == ""
 }
 
-type Digit = Size where 2 <= it <= 3  // The cube doesn't list 3.
+type MaybeListed = Size where 2 <= it <= 3  // The cube doesn't list 3.
 
 test "no line of the status breaks off, whichever values are no longer listed" (
-  rows: List<([Digit; 3], State)>,
+  rows: List<([MaybeListed; 3], State)>,
 ) {
   var history = history_of([("222", :failed)])
   for (digits, state) in rows {

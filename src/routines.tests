@@ -2,10 +2,10 @@
 import ./blockages
 import ./coverage
 import ./factors_file
-import ./helpers { assignment, history_of, march }
+import ./helpers { assignment, history_of, march, shopping_app }
 import ./history { Assignment, History, State }
 import ./model { Model, Target }
-import ./plain { FactorIndex, FewDays, SheetSize, Value, World, factor_names }
+import ./plain { FactorIndex, Fault, FewDays, SheetSize, Value, World, factor_names }
 import ./planner
 import ./search
 import ./setups { Choice, Setup }
@@ -14,13 +14,11 @@ import ./swaps
 
 import ./trials { trials_of }
 
-const shopping_app: [u8] = embed "../example/factors.txt"
-
 data Team { model: Model, history: History = History {}, day: Int = 0 }
 
 fn Team.new(factors: Str) -> Team { Team { model: factors_file.parse(factors) } }
 
-fn example_team(more_lines: Str = "") -> Team { Team("{shopping_app.utf8_lossy()}{more_lines}") }
+fn example_team(more_lines: Str = "") -> Team { Team(shopping_app(more_lines)) }
 
 // Reads values such as "device=Redmi, theme=Dark".
 fn Team.values(self, text: Str) -> Setup {
@@ -84,7 +82,6 @@ fn part_with(values: [Value]) -> Setup {
   setup
 }
 
-type Fault = List<Value> where 1 <= it.size <= 3
 type StartDay = Int where 1 <= it <= 15
 
 // What calls for tests again and again.
