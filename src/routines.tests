@@ -1,60 +1,15 @@
 // Follows a team for weeks on end, to see that each kind of work gets done.
+import ./team { Team, blocked_if, example_team, failed_if }
 import ./blockages
 import ./coverage
-import ./factors_file
-import ./helpers { assignment, history_of, march, shopping_app }
-import ./history { Assignment, History, State }
-import ./model { Model, Target }
+import ./helpers { assignment, history_of }
+import ./history { State }
+import ./model { Target }
 import ./plain { FactorIndex, Fault, FewDays, SheetSize, Value, World, factor_names }
-import ./planner
 import ./search
 import ./setups { Choice, Setup }
-import ./survey { Survey }
-import ./swaps
 
 import ./trials { trials_of }
-
-data Team { model: Model, history: History = History {}, day: Int = 0 }
-
-fn Team.new(factors: Str) -> Team { Team { model: factors_file.parse(factors) } }
-
-fn example_team(more_lines: Str = "") -> Team { Team(shopping_app(more_lines)) }
-
-// Reads values such as "device=Redmi, theme=Dark".
-fn Team.values(self, text: Str) -> Setup {
-  var setup = Setup.blank(@model.factors.size)
-  for name in text.split(',') {
-    setup = setup.with_choice(factors_file.parse_choice(@model, name))
-  }
-
-  setup
-}
-
-fn Team.plan(edit self, size: Size) { planner.plan(@model, edit @history, size) }
-
-fn Team.start_day(edit self, size: Size) {
-  @day += 1
-  @model.today = march(@day)
-  @plan(size)
-}
-
-fn Team.record(edit self, outcome_of: fn(Setup) -> State) {
-  for number in @history.open_numbers() {
-    edit row = @history.assignments[number - 1]
-    row.state = outcome_of(@model.setup_of(row.setup))
-    row.date = @model.today
-  }
-}
-
-fn Team.change(edit self, name: Str) {
-  @history.note_change(factors_file.parse_change(@model, name))
-}
-
-fn Team.count(self, state: State) -> Int { @history.assignments.count(row => row.state == state) }
-
-fn Team.suspects(self) -> List<Setup> {
-  Survey.of(@model, @history).findings.map(finding => finding.suspects)
-}
 
 test "a fault that creeps into the example on day 5 is pinned down, and then avoided" {
   set_time_limit(120s)
@@ -62,8 +17,7 @@ test "a fault that creeps into the example on day 5 is pinned down, and then avo
   var team = example_team(if has_lifetime { "expire: 7 days for checkout" } else { "" })
   fault = team.values("device=Redmi 12, theme=Dark")
   for day in 1..=90 {
-    team.start_day(20)
-    team.record(setup => if day >= 5 and setup.includes(fault) { :failed } else { :passed })
+    team.run_day(20, setup => failed_if(day >= 5 and setup.includes(fault)))
     if not has_lifetime and day % 7 == 0 { team.change("checkout") }
   }
 
@@ -105,19 +59,14 @@ test "one steady fault is narrowed down to its own values, whenever it begins" (
   var team = Team(World {}.factors_text())
   fault = part_with(values)
   for day in 1..start + 30 {
-    team.start_day(size)
-    team.record(setup => if day >= start and setup.includes(fault) { :failed } else { :passed })
+    team.run_day(size, setup => failed_if(day >= start and setup.includes(fault)))
     team.keep_up(upkeep)
   }
 
   // The releases end, and the team catches up.
   team.model.lifetimes.clear()
-  for _ in 0..100 {
-    team.start_day(20)
-    if team.history.open_numbers().is_empty() { break }
-    team.record(setup => if setup.includes(fault) { :failed } else { :passed })
-  }
-
+  limit = team.history.assignments.size + 2000
+  team.run_until_done(20, limit, setup => failed_if(setup.includes(fault)))
   expect team.count(:failed) == 0 or team.suspects() == [fault]
 }
 
@@ -128,27 +77,12 @@ const two_of_each = """
 
   """
 
-// Returns the most days that went by without these values passing together, up to today.
-fn Team.longest_wait(self, values: Str) -> Int {
-  part = @values(values)
-  var longest = 0, last = march(0).day_number()
-  for row in @history.assignments {
-    if row.state is not :passed or not @model.setup_of(row.setup).includes(part) { continue }
-    day = row.date?.day_number() else panic("each outcome is dated")
-    longest = max(longest, day - last)
-    last = day
-  }
-
-  max(longest, @model.today.day_number() - last)
-}
-
 test "a retest that fails after each day's change doesn't take good pairs down with it" {
   changed = each("payment", "device", "language=Hindi")
   var team = Team(two_of_each)
   fault = team.values("device=Redmi, language=Hindi")
   for _ in 0..60 {
-    team.start_day(20)
-    team.record(setup => if setup.includes(fault) { :failed } else { :passed })
+    team.run_day(20, setup => failed_if(setup.includes(fault)))
     team.change(changed)
   }
 
@@ -170,7 +104,7 @@ type Upkeeps = List<Upkeep> where 1 <= it.size <= 2
 // The outcome of a setup, where these combinations fail or are blocked.
 fn outcome_in(setup: Setup, failing: [Setup], blocked: [Setup]) -> State {
   if blocked.any(part => setup.includes(part)) { return :blocked }
-  if failing.any(part => setup.includes(part)) { :failed } else { :passed }
+  failed_if(failing.any(part => setup.includes(part)))
 }
 
 fn Team.all_setups(self) -> List<Setup> {
@@ -196,7 +130,7 @@ fn Team.outlast(edit self, troubles: Troubles, size: Size, day_limit: Int) {
   var unseen = Set.of(working.flat_map(setup => setup.pairs()))
   for day in 1..20 + day_limit {
     @start_day(size)
-    gaps = Survey.of(@model, @history).gaps
+    gaps = @survey().gaps
     @record(setup => outcome_in(setup, failing, if day >= 2 { blocked } else { [] }))
     if day >= 20 {
       passed = coverage.passed_pairs(@model, @history.assignments)
@@ -262,8 +196,7 @@ test "a team of two narrows down a fault, although each day's change calls for a
   var team = example_team()
   fault = team.values("device=Redmi 12, language=Urdu")
   for _ in 0..100 {
-    team.start_day(2)
-    team.record(setup => if setup.includes(fault) { :failed } else { :passed })
+    team.run_day(2, setup => failed_if(setup.includes(fault)))
     team.change("checkout")
   }
 
@@ -278,27 +211,12 @@ test "a variation that's always blocked doesn't keep its pairs from being renewe
   fault = team.values("language=Hindi, theme=Dark")
   blocked: List<Setup> = [team.values("device=Redmi, payment=Card")]
   for day in 1..=365 {
-    team.start_day(20)
-    team.record(setup => outcome_in(setup, [fault], if day >= 2 { blocked } else { [] }))
+    team.run_day(20, setup => outcome_in(setup, [fault], if day >= 2 { blocked } else { [] }))
     if not has_lifetime and day % 7 == 0 { team.change("language=Hindi") }
   }
 
   expect team.longest_wait("device=Redmi, language=Hindi") <= 14
   expect team.longest_wait("language=Hindi, payment=Card") <= 14
-}
-
-// Swaps in another value of the factor, for the last open assignment that allows it.
-fn Team.swap_one(edit self, factor: Size) {
-  for number in reverse @history.open_numbers() {
-    for value in 0..@model.factors[factor].values.size {
-      swaps.make(@model, edit @history, number, [Choice { factor, value }]) catch _ { continue }
-      return
-    }
-  }
-}
-
-fn Team.was_run(self) -> List<Assignment> {
-  @history.assignments.filter(row => row.state is :passed | :failed | :blocked)
 }
 
 test "a value that was blocked is tried again, despite a swap or another plan each day" {
@@ -309,11 +227,7 @@ test "a value that was blocked is tried again, despite a swap or another plan ea
   for day in 1..=120 {
     team.start_day(Size(size))
     if is_swapping { team.swap_one(6) }
-    team.record(setup => if day <= blocked_days and setup.includes(slow) {
-      :blocked
-    } else {
-      :passed
-    })
+    team.record(setup => blocked_if(day <= blocked_days and setup.includes(slow)))
 
     if not is_swapping { team.plan(Size(size)) }
     team.change("checkout")
@@ -329,8 +243,7 @@ test "a team of one looks into its failures, despite another plan each day" {
   for _ in 0..100 {
     team.plan(1)
     team.change("checkout")
-    team.start_day(1)
-    team.record(setup => outcome_in(setup, [fault], []))
+    team.run_day(1, setup => failed_if(setup.includes(fault)))
   }
 
   // Some of the half goes to the pairs that a retest took down.
@@ -372,15 +285,13 @@ test "each kind of work gets its share of the tests that are run, whatever is wi
 
     // Besides a=0, these may have a value that was beside it three times.
     named = blockages.often_blocked(trials_of(team.model, team.history))
-    for number in team.history.open_numbers().first_items(size) {
-      edit row = team.history.assignments[number - 1]
+    risky_count += team.history.open_numbers().first_items(size).count(number => {
+      row = team.history.assignments[number - 1]
       setup = team.model.setup_of(row.setup)
-      row.state = outcome_in(setup, [], [blocked])
-      if team.day > 1 and row.purpose is :cover and named.any(choice => setup.has(choice)) {
-        risky_count += 1
-      }
-    }
+      team.day > 1 and row.purpose is :cover and named.any(choice => setup.has(choice))
+    })
 
+    team.record_first(size, setup => blocked_if(setup.includes(blocked)))
     if habit is :plan_ahead | :plan_ahead_in_part { team.plan(size) }
     team.change(if habit is :plan_ahead_in_part { "a=0|1" } else { "d" })
   }
@@ -400,8 +311,7 @@ test "a pair that two faults have put under suspicion still gets away from each 
   var team = Team("factor a: 0, 1, 2\nfactor b: 0, 1\nfactor c: 0, 1\nfactor d: 0, 1, 2")
   failing: List<Setup> = [team.values("b=1, d=1"), team.values("a=1, d=1")]
   for day in 1..=80 {
-    team.start_day(20)
-    team.record(setup => outcome_in(setup, failing, []))
+    team.run_day(20, setup => outcome_in(setup, failing, []))
     team.change(if day % 7 == 0 { "d" } else { "d=1" })
   }
 
@@ -414,7 +324,7 @@ test "a good pair isn't lured back to changed suspects by their missing pair" {
   for _ in 0..80 {
     team.start_day(20)
     team.plan(3)
-    team.record(setup => outcome_in(setup, [fault], []))
+    team.record(setup => failed_if(setup.includes(fault)))
     team.change("c=1")
   }
 
@@ -426,12 +336,7 @@ test "the suspects' own setup doesn't always take the same pair down, on short d
   fault = team.values("a=0, b=0")
   for day in 1..=200 {
     team.start_day(20)
-    for number in team.history.open_numbers().first_items(3) {
-      edit row = team.history.assignments[number - 1]
-      row.state = outcome_in(team.model.setup_of(row.setup), [fault], [])
-      row.date = team.model.today
-    }
-
+    team.record_first(3, setup => failed_if(setup.includes(fault)))
     if day % 2 == 0 { team.change("b") }
   }
 
