@@ -3,6 +3,7 @@ import time { Date }
 import ./factors_file
 import ./history { Assignment, History, State }
 import ./model { Model }
+import ./setups { Setup }
 
 const example_file: [u8] = embed "../example/factors.txt"
 
@@ -56,5 +57,8 @@ pub fn dated_history(rows: [(Str, State, Int)]) -> History {
 pub fn sheet_of(history: History) -> List<Text> {
   history.assignments.filter(row => row.state is :open).map(row => digits_of(row))
 }
+
+// Returns a setup of the cube, written in the same way.
+pub fn digits_in(setup: Setup) -> Text { setup.choices().map(choice => "{choice.value}").join("") }
 
 pub fn digits_of(row: Assignment) -> Text { row.setup.values().join("") }

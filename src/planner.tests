@@ -1,9 +1,11 @@
+import ./setups { Choice, Setup }
+import ./team { Team, blocked_if, example_team, failed_if }
 import ./plain { SheetSize }
 import ./coverage
 import ./factors_file
 import ./helpers {
-  Digit, assignment, cube, cube_on, dated_history, digits_of, history_of, march, sheet_of,
-  shopping_app,
+  Digit, assignment, cube, cube_on, dated_history, digits_in, digits_of, history_of, march,
+  sheet_of, shopping_app,
 }
 import ./history { Purpose, State }
 import ./model { Target }
@@ -11,23 +13,11 @@ import ./blockages
 
 import ./trials { trials_of }
 
-// Plans a day, and gives each assignment the outcome that `outcome_of` picks for its setup.
-fn run_day(model: Model, edit history: History, size: Size, outcome_of: fn(Str) -> State) {
-  plan(model, edit history, size)
-  for edit assignment in history.assignments {
-    if assignment.state is :open {
-      assignment.state = outcome_of(digits_of(assignment))
-      assignment.date = model.today
-    }
-  }
-}
-
 test "successive days cover every pair, in nearly the fewest setups" {
-  model = cube("factor d: 0, 1, 2")
-  var history = History {}
-  for _ in 0..5 { run_day(model, edit history, 4, _ => :passed) }
-  expect coverage.measure(model, history).missing.is_empty()
-  expect history.assignments.size <= 12  // The fewest is 9, of 81.
+  var team = Team { model: cube("factor d: 0, 1, 2") }
+  for _ in 0..5 { team.run_day(4, _ => :passed) }
+  expect coverage.measure(team.model, team.history).missing.is_empty()
+  expect team.history.assignments.size <= 12  // The fewest is 9, of 81.
 }
 
 test "planning again changes nothing" {
@@ -70,12 +60,14 @@ test "an open assignment is withdrawn when one of its factors is removed" {
 }
 
 test "pairs that need unavailable equipment wait for it" {
-  var history = History {}
-  run_day(cube("unavailable: a=0"), edit history, 100, _ => :passed)
-  expect coverage.measure(cube(), history).missing.size == 6
+  var team = Team { model: cube("unavailable: a=0") }
+  team.run_day(100, _ => :passed)
+  team.model = cube()
+  expect coverage.measure(team.model, team.history).missing.size == 6
 
-  plan(cube(), edit history, 100)
-  expect sheet_of(history).size == 3 and sheet_of(history).all(digits => digits.starts_with("0"))
+  team.plan(100)
+  expect sheet_of(team.history).size == 3
+    and sheet_of(team.history).all(digits => digits.starts_with("0"))
 }
 
 fn variations_in(history: History) -> List<Text> {
@@ -83,12 +75,15 @@ fn variations_in(history: History) -> List<Text> {
 }
 
 test "a failure gets one variation for each factor, in half of the sheet" {
-  var history = history_of([("000", :failed)])
-  model = cube("forbid: a=2\nunavailable: b=2, c=2")
-  run_day(model, edit history, 2, _ => :passed)
-  expect history.assignments.size == 3 and variations_in(history) == ["100"]
-  run_day(model, edit history, 100, _ => :passed)
-  expect variations_in(history) == ["100", "010", "001"]
+  var team = Team {
+    model: cube("forbid: a=2\nunavailable: b=2, c=2"),
+    history: history_of([("000", :failed)]),
+  }
+
+  team.run_day(2, _ => :passed)
+  expect team.history.assignments.size == 3 and variations_in(team.history) == ["100"]
+  team.run_day(100, _ => :passed)
+  expect variations_in(team.history) == ["100", "010", "001"]
 }
 
 test "values that the rules tie together are varied together, once" {
@@ -111,31 +106,35 @@ test "of two values that are covered alike, a variation avoids one that failed w
 }
 
 test "a blocked variation is assigned again, after the others" {
-  var history = history_of([("000", :failed)])
-  for _ in 0..4 {
-    run_day(cube("unavailable: a=2, b=2, c=2"), edit history, 2, _ => :blocked)
+  var team = Team {
+    model: cube("unavailable: a=2, b=2, c=2"),
+    history: history_of([("000", :failed)]),
   }
 
-  expect variations_in(history)[..4] == ["100", "010", "001", "100"]
+  for _ in 0..4 { team.run_day(2, _ => :blocked) }
+
+  expect variations_in(team.history)[..4] == ["100", "010", "001", "100"]
 }
 
 test "after a change a failure is retested, and not varied unless it fails again" {
-  var history = history_of([("000", :failed)])
-  history.note_change([Target { factor: "a" }])
-  run_day(cube(), edit history, 2, digits => if digits == "000" { :failed } else { :passed })
-  expect history.assignments[1].purpose == :retest(1) and variations_in(history).is_empty()
-  plan(cube(), edit history, 100)
-  expect variations_in(history).size == 3
+  var team = Team { model: cube(), history: history_of([("000", :failed)]) }
+  team.change("a")
+  team.run_day(2, setup => failed_if(digits_in(setup) == "000"))
+  expect team.history.assignments[1].purpose == :retest(1)
+    and variations_in(team.history).is_empty()
+  team.plan(100)
+  expect variations_in(team.history).size == 3
 }
 
 test "a change to a value that was cleared holds back the variations too, until the retest fails" {
-  var history = history_of([("000", :failed), ("100", :failed)])
-  history.assignments[1].purpose = :variation(1)
-  history.note_change([Target { factor: "a" }])
-  run_day(cube(), edit history, 6, digits => if digits.ends_with("00") { :failed } else { :passed })
-  expect history.assignments[2].purpose == :retest(1) and variations_in(history) == ["100"]
-  plan(cube(), edit history, 6)
-  expect variations_in(history).size == 3
+  var team = Team { model: cube(), history: history_of([("000", :failed), ("100", :failed)]) }
+  team.history.assignments[1].purpose = :variation(1)
+  team.change("a")
+  team.run_day(6, setup => failed_if(digits_in(setup).ends_with("00")))
+  expect team.history.assignments[2].purpose == :retest(1)
+    and variations_in(team.history) == ["100"]
+  team.plan(6)
+  expect variations_in(team.history).size == 3
 }
 
 test "a failure that has failed its retest is varied, even if a change comes before each plan" {
@@ -178,89 +177,70 @@ test "the variations of a failure that's amended to a pass are withdrawn" {
 }
 
 test "a broken pair is found and left alone, and is covered once it's fixed" {
-  model = cube("factor d: 0, 1, 2")
-  var history = History {}
+  var team = Team { model: cube("factor d: 0, 1, 2") }
   for _ in 0..10 {
-    run_day(model, edit history, 6, digits => if digits.starts_with("12") {
-      :failed
-    } else {
-      :passed
-    })
+    team.run_day(6, setup => failed_if(digits_in(setup).starts_with("12")))
   }
 
-  survey = Survey.of(model, history)
+  survey = team.survey()
   expect survey.gaps.values() is [gap] and gap.reason is :held
-  expect survey.findings is [finding]
-    and finding.suspects == setups.Setup { values: [1, 2, none, none] }
-  plan(model, edit history, 6)
-  expect sheet_of(history).is_empty()
+  expect survey.findings is [finding] and finding.suspects == Setup { values: [1, 2, none, none] }
+  team.plan(6)
+  expect sheet_of(team.history).is_empty()
 
-  history.note_change([Target { factor: "b", values: :only(["2"]) }])
-  for _ in 0..3 { run_day(model, edit history, 6, _ => :passed) }
-  fixed = Survey.of(model, history)
+  team.change("b=2")
+  for _ in 0..3 { team.run_day(6, _ => :passed) }
+  fixed = team.survey()
   expect fixed.gaps.is_empty() and fixed.findings.is_empty()
 }
 
 test "every pair gets its turn, even if everything changes every day" {
-  var history = History {}
+  var team = Team { model: cube() }
   for _ in 0..27 {
-    run_day(cube(), edit history, 1, _ => :passed)
-    history.note_change([Target { factor: "a" }, Target { factor: "b" }])
+    team.run_day(1, _ => :passed)
+    team.change("a")
+    team.change("b")
   }
 
-  expect Survey.of(cube(), history).gaps.all((_, gap) => gap.reason is :lapsed)
+  expect team.survey().gaps.all((_, gap) => gap.reason is :lapsed)
 }
 
 test "a value that's always blocked doesn't hold up the others, and is still tried" {
   size = Size(each(1, 3, 10))
-  model = cube("factor d: 0, 1, 2, 3, 4, 5")
-  var history = History {}
-  while history.assignments.size < 60 {
-    run_day(model, edit history, size, digits => if digits.starts_with("0") {
-      :blocked
-    } else {
-      :passed
-    })
+  var team = Team { model: cube("factor d: 0, 1, 2, 3, 4, 5") }
+  while team.history.assignments.size < 60 {
+    team.run_day(size, setup => blocked_if(digits_in(setup).starts_with("0")))
   }
 
-  expect coverage.measure(model, history).missing.size == 3 + 3 + 6
-  for _ in 0..10 { run_day(model, edit history, size, _ => :passed) }
-  expect coverage.measure(model, history).missing.is_empty()
+  expect coverage.measure(team.model, team.history).missing.size == 3 + 3 + 6
+  for _ in 0..10 { team.run_day(size, _ => :passed) }
+  expect coverage.measure(team.model, team.history).missing.is_empty()
 }
 
 test "failures take turns when daily changes call for more retests than there's room for" {
-  var history = history_of([("000", :failed), ("111", :failed)])
+  var team = Team { model: cube(), history: history_of([("000", :failed), ("111", :failed)]) }
   for _ in 0..2 {
-    history.note_change([Target { factor: "a" }])
-    run_day(cube(), edit history, 2, digits => if digits is "000" | "111" {
-      :failed
-    } else {
-      :passed
-    })
+    team.change("a")
+    team.run_day(2, setup => failed_if(digits_in(setup) is "000" | "111"))
   }
 
-  expect history.assignments.any(row => row.purpose == :retest(2))
+  expect team.history.assignments.any(row => row.purpose == :retest(2))
 }
 
 test "a failure is varied even if an older one's variations are always blocked" {
-  var history = history_of([("000", :failed), ("111", :failed)])
+  var team = Team { model: cube(), history: history_of([("000", :failed), ("111", :failed)]) }
   for _ in 0..4 {
-    run_day(cube(), edit history, 2, digits => if digits.contains("0") {
-      :blocked
-    } else {
-      :passed
-    })
+    team.run_day(2, setup => blocked_if(digits_in(setup).contains("0")))
   }
 
-  expect history.assignments.any(row => row.purpose == :variation(2))
+  expect team.history.assignments.any(row => row.purpose == :variation(2))
 }
 
 test "a variation that's always blocked doesn't keep its pairs from being covered" {
   size = Size(each(1, 2, 20))
-  model = cube("forbid: a=2")
-  var history = history_of([("000", :failed)])
-  while history.assignments.size < 100 {
-    run_day(model, edit history, size, digits => match digits {
+  var team = Team { model: cube("forbid: a=2"), history: history_of([("000", :failed)]) }
+  while team.history.assignments.size < 100 {
+    team.run_day(size, setup => match digits_in(setup) {
       "000" => :failed
       "100" => :blocked
       else => :passed
@@ -268,7 +248,7 @@ test "a variation that's always blocked doesn't keep its pairs from being covere
   }
 
   // All that's missing is b=0 with c=0, which only those two setups have.
-  expect coverage.measure(model, history).missing.size == 1
+  expect coverage.measure(team.model, team.history).missing.size == 1
 }
 
 test "failures get half of a sheet, and the rest too once there's nothing else to try" {
@@ -296,39 +276,37 @@ test "pairs that need an often blocked value get a tenth of a sheet" {
 }
 
 test "a team of five goes back to an often blocked value, even with a change each day" {
-  model = cube("factor d: 0, 1, 2, 3, 4, 5")
-  var history = history_of([("0000", :blocked), ("0111", :blocked), ("0222", :blocked)])
-  for _ in 0..10 {
-    history.note_change([Target { factor: "d" }])
-    run_day(model, edit history, 5, _ => :passed)
+  var team = Team {
+    model: cube("factor d: 0, 1, 2, 3, 4, 5"),
+    history: history_of([("0000", :blocked), ("0111", :blocked), ("0222", :blocked)]),
   }
 
-  expect history.assignments.any(row => row.state is :passed and row.setup["a"] == "0")
+  for _ in 0..10 {
+    team.change("d")
+    team.run_day(5, _ => :passed)
+  }
+
+  expect team.history.assignments.any(row => row.state is :passed and row.setup["a"] == "0")
 }
 
 test "stuck pairs get a tenth of the sheets and no more, while there's other work each day" {
   size = Size(each(1, 5, 20))
   ten = "0, 1, 2, 3, 4, 5, 6, 7, 8, 9"
-  model = factors_file.parse("factor a: 0, 1, 2\nfactor b: {ten}\nfactor c: {ten}")
-  var history = History {}
+  var team = Team("factor a: 0, 1, 2\nfactor b: {ten}\nfactor c: {ten}")
 
   // Each pair with a=0 is blocked three times, beside a=1 passing.
   for digit in 0..30 {
-    history.assignments.push(assignment("0{digit % 10}{digit % 10}", :blocked))
-    history.assignments.push(assignment("1{digit % 10}{digit % 10}", :passed))
+    team.history.assignments.push(assignment("0{digit % 10}{digit % 10}", :blocked))
+    team.history.assignments.push(assignment("1{digit % 10}{digit % 10}", :passed))
   }
 
-  while history.assignments.size < 160 {
-    run_day(model, edit history, size, digits => if digits.starts_with("0") {
-      :blocked
-    } else {
-      :passed
-    })
+  while team.history.assignments.size < 160 {
+    team.run_day(size, setup => blocked_if(digits_in(setup).starts_with("0")))
 
-    history.note_change([Target { factor: "b" }])
+    team.change("b")
   }
 
-  expect history.assignments[60..].count(row => row.setup["a"] == "0") == 10
+  expect team.history.assignments[60..].count(row => row.setup["a"] == "0") == 10
 }
 
 test "a setup that needs one often blocked value still keeps out another" {
@@ -347,11 +325,16 @@ test "a value that a variation has cleared isn't varied again" {
 }
 
 test "a variation that needs unavailable equipment waits for it" {
-  var history = history_of([("000", :failed)])
-  run_day(cube("unavailable: a=1|2, b=2, c=2"), edit history, 100, _ => :passed)
-  expect variations_in(history) == ["010", "001"]
-  plan(cube("unavailable: a=2"), edit history, 100)
-  expect variations_in(history) == ["010", "001", "100"]
+  var team = Team {
+    model: cube("unavailable: a=1|2, b=2, c=2"),
+    history: history_of([("000", :failed)]),
+  }
+
+  team.run_day(100, _ => :passed)
+  expect variations_in(team.history) == ["010", "001"]
+  team.model = cube("unavailable: a=2")
+  team.plan(100)
+  expect variations_in(team.history) == ["010", "001", "100"]
 }
 
 test "a setup that shares no value with any other gets no variation" {
@@ -369,106 +352,83 @@ test "the example takes few more setups than its two largest factors need" {
 
 test "whenever an outage comes and however long it lasts, the example takes few more setups" {
   set_time_limit(120s)
-  model = factors_file.parse(shopping_app())
   size = Size(each(2, 5, 20))
   start = each(0, 10, 20)
   length = each(6, 20, 60)
-  var history = History {}
-  loop {
-    plan(model, edit history, size)
-    if history.open_numbers().is_empty() { break }
-    for number in history.open_numbers() {
-      is_out = start < number <= start + length
-      history.assignments[number - 1].state = if is_out { :blocked } else { :passed }
-    }
-  }
+  var team = example_team(), number = 0
 
   // With no outage it takes from 31 to 33, depending on the sheet's size.
-  expect history.assignments.size - length <= 38
+  team.run_until_done(size, limit: 38 + length, _ => {
+    number += 1
+    blocked_if(start < number <= start + length)
+  })
 }
 
 test "an odd blocked test adds no more than three setups to the example" {
   set_time_limit(120s)
-  model = factors_file.parse(shopping_app())
   odd_one = each(1..=31)
-  var history = History {}
-  for _ in 0..3 {
-    plan(model, edit history, 20)
-    for number in history.open_numbers() {
-      history.assignments[number - 1].state = if number == odd_one { :blocked } else { :passed }
-    }
-  }
-
-  expect history.assignments.size <= 31 + 3
+  var team = example_team(), number = 0
+  team.run_until_done(20, limit: 31 + 3, _ => {
+    number += 1
+    blocked_if(number == odd_one)
+  })
 }
 
 test "with some payments or networks always blocked, the example's other pairs get covered" {
   set_time_limit(120s)
-  model = factors_file.parse(shopping_app())
   size = Size(each(5, 20))
   blocked = each("payment=UPI|Cash|Apple Pay", "network=2G|Offline")
-  working = factors_file.parse(shopping_app("unavailable: {blocked}")).runnable()
-  var history = History {}
-  while not coverage.measure(model, history).covered.has_all(search.possible_pairs(working)) {
-    expect history.assignments.size < 200
-    plan(model, edit history, size)
-    for edit row in history.assignments {
-      if row.state is not :open { continue }
-      row.state = if working.allows(model.setup_of(row.setup)) { :passed } else { :blocked }
-    }
+  working = example_team("unavailable: {blocked}").model.runnable()
+  var team = example_team()
+  while not coverage.measure(team.model, team.history).covered
+      .has_all(search.possible_pairs(working)) {
+    expect team.history.assignments.size < 200
+    team.run_day(size, setup => blocked_if(not working.allows(setup)))
   }
 }
 
 test "a language that's broken on both iPhones is found, and then left alone" {
-  model = factors_file.parse(shopping_app())
-  var history = History {}
+  var team = example_team()
+  faults = ["13", "15"].map(number => team.values("device=iPhone {number}, language=Telugu"))
   for _ in 0..5 {
-    run_day(
-      model,
-      edit history,
-      20,
-      names => if names.starts_with("iPhone") and names.contains("Telugu") {
-        :failed
-      } else {
-        :passed
-      },
-    )
+    team.run_day(20, setup => failed_if(faults.any(fault => setup.includes(fault))))
   }
 
-  plan(model, edit history, 20)
-  expect sheet_of(history).is_empty()
-  suspects = Survey.of(model, history).findings.map(finding => model.names_of(finding.suspects))
-  expect suspects.map(names => names.values().join(" ")).sorted()
-    == ["iPhone 13 Telugu", "iPhone 15 Telugu"]
+  team.plan(20)
+  expect sheet_of(team.history).is_empty()
+  expect team.suspects().size == 2 and Set.of(team.suspects()) == Set.of(faults)
 }
 
 test "a failure that expires before each plan is still varied, and still retested" {
   size = Size(each(1, 2, 3))
   variation_outcome = each(State.passed, State.blocked)
-  var history = dated_history([("000", :failed, 1)])
-  for day in 2..20 {
-    model = cube_on(day, "expire: 1 day\nunavailable: a=2, b=2, c=2")
-    run_day(model, edit history, size, digits => match digits {
+  model = cube("expire: 1 day\nunavailable: a=2, b=2, c=2")
+  var team = Team { model, history: dated_history([("000", :failed, 1)]), day: 1 }
+  for _ in 2..20 {
+    team.run_day(size, setup => match digits_in(setup) {
       "000" => :failed
       "100" | "010" | "001" => variation_outcome
       else => :passed
     })
   }
 
-  expect Set.of(variations_in(history)).size == 3
-  expect history.assignments.count(row => row.purpose == :retest(1)) >= 2
+  expect Set.of(variations_in(team.history)).size == 3
+  expect team.history.assignments.count(row => row.purpose == :retest(1)) >= 2
 }
 
 test "a retest that fails every day doesn't keep its other pairs from being covered" {
   size = Size(each(1, 2, 5, 20))
-  var history = dated_history([("000", :failed, 1)])
-  for day in 2..80 {
-    run_day(cube_on(day, "expire: 1 day"), edit history, size, digits => {
-      if digits.starts_with("00") { :failed } else { :passed }
-    })
+  var team = Team {
+    model: cube("expire: 1 day"),
+    history: dated_history([("000", :failed, 1)]),
+    day: 1,
   }
 
-  lately = history.assignments.filter(row => row.date is some(date) and date >= march(50))
+  for _ in 2..80 {
+    team.run_day(size, setup => failed_if(digits_in(setup).starts_with("00")))
+  }
+
+  lately = team.history.assignments.filter(row => row.date is some(date) and date >= march(50))
   passed = lately.filter(row => row.state is :passed).map(row => digits_of(row))
   expect passed.any(digits => digits is "010" | "020")
     and passed.any(digits => digits is "100" | "200")
@@ -486,14 +446,14 @@ test "each retest and variation gets its turn, however often the others are bloc
   is_changed: Bool,
   size: SheetSize,
 ) {
-  var history = failures_of(failed)
-  if is_changed { history.note_change([Target { factor: "a" }]) }
-  survey = Survey.of(cube(), history)
+  var team = Team { model: cube(), history: failures_of(failed) }
+  if is_changed { team.change("a") }
+  survey = team.survey()
   due = probes.in_turn(survey.findings, survey.trials, cube().possible())
 
   // Each gets at least one place in two days.
-  for _ in 0..2 * due.size { run_day(cube(), edit history, size, _ => :blocked) }
-  trials = trials_of(cube(), history)
+  for _ in 0..2 * due.size { team.run_day(size, _ => :blocked) }
+  trials = trials_of(cube(), team.history)
   expect due.all(probe => trials.any(trial => probe.is_met_by(trial.purpose, trial.setup)))
 }
 
@@ -502,18 +462,14 @@ test "each failure is varied, however often changes call for retests that fail" 
   size: SheetSize,
 ) {
   set_time_limit(120s)
-  var history = failures_of(failed)
-  failing = history.assignments.map(row => digits_of(row))
+  var team = Team { model: cube(), history: failures_of(failed) }
+  failing = team.history.assignments.map(row => digits_of(row))
   for _ in 0..150 / size {
-    history.note_change([Target { factor: "a" }])
-    run_day(cube(), edit history, size, digits => if failing.has(digits) {
-      :failed
-    } else {
-      :passed
-    })
+    team.change("a")
+    team.run_day(size, setup => failed_if(failing.has(digits_in(setup))))
   }
 
-  for finding in Survey.of(cube(), history).findings {
+  for finding in team.survey().findings {
     expect probes.probes_for(finding, cube().possible()).all(probe => probe.is_retest())
   }
 }
@@ -525,32 +481,30 @@ test "each kind of work gets its share, whatever the sheet's size and however mu
 ) {
   // There's more of each kind than fits: variations, pairs with a=0, and other pairs.
   ten = "0, 1, 2, 3, 4, 5, 6, 7, 8, 9"
-  model = factors_file.parse("factor a: {ten}\nfactor b: {ten}\nfactor c: {ten}\nfactor d: {ten}")
-  var history = history_of([("0111", :blocked), ("0222", :blocked), ("0333", :blocked)])
+  var team = Team("factor a: {ten}\nfactor b: {ten}\nfactor c: {ten}\nfactor d: {ten}")
+  team.history = history_of([("0111", :blocked), ("0222", :blocked), ("0333", :blocked)])
   for digit in 1..10 {
-    history.assignments.push(assignment("{digit}".repeat(4), :failed))
+    team.history.assignments.push(assignment("{digit}".repeat(4), :failed))
   }
 
-  earlier_count = history.assignments.size
+  earlier_count = team.history.assignments.size
   var risky_count = 0
-  while history.assignments.size < earlier_count + 40 {
+  while team.history.assignments.size < earlier_count + 40 {
     // Besides a=0, these may have a value that was beside it three times.
-    trials = trials_of(model, history)
+    trials = trials_of(team.model, team.history)
     named = blockages.often_blocked(trials)
-    expect named.has(setups.Choice { factor: 0, value: 0 })
-    plan(model, edit history, size)
-    risky_count += history.assignments[trials.size..].count(row => {
+    expect named.has(Choice { factor: 0, value: 0 })
+    team.start_day(size)
+    risky_count += team.history.assignments[trials.size..].count(row => {
       row.setup["a"] == "0"
-        or (row.purpose is :cover and named.any(choice => model.setup_of(row.setup).has(choice)))
+        or (row.purpose is :cover
+          and named.any(choice => team.model.setup_of(row.setup).has(choice)))
     })
 
-    for number in history.open_numbers().first_items(done_count) {
-      edit row = history.assignments[number - 1]
-      row.state = if row.setup["a"] == "0" { :blocked } else { :passed }
-    }
+    team.record_first(done_count, setup => blocked_if(digits_in(setup).starts_with("0")))
   }
 
-  added = history.assignments[earlier_count..]
+  added = team.history.assignments[earlier_count..]
   expect added.count(row => row.purpose is not :cover) - added.size / 2 is 0 | 1
   expect risky_count - added.size / 10 is 0 | 1
 }
