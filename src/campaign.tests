@@ -1,13 +1,11 @@
 // Runs generated campaigns beside the plain model.
+import ./team { Team, blocked_if, example_team, failed_if }
 import ./coverage
-import ./factors_file
-import ./helpers { cube, march, shopping_app }
+import ./helpers { cube, march }
 import ./history { History, State }
-import ./model { Model, Target }
 import ./plain {
   FactorIndex, Fault, FewDays, SheetSize, Step, SwapValues, Value, World, factor_names, pairs_in,
 }
-import ./planner
 import ./search
 import ./setups { Choice, Condition, Pair, Rule, Setup, Space }
 import ./survey { Survey }
@@ -48,6 +46,22 @@ test "days that each end with a change agree with the plain model" (days: Days) 
   }
 }
 
+fn has_fault(setup: [Text], fault: Fault) -> Bool { fault.all(value => setup.has(value.name())) }
+
+// Gives each open assignment the outcome that this fault leads to.
+fn World.run_sheet(edit self, edit history: History, fault: Fault) {
+  for number in history.open_numbers() {
+    fails_here = has_fault(@runs[number - 1].setup, fault)
+    @record(edit history, number - 1, if fails_here { :failed } else { :passed })
+  }
+}
+
+// Returns the pairs that can pass despite this fault.
+fn World.pairs_without(self, fault: Fault) -> Set<(Text, Text)> {
+  working = @allowed_setups().filter(setup => not has_fault(setup, fault))
+  Set.of(working.flat_map(setup => pairs_in(setup)))
+}
+
 test "with one fault, planning ends when just the pairs that need it are missing" (
   fault: Fault,
   size: SheetSize,
@@ -59,14 +73,10 @@ test "with one fault, planning ends when just the pairs that need it are missing
     world.plan(edit history, size)
     if history.open_numbers().is_empty() { break }
     expect history.assignments.size <= 50
-    for number in history.open_numbers() {
-      fails_here = fault.all(value => world.runs[number - 1].setup.has(value.name()))
-      world.record(edit history, number - 1, if fails_here { :failed } else { :passed })
-    }
+    world.run_sheet(edit history, fault)
   }
 
-  working = world.allowed_setups().filter(setup => not fault.all(value => setup.has(value.name())))
-  expect world.pairs_that(:passed) == Set.of(working.flat_map(setup => pairs_in(setup)))
+  expect world.pairs_that(:passed) == world.pairs_without(fault)
 }
 
 type Swaps = List<(u8, SwapValues)> where 1 <= it.size <= 4
@@ -85,18 +95,13 @@ test "swaps on the first days' sheets don't mislead the hunt for a fault" (
       for (position, given) in swaps { world.apply(edit history, :swap(position, given)) }
     }
 
-    for number in history.open_numbers() {
-      fails_here = fault.all(value => world.runs[number - 1].setup.has(value.name()))
-      world.record(edit history, number - 1, if fails_here { :failed } else { :passed })
-      tried_count += 1
-    }
-
+    tried_count += history.open_numbers().size
+    world.run_sheet(edit history, fault)
     expect tried_count <= 25 + 50  // The test above allows 50 with no swaps.
     expect coverage.measure(world.model(), history).missing.size == world.missing_pairs().size
   }
 
-  working = world.allowed_setups().filter(setup => not fault.all(value => setup.has(value.name())))
-  expect world.pairs_that(:passed) == Set.of(working.flat_map(setup => pairs_in(setup)))
+  expect world.pairs_that(:passed) == world.pairs_without(fault)
 }
 
 test "whatever has happened since a plan, just the swaps that keep the rules are made" (
@@ -145,45 +150,30 @@ fn wide_faults(space: Space) -> List<Rule> {
 
 test "however many values a fault takes in, planning ends, with the other pairs covered" {
   set_time_limit(120s)
-  model = factors_file.parse(shopping_app())
-  fault = each(wide_faults(model.possible()))
-  var history = History {}
-  loop {
-    planner.plan(model, edit history, 20)
-    if history.open_numbers().is_empty() { break }
-    expect history.assignments.size <= 772  // A tenth of the setups that can be run.
-    for edit row in history.assignments {
-      if row.state is not :open { continue }
-      row.state = if fault.excludes(model.setup_of(row.setup)) { :failed } else { :passed }
-    }
-  }
+  var team = example_team()
+  fault = each(wide_faults(team.model.possible()))
+
+  // The limit is a tenth of the setups that can be run.
+  team.run_until_done(20, limit: 772, setup => failed_if(fault.excludes(setup)))
 
   // A pair may be given up on if it passes only with a value that the rules tie to others.
-  untied = factors_file.parse(shopping_app("unavailable: payment=Apple Pay, network=Offline"))
-  expect coverage.measure(model, history).covered
+  untied = example_team("unavailable: payment=Apple Pay, network=Offline").model
+  expect coverage.measure(team.model, team.history).covered
     .has_all(search.possible_pairs(untied.runnable().with_rules([fault])))
 }
 
-// Plans a day, on which the setups that `can_run` accepts pass and the others are blocked.
-fn run_day(model: Model, edit history: History, size: Size, can_run: fn(Setup) -> Bool) {
-  planner.plan(model, edit history, size)
-  for edit row in history.assignments {
-    if row.state is not :open { continue }
-    row.state = if can_run(model.setup_of(row.setup)) { :passed } else { :blocked }
-  }
-}
-
-// Runs such days until each pair of the `working` setups is covered, within `limit` more setups.
-fn cover_all(model: Model, edit history: History, size: Size, working: Space, limit: Int) {
+// Runs days on which the `working` setups pass and the others are blocked, until each of their
+// pairs is covered. That has to be within `limit` more setups.
+fn Team.cover_all(edit self, size: Size, working: Space, limit: Int) {
   pairs = search.possible_pairs(working)
-  earlier_count = history.assignments.size
+  earlier_count = @history.assignments.size
   for _ in 0..limit {
-    if coverage.passed_pairs(model, history.assignments).has_all(pairs) { break }
-    if history.assignments.size >= earlier_count + limit { break }
-    run_day(model, edit history, size, setup => working.allows(setup))
+    if @passed_pairs().has_all(pairs) { break }
+    if @history.assignments.size >= earlier_count + limit { break }
+    @run_day(size, setup => blocked_if(not working.allows(setup)))
   }
 
-  expect pairs.difference(coverage.passed_pairs(model, history.assignments)).is_empty()
+  expect pairs.difference(@passed_pairs()).is_empty()
 }
 
 type Forbidden = List<(Value, Value)> where it.size <= 4
@@ -198,7 +188,8 @@ test "whichever values are always blocked, each pair that can do without them ge
   var world = World {}, history = History {}
   for (one, other) in forbidden { world.apply(edit history, :forbid(one, other)) }
   working = World { ..world, unavailable: blocked }.model().runnable()
-  cover_all(world.model(), edit history, size, working, 400)
+  var team = Team { model: world.model() }
+  team.cover_all(size, working, 400)
 }
 
 test "a pair that the rules tie to a blocked value doesn't take the turns of the others" {
@@ -210,58 +201,44 @@ test "a pair that the rules tie to a blocked value doesn't take the turns of the
     forbid: b=1, c=1
     """
 
-  var history = History {}
+  var team = Team { model: cube(rules) }
   working = cube("{rules}\nunavailable: a=0|2, b=0, d=0").runnable()
-  cover_all(cube(rules), edit history, 1, working, 400)
+  team.cover_all(1, working, 400)
 }
 
 test "if half of a factor's values break down at any time, the example's other pairs get covered" {
   set_time_limit(120s)
-  model = factors_file.parse(shopping_app())
-  factor = Size(each(0..model.factors.size))
+  var team = example_team()
+  factors = team.model.factors
+  factor = Size(each(0..factors.size))
   size = Size(each(3, 20))
-  var history = History {}
   if each(false, true) {
     // Every value has passed, before a change.
-    run_day(model, edit history, 100, _ => true)
-    history.note_change(model.factors.map(changed => Target { factor: changed.name }))
+    team.run_day(100, _ => :passed)
+    for changed in factors { team.change(changed.name) }
   }
 
-  values = List.filled_by(model.factors[factor].values.size / 2, value => Size(value))
+  values = List.filled_by(factors[factor].values.size / 2, value => Size(value))
   broken = Rule { conditions: [Condition { factor, values }] }
-  cover_all(model, edit history, size, model.runnable().with_rules([broken]), 300)
+  team.cover_all(size, team.model.runnable().with_rules([broken]), 300)
 }
 
 test "if it's a combination of values that's blocked, the other pairs get covered too" {
   set_time_limit(120s)
-  model = cube("factor d: 0, 1, 2")
-  blocked = each(wide_faults(model.possible()))
-  var history = History {}
-  cover_all(model, edit history, Size(each(1, 4, 20)), model.possible().with_rules([blocked]), 400)
+  var team = Team { model: cube("factor d: 0, 1, 2") }
+  blocked = each(wide_faults(team.model.possible()))
+  team.cover_all(Size(each(1, 4, 20)), team.model.possible().with_rules([blocked]), 400)
 }
 
-// Plans each day, until `count` more setups have been tried or nothing more is coming. Returns the
-// pairs that were covered on any of those days.
-fn covered_over_time(
-  edit model: Model,
-  edit history: History,
-  size: Size,
-  count: Int,
-  outcome_of: fn(Setup) -> State,
-) -> Set<Pair> {
+// Runs days until `count` more setups have been tried or nothing more is coming. Returns the pairs
+// that were covered on any of those days.
+fn Team.pairs_seen(edit self, size: Size, count: Int, outcome_of: fn(Setup) -> State) -> Set<Pair> {
   var seen = Set<Pair>()
-  limit = history.assignments.size + count
+  limit = @history.assignments.size + count
   for _ in 0..count {
-    if history.assignments.size >= limit { break }
-    model.today = model.today.plus_days(1) else panic("the year 9999 is far off")
-    planner.plan(model, edit history, size)
-    for edit row in history.assignments {
-      if row.state is not :open { continue }
-      row.state = outcome_of(model.setup_of(row.setup))
-      row.date = model.today
-    }
-
-    seen.add_all(coverage.passed_pairs(model, history.assignments))
+    if @history.assignments.size >= limit { break }
+    @run_day(size, outcome_of)
+    seen.add_all(@passed_pairs())
   }
 
   seen
@@ -295,14 +272,11 @@ test "however short the lifetimes, each pair that can pass keeps being covered, 
   size: SheetSize,
 ) {
   set_time_limit(120s)
-  var model = World { lifetimes }.model(), history = History {}
+  var team = Team { model: World { lifetimes }.model() }
   broken = rule_against(fault)
-  working = search.possible_pairs(model.possible().with_rules([broken]))
+  working = search.possible_pairs(team.model.possible().with_rules([broken]))
   for _ in 0..2 {
-    seen = covered_over_time(edit model, edit history, size, 100, setup => {
-      if broken.excludes(setup) { :failed } else { :passed }
-    })
-
+    seen = team.pairs_seen(size, 100, setup => failed_if(broken.excludes(setup)))
     expect working.difference(seen).is_empty()
   }
 }
@@ -313,15 +287,12 @@ test "short lifetimes and blocked values together keep no pair that can pass fro
   size: SheetSize,
 ) {
   set_time_limit(120s)
-  var model = World { lifetimes }.model(), history = History {}
+  var team = Team { model: World { lifetimes }.model() }
   working = World { unavailable: blocked }.model().runnable()
   var unseen = search.possible_pairs(working)
   for _ in 0..100 {
     if unseen.is_empty() { break }
-    seen = covered_over_time(edit model, edit history, size, 20, setup => {
-      if working.allows(setup) { :passed } else { :blocked }
-    })
-
+    seen = team.pairs_seen(size, 20, setup => blocked_if(not working.allows(setup)))
     unseen = unseen.difference(seen)
   }
 
@@ -331,9 +302,8 @@ test "short lifetimes and blocked values together keep no pair that can pass fro
 test "with more of the example expiring each day than can be tried, every pair gets its turn" {
   set_time_limit(120s)
   lifetime = each("1 day", "1 day for device, language", "2 days for checkout")
-  var model = factors_file.parse(shopping_app("expire: {lifetime}"))
-  var history = History {}
+  var team = example_team("expire: {lifetime}")
   size = Size(each(1, 5, 20))
-  seen = covered_over_time(edit model, edit history, size, 100, _ => :passed)
-  expect seen == search.possible_pairs(model.runnable())
+  seen = team.pairs_seen(size, 100, _ => :passed)
+  expect seen == search.possible_pairs(team.model.runnable())
 }

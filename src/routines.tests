@@ -1,7 +1,6 @@
 // Follows a team for weeks on end, to see that each kind of work gets done.
 import ./team { Team, blocked_if, example_team, failed_if }
 import ./blockages
-import ./coverage
 import ./helpers { assignment, history_of }
 import ./history { State }
 import ./model { Target }
@@ -133,7 +132,7 @@ fn Team.outlast(edit self, troubles: Troubles, size: Size, day_limit: Int) {
     gaps = @survey().gaps
     @record(setup => outcome_in(setup, failing, if day >= 2 { blocked } else { [] }))
     if day >= 20 {
-      passed = coverage.passed_pairs(@model, @history.assignments)
+      passed = @passed_pairs()
       unseen.retain(pair => {
         gaps.get(pair) is some(gap) and gap.reason is not :held and not passed.has(pair)
       })

@@ -1,11 +1,12 @@
 // A team that plans each day and enters its outcomes. Any test that runs a day does it through
 // this, unless it runs beside the plain model or through the commands.
+import ./coverage
 import ./factors_file
 import ./helpers { march, shopping_app }
 import ./history { Assignment, History, State }
 import ./model { Model }
 import ./planner
-import ./setups { Choice, Setup }
+import ./setups { Choice, Pair, Setup }
 import ./survey { Survey }
 import ./swaps
 
@@ -83,6 +84,9 @@ pub fn Team.count(self, state: State) -> Int {
 pub fn Team.was_run(self) -> List<Assignment> {
   @history.assignments.filter(row => row.state.is_outcome())
 }
+
+// Returns the pairs whose passes count today.
+pub fn Team.passed_pairs(self) -> Set<Pair> { coverage.passed_pairs(@model, @history.assignments) }
 
 pub fn Team.survey(self) -> Survey { Survey.of(@model, @history) }
 
