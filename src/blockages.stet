@@ -1,7 +1,6 @@
 // Notices values and pairs whose tests keep being blocked. Such a value's pairs stay missing, so a
 // greedy planner would put it in more and more setups, and block the other pairs along with it.
 import ./setups { Choice, Pair, Setup }
-
 import ./trials { Trial }
 
 // Fewer in a row than this often happens to a value that was only in bad company.

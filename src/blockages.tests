@@ -1,6 +1,5 @@
 import ./helpers { Digit, assignment, cube, history_of }
 import ./history { Assignment, History, State }
-
 import ./trials { trials_of }
 
 fn often_blocked_in(rows: [(Str, State)]) -> List<Choice> {

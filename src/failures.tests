@@ -1,7 +1,6 @@
 import ./helpers { Digit, assignment, cube, cube_on, dated_history, history_of }
 import ./history { Assignment, History, Purpose, State }
 import ./model { Model, Target }
-
 import ./trials { trials_of }
 
 fn findings_in(history: History, model: Model = cube()) -> List<Finding> {

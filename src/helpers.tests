@@ -62,3 +62,8 @@ pub fn sheet_of(history: History) -> List<Text> {
 pub fn digits_in(setup: Setup) -> Text { setup.choices().map(choice => "{choice.value}").join("") }
 
 pub fn digits_of(row: Assignment) -> Text { row.setup.values().join("") }
+
+// Returns the setups of all the variations so far.
+pub fn variations_in(history: History) -> List<Text> {
+  history.assignments.filter(row => row.purpose is :variation(_)).map(row => digits_of(row))
+}

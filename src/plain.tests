@@ -21,6 +21,7 @@ pub fn Value.name(self) -> Text { "{factor_names[@factor]}={@digit}" }
 // A setup fails if it has all of these.
 pub type Fault = List<Value> where 1 <= it.size <= 3
 
+pub type Lifetimes = List<(FewDays, Value?)> where 1 <= it.size <= 4
 pub type SwapValues = List<Value> where 1 <= it.size <= 3
 
 pub type Step =

@@ -9,7 +9,6 @@ import ./probes { Probe }
 import ./search
 import ./setups { Pair }
 import ./survey { Survey, failed_last }
-
 import ./trials { Trial }
 
 // Keeps the open assignments that are still worth trying, withdraws the others, and adds new ones

@@ -3,7 +3,6 @@ import ./failures { Finding }
 import ./history { Purpose }
 import ./search
 import ./setups { Choice, Pair, Rule, Setup, Space }
-
 import ./trials { Trial }
 
 // Asks for a setup that has all of `kept`, and doesn't have `dropped`.

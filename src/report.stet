@@ -9,7 +9,6 @@ import ./model { Model }
 import ./probes
 import ./setups { Choice, Pair, Setup }
 import ./survey { Reason, Survey }
-
 import ./trials { Trial }
 
 // Lists the open assignments, each with the reason to try it.

@@ -5,7 +5,6 @@ import ./history { Assignment, History }
 import ./model { Model }
 import ./search
 import ./setups { Pair, Space }
-
 import ./trials { Trial, trials_of }
 
 pub table Reason | label: Str                | is_ready: Bool {

@@ -1,72 +1,97 @@
-// Follows a team for weeks on end, to see that each kind of work gets done.
-import ./team { Team, blocked_if, example_team, failed_if }
-import ./blockages
-import ./helpers { assignment, history_of }
-import ./history { State }
-import ./model { Target }
-import ./plain { FactorIndex, Fault, FewDays, SheetSize, Value, World, factor_names }
-import ./search
-import ./setups { Choice, Setup }
+// While changes and lifetimes call for tests again and again, each pair that can pass goes on
+// passing, whatever comes of the other setups.
+import ../helpers { cube, dated_history, digits_in, digits_of, march }
+import ../history { State }
+import ../plain { FactorIndex, Fault, Lifetimes, SheetSize, Value, World }
+import ../search
+import ../setups { Choice, Pair, Setup }
+import ../team { Team, blocked_if, example_team, failed_if }
+import ./troubles { Blocked, Upkeep, keep_up, part_with, rule_against }
 
-import ./trials { trials_of }
+test "every pair gets its turn, even if everything changes every day" {
+  var team = Team { model: cube() }
+  for _ in 0..27 {
+    team.run_day(1, _ => :passed)
+    team.change("a")
+    team.change("b")
+  }
 
-test "a fault that creeps into the example on day 5 is pinned down, and then avoided" {
+  expect team.survey().gaps.all((_, gap) => gap.reason is :lapsed)
+}
+
+// Runs days until `count` more setups have been tried or nothing more is coming. Returns the pairs
+// that were covered on any of those days.
+fn Team.pairs_seen(edit self, size: Size, count: Int, outcome_of: fn(Setup) -> State) -> Set<Pair> {
+  var seen = Set<Pair>()
+  limit = @history.assignments.size + count
+  for _ in 0..count {
+    if @history.assignments.size >= limit { break }
+    @run_day(size, outcome_of)
+    seen.add_all(@passed_pairs())
+  }
+
+  seen
+}
+
+test "with more of the example expiring each day than can be tried, every pair gets its turn" {
   set_time_limit(120s)
-  has_lifetime = each(true, false)
-  var team = example_team(if has_lifetime { "expire: 7 days for checkout" } else { "" })
-  fault = team.values("device=Redmi 12, theme=Dark")
-  for day in 1..=90 {
-    team.run_day(20, setup => failed_if(day >= 5 and setup.includes(fault)))
-    if not has_lifetime and day % 7 == 0 { team.change("checkout") }
-  }
-
-  // From day 1, it takes 355 setups, of which 19 fail.
-  expect team.suspects() == [fault]
-  expect team.history.assignments.size <= 400 and team.count(:failed) <= 40
+  lifetime = each("1 day", "1 day for device, language", "2 days for checkout")
+  var team = example_team("expire: {lifetime}")
+  size = Size(each(1, 5, 20))
+  seen = team.pairs_seen(size, 100, _ => :passed)
+  expect seen == search.possible_pairs(team.model.runnable())
 }
 
-// Returns the setup with just these values. Of two for one factor, the later counts.
-fn part_with(values: [Value]) -> Setup {
-  var setup = Setup.blank(4)
-  for value in values {
-    setup = setup.with_choice(Choice { factor: value.factor, value: value.digit })
-  }
-
-  setup
-}
-
-type StartDay = Int where 1 <= it <= 15
-
-// What calls for tests again and again.
-type Upkeep = lifetime(FewDays, FactorIndex) | change(every_days: FewDays, FactorIndex)
-
-fn Team.keep_up(edit self, upkeep: Upkeep) {
-  match upkeep {
-    :lifetime(days, factor) =>
-      @model.limit_lifetimes([Target { factor: factor_names[factor] }], days)
-    :change(days, factor) => if @day % days == 0 { @change(factor_names[factor]) }
-  }
-}
-
-test "one steady fault is narrowed down to its own values, whenever it begins" (
-  values: Fault,
-  start: StartDay,
-  upkeep: Upkeep,
+test "however short the lifetimes, each pair that can pass keeps being covered, despite a fault" (
+  lifetimes: Lifetimes,
+  fault: Fault,
   size: SheetSize,
 ) {
   set_time_limit(120s)
-  var team = Team(World {}.factors_text())
-  fault = part_with(values)
-  for day in 1..start + 30 {
-    team.run_day(size, setup => failed_if(day >= start and setup.includes(fault)))
-    team.keep_up(upkeep)
+  var team = Team { model: World { lifetimes }.model() }
+  broken = rule_against(fault)
+  working = search.possible_pairs(team.model.possible().with_rules([broken]))
+  for _ in 0..2 {
+    seen = team.pairs_seen(size, 100, setup => failed_if(broken.excludes(setup)))
+    expect working.difference(seen).is_empty()
+  }
+}
+
+test "short lifetimes and blocked values together keep no pair that can pass from being covered" (
+  lifetimes: Lifetimes,
+  blocked: Blocked,
+  size: SheetSize,
+) {
+  set_time_limit(120s)
+  var team = Team { model: World { lifetimes }.model() }
+  working = World { unavailable: blocked }.model().runnable()
+  var unseen = search.possible_pairs(working)
+  for _ in 0..100 {
+    if unseen.is_empty() { break }
+    seen = team.pairs_seen(size, 20, setup => blocked_if(not working.allows(setup)))
+    unseen = unseen.difference(seen)
   }
 
-  // The releases end, and the team catches up.
-  team.model.lifetimes.clear()
-  limit = team.history.assignments.size + 2000
-  team.run_until_done(20, limit, setup => failed_if(setup.includes(fault)))
-  expect team.count(:failed) == 0 or team.suspects() == [fault]
+  expect unseen.is_empty()
+}
+
+test "a retest that fails every day doesn't keep its other pairs from being covered" {
+  size = Size(each(1, 2, 5, 20))
+  var team = Team {
+    model: cube("expire: 1 day"),
+    history: dated_history([("000", :failed, 1)]),
+    day: 1,
+  }
+
+  for _ in 2..80 {
+    team.run_day(size, setup => failed_if(digits_in(setup).starts_with("00")))
+  }
+
+  lately = team.history.assignments.filter(row => row.date is some(date) and date >= march(50))
+  passed = lately.filter(row => row.state is :passed).map(row => digits_of(row))
+  expect passed.any(digits => digits is "010" | "020")
+    and passed.any(digits => digits is "100" | "200")
+  expect lately.any(row => row.purpose == :retest(1))
 }
 
 const two_of_each = """
@@ -97,7 +122,9 @@ test "a retest that fails after each day's change doesn't take good pairs down w
 }
 
 type Faults = List<Fault> where 1 <= it.size <= 2
+
 type Blocks = List<(Value, Value)> where it.size <= 2
+
 type Upkeeps = List<Upkeep> where 1 <= it.size <= 2
 
 // The outcome of a setup, where these combinations fail or are blocked.
@@ -140,7 +167,7 @@ fn Team.outlast(edit self, troubles: Troubles, size: Size, day_limit: Int) {
       if unseen.is_empty() { break }
     }
 
-    for upkeep in upkeeps { @keep_up(upkeep) }
+    for upkeep in upkeeps { keep_up(edit self, upkeep) }
   }
 
   expect unseen.is_empty()
@@ -190,18 +217,6 @@ test "whichever pair fails and whichever is blocked, the others go on passing" {
   team.outlast(troubles, 20, 60)
 }
 
-test "a team of two narrows down a fault, although each day's change calls for a retest" {
-  set_time_limit(120s)
-  var team = example_team()
-  fault = team.values("device=Redmi 12, language=Urdu")
-  for _ in 0..100 {
-    team.run_day(2, setup => failed_if(setup.includes(fault)))
-    team.change("checkout")
-  }
-
-  expect team.suspects() == [fault]
-}
-
 test "a variation that's always blocked doesn't keep its pairs from being renewed" {
   set_time_limit(120s)
   has_lifetime = each(true, false)
@@ -216,88 +231,6 @@ test "a variation that's always blocked doesn't keep its pairs from being renewe
 
   expect team.longest_wait("device=Redmi, language=Hindi") <= 14
   expect team.longest_wait("language=Hindi, payment=Card") <= 14
-}
-
-test "a value that was blocked is tried again, despite a swap or another plan each day" {
-  set_time_limit(120s)
-  (size, blocked_days, is_swapping) = each((9, 1, true), (5, 5, false))
-  var team = example_team()
-  slow = team.values("network=2G")
-  for day in 1..=120 {
-    team.start_day(Size(size))
-    if is_swapping { team.swap_one(6) }
-    team.record(setup => blocked_if(day <= blocked_days and setup.includes(slow)))
-
-    if not is_swapping { team.plan(Size(size)) }
-    team.change("checkout")
-  }
-
-  expect team.longest_wait("network=2G") <= 10
-}
-
-test "a team of one looks into its failures, despite another plan each day" {
-  set_time_limit(120s)
-  var team = example_team()
-  fault = team.values("device=Redmi 12")
-  for _ in 0..100 {
-    team.plan(1)
-    team.change("checkout")
-    team.run_day(1, setup => failed_if(setup.includes(fault)))
-  }
-
-  // Some of the half goes to the pairs that a retest took down.
-  expect team.was_run().count(row => row.purpose is not :cover) >= 20
-  expect team.suspects() == [fault]
-}
-
-type Habit =
-  | swap
-  | plan_ahead             // A change then withdraws all of that sheet,
-  | plan_ahead_in_part     // or just the setups with some values.
-  | cut_down(SheetSize)    // The first plan has this many more places.
-  | fall_short(SheetSize)  // So many are left over, until a change withdraws them.
-
-test "each kind of work gets its share of the tests that are run, whatever is withdrawn" (
-  habit: Habit,
-  size: SheetSize,
-) {
-  set_time_limit(120s)
-
-  // There's more of each kind than fits: retests, pairs with a=0, and other pairs.
-  ten = "0, 1, 2, 3, 4, 5, 6, 7, 8, 9"
-  var team = Team("factor a: {ten}\nfactor b: {ten}\nfactor c: {ten}\nfactor d: {ten}")
-  team.history = history_of([("0111", :blocked), ("0222", :blocked), ("0333", :blocked)])
-  for number in 10..90 {
-    team.history.assignments.push(assignment("1{number}1", :failed))
-  }
-
-  team.change("a=1")
-  blocked = team.values("a=0")
-
-  // The habit can't be known on the first day.
-  var earlier_count = 0, risky_count = 0
-  while team.day <= 1 or team.was_run().size < earlier_count + 60 {
-    if team.day == 1 { earlier_count = team.was_run().size }
-    team.start_day(size + (if habit is :cut_down(more) | :fall_short(more) { more } else { 0 }))
-    if habit is :swap { team.swap_one(3) }
-    if habit is :cut_down(_) { team.plan(size) }
-
-    // Besides a=0, these may have a value that was beside it three times.
-    named = blockages.often_blocked(trials_of(team.model, team.history))
-    risky_count += team.history.open_numbers().first_items(size).count(number => {
-      row = team.history.assignments[number - 1]
-      setup = team.model.setup_of(row.setup)
-      team.day > 1 and row.purpose is :cover and named.any(choice => setup.has(choice))
-    })
-
-    team.record_first(size, setup => blocked_if(setup.includes(blocked)))
-    if habit is :plan_ahead | :plan_ahead_in_part { team.plan(size) }
-    team.change(if habit is :plan_ahead_in_part { "a=0|1" } else { "d" })
-  }
-
-  run = team.was_run()[earlier_count..]
-  expect run.count(row => row.purpose is not :cover) - run.size / 2 is 0 | 1
-  expect risky_count - run.size / 10 is 0 | 1
 }
 
 test "a value that always fails takes no good pair down in the setups that it gets of its own" {
