@@ -4,7 +4,7 @@ import server/scenarios {
   write_file,
 }
 import ./helpers { march, shopping_app }
-import ./history { Assignment, State }
+import ./history { Assignment, Purpose, State }
 import ./plain { Step, Value, World, factor_names, pairs_in }
 import ./survey { Reason }
 
@@ -17,9 +17,49 @@ const shop = """
 
   """
 
-fn with_shop(scene: fn()) {
-  scenarios.run(main, autostart: false, files: [("factors.txt", shop)], scene)
+const two_of_each = """
+  factor device: Pixel, Redmi
+  factor language: English, Hindi
+  factor payment: UPI, Card
+
+  """
+
+// Runs the scene on a machine that has this factors.txt, and no history yet.
+fn with_factors(factors: Str, scene: fn()) {
+  scenarios.run(main, autostart: false, files: [("factors.txt", factors)], scene)
 }
+
+// An assignment whose values have yet to be matched with their factors.
+data Row { values: List<Text>, rest: Assignment }
+
+// `values` are in the order of factors.txt, as in "Pixel, Hindi, UPI".
+fn row(
+  values: Str,
+  state: State,
+  date: Str = "",
+  purpose: Purpose = :cover,
+  changed: [Text] = [],
+) -> Row {
+  day: Date? = if date.is_empty() { none } else { Date.parse(date) else panic("no such date") }
+  Row {
+    values: values.split_text(", ").map(value => "{value}"),
+    rest: Assignment { setup: Map(), state, date: day, purpose, changed: Set.of(changed) },
+  }
+}
+
+fn write_history(rows: [Row]) {
+  factors = factors_file.parse(read_file("factors.txt") else panic("there are no factors")).factors
+  var history = History {}
+  for past in rows {
+    expect past.values.size == factors.size
+    setup = Map.of_pairs(List.filled_by(factors.size, at => (factors[at].name, past.values[at])))
+    history.assignments.push(Assignment { ..past.rest, setup })
+  }
+
+  save_history(history)
+}
+
+fn save_history(history: History) { write_file("history.json", encode_history(history)) }
 
 // Runs a command that has to succeed, and returns what it printed.
 fn output_of(arguments: Str) -> Text {
@@ -51,15 +91,15 @@ fn refused(message: Str) -> CommandResult {
 }
 
 test "a forbidden pair isn't counted" with scenarios {
-  with_shop(
+  with_factors(
+    shop,
     () => expect output_of("status")
-      == "Covered 0 of 11 pairs, with 11 missing.\n  11 not tried\n\nNo outcomes are awaited.\n"
+      == "Covered 0 of 11 pairs, with 11 missing.\n  11 not tried\n\nNo outcomes are awaited.\n",
   )
 }
 
 test "a factors file that can't be used is refused" with scenarios {
-  with_shop(() => {
-    write_file("factors.txt", "{shop}forbid: device=Nokia")
+  with_factors("{shop}forbid: device=Nokia", () => {
     expect run_command("status")
       == refused("factors.txt, line 6: device has no value 'Nokia' (its values are Pixel, iPhone)")
 
@@ -69,12 +109,9 @@ test "a factors file that can't be used is refused" with scenarios {
 }
 
 test "a lone carriage return ends a comment, and counts as a line" with scenarios {
-  with_shop(() => {
-    write_file(
-      "factors.txt",
-      "factor device: Pixel, iPhone\nfactor payment: Card, Apple Pay\n"
-        + "# Apple only\rforbid: device=Pixel, payment=Apple Pay\n",
-    )
+  factors = "factor device: Pixel, iPhone\nfactor payment: Card, Apple Pay\n"
+    + "# Apple only\rforbid: device=Pixel, payment=Apple Pay\n"
+  with_factors(factors, () => {
     expect output_of("missing") == """
       device=Pixel   payment=Card       not tried
       device=iPhone  payment=Card       not tried
@@ -102,7 +139,7 @@ test "a missing factors file, and a wrong command line" with scenarios {
 }
 
 test "outcomes carry over from one day's plan to the next" with scenarios {
-  with_shop(() => {
+  with_factors(shop, () => {
     sheet = output_of("plan -n 3")
     expect sheet.lines().size == 6 and output_of("plan -n 3") == sheet
     expect output_of("record --passed 1 --blocked 2") == "Recorded. Awaiting outcomes: 3.\n"
@@ -113,7 +150,7 @@ test "outcomes carry over from one day's plan to the next" with scenarios {
 }
 
 test "each option saves its own outcome, for every number that it lists" with scenarios {
-  with_shop(() => {
+  with_factors(shop, () => {
     _ = output_of("plan -n 5")
     expect output_of("record --blocked 1,4 --failed 2 --passed 3 --blocked 5")
       == "Recorded. No outcomes are awaited.\n"
@@ -124,7 +161,7 @@ test "each option saves its own outcome, for every number that it lists" with sc
 }
 
 test "a mistake in the outcomes records none of them" with scenarios {
-  with_shop(() => {
+  with_factors(shop, () => {
     _ = output_of("plan -n 3")
     _ = output_of("record --failed 3")
     before = read_file("history.json")
@@ -146,7 +183,7 @@ test "a mistake in the outcomes records none of them" with scenarios {
 }
 
 test "an outcome is dated by the machine's own time zone, and can't be later" with scenarios {
-  with_shop(() => {
+  with_factors(shop, () => {
     set_clock(march(1), hour: 20)
     _ = output_of("plan -n 4")
     _ = output_of("record --passed 1")
@@ -164,7 +201,7 @@ test "an outcome is dated by the machine's own time zone, and can't be later" wi
 }
 
 test "an outcome's date changes only with both --amend and --date" with scenarios {
-  with_shop(() => {
+  with_factors(shop, () => {
     set_clock(march(9))
     write_file("history.json", past_week)
     _ = output_of("record --amend --passed 2 --blocked 4 --date 2024-03-01")
@@ -177,7 +214,7 @@ test "an outcome's date changes only with both --amend and --date" with scenario
 }
 
 test "a malformed or impossible date is a wrong command line" with scenarios {
-  with_shop(() => {
+  with_factors(shop, () => {
     for command in [
       "plan",
       "swap 1 device=Pixel",
@@ -195,8 +232,28 @@ test "a malformed or impossible date is a wrong command line" with scenarios {
   })
 }
 
+test "each state and purpose, a change and a date are read from history.json" with scenarios {
+  saved = [
+    `{"setup": {"a": "0", "b": "0"}, "state": "failed", "changed": ["b"], "date": "2024-03-01"}`,
+    `{"setup": {"a": "0", "b": "0"}, "state": "blocked", "purpose": {"retest": 1}}`,
+    `{"setup": {"a": "1", "b": "0"}, "state": "passed", "purpose": {"variation": 1}}`,
+    `{"setup": {"a": "0", "b": "1"}, "state": "withdrawn"}`,
+    `{"setup": {"a": "1", "b": "1"}, "state": "open"}`,
+  ]
+  with_factors("factor a: 0, 1\nfactor b: 0, 1", () => {
+    write_history([
+      row("0, 0", :failed, "2024-03-01", changed: ["b"]),
+      row("0, 0", :blocked, purpose: :retest(1)),
+      row("1, 0", :passed, purpose: :variation(1)),
+      row("0, 1", :withdrawn),
+      row("1, 1", :open),
+    ])
+    expect decode_history("\{\"assignments\": [{saved.join(", ")}]}") == saved_history()
+  })
+}
+
 test "a damaged history is reported, and left as it is" with scenarios {
-  with_shop(() => {
+  with_factors(shop, () => {
     damaged = each(
       "",
       `{"assignments": [`,
@@ -222,21 +279,21 @@ test "two commands at once act as if one ran after the other" (
   first: Concurrent,
   second: Concurrent,
 ) with scenarios {
-  with_shop(() => {
+  with_factors(shop, () => {
     _ = output_of("plan -n 2")
     check_concurrent(first.arguments, second.arguments)
   })
 }
 
 test "whatever fails, the history is the old one or the new one" with scenarios {
-  with_shop(() => {
+  with_factors(shop, () => {
     _ = output_of("plan -n 2")
     check_all_or_nothing(each("plan -n 3", "record --passed 1 --failed 2", "changed device"))
   })
 }
 
 test "a change lets evidence lapse, and the next plan makes up for it" with scenarios {
-  with_shop(() => {
+  with_factors(shop, () => {
     count = output_of("plan").lines().size - 3
     _ = output_of("record --passed 1-{count}")
     expect output_of("plan") == "Nothing to assign: every pair is covered.\n"
@@ -256,8 +313,7 @@ test "a change lets evidence lapse, and the next plan makes up for it" with scen
 test "a change acts on each name that it's given, and each value of a feature" with scenarios {
   // Both have one value of each factor, which leaves just 3 pairs untouched.
   change = each("changed app", "changed device=Pixel language=Hindi 'payment=Apple Pay'")
-  with_shop(() => {
-    write_file("factors.txt", "{shop}feature app: device=Pixel, language=Hindi, payment!=UPI")
+  with_factors("{shop}feature app: device=Pixel, language=Hindi, payment!=UPI", () => {
     count = output_of("plan").lines().size - 3
     _ = output_of("record --passed 1-{count}")
     expect output_of(change)
@@ -268,7 +324,7 @@ test "a change acts on each name that it's given, and each value of a feature" w
 }
 
 test "a change to 'any other' value counts for one that's off the list for a while" with scenarios {
-  with_shop(() => {
+  with_factors(shop, () => {
     count = output_of("plan").lines().size - 3
     _ = output_of("record --passed 1-{count}")
     write_file("factors.txt", "{shop.replace(", Telugu", "")}feature fonts: language!=Hindi")
@@ -282,7 +338,7 @@ test "a change to 'any other' value counts for one that's off the list for a whi
 const past_week: [u8] = embed "../test/past_week.json"
 
 test "the reports say what's missing and why, and what a failure points to" with scenarios {
-  with_shop(() => {
+  with_factors(shop, () => {
     write_file("history.json", past_week)
     expect output_of("status") == """
       Covered 1 of 11 pairs, with 10 missing.
@@ -333,7 +389,7 @@ test "the reports say what's missing and why, and what a failure points to" with
 }
 
 test "a day on which everything is blocked doesn't add to the work" with scenarios {
-  scenarios.run(main, autostart: false, files: [("factors.txt", shopping_app())], () => {
+  with_factors(shopping_app(), () => {
     _ = output_of("plan")
     _ = output_of("record --blocked 1-20")
     expect not output_of("status").contains("Blocked again and again")
@@ -347,27 +403,14 @@ test "a day on which everything is blocked doesn't add to the work" with scenari
   })
 }
 
-// Returns the status after these assignments, each written as "Pixel Hindi UPI", and then its state
-// if it wasn't blocked.
-fn status_after(rows: [Str]) -> Text {
-  write_file(
-    "factors.txt",
-    """
-      factor device: Pixel, Redmi, iPhone
-      factor language: English, Hindi
-      factor payment: UPI, Card, Cash
-      """,
-  )
+const wide_shop = """
+  factor device: Pixel, Redmi, iPhone
+  factor language: English, Hindi
+  factor payment: UPI, Card, Cash
+  """
 
-  assignments = rows.map(row => {
-    words: List<Text> = row.words().map(word => "{word}")
-    Assignment {
-      setup: Map.of_pairs([("device", words[0]), ("language", words[1]), ("payment", words[2])]),
-      state: State.from_name(words.get(3) else "blocked") else panic("no such state"),
-    }
-  })
-
-  write_file("history.json", encode_history(History { assignments }))
+fn status_after(rows: [Row]) -> Text {
+  write_history(rows)
   output_of("status")
 }
 
@@ -377,14 +420,14 @@ fn naming(value: Str) -> Text {
 }
 
 test "six blocked in a row count only against the values that all of them have" with scenarios {
-  scenarios.run(main, autostart: false, () => {
+  with_factors(wide_shop, () => {
     mixed = [
-      "Pixel English UPI",
-      "Redmi Hindi Card",
-      "iPhone English Cash",
-      "Pixel Hindi Cash",
-      "Redmi English UPI",
-      "iPhone Hindi Card",
+      row("Pixel, English, UPI", :blocked),
+      row("Redmi, Hindi, Card", :blocked),
+      row("iPhone, English, Cash", :blocked),
+      row("Pixel, Hindi, Cash", :blocked),
+      row("Redmi, English, UPI", :blocked),
+      row("iPhone, Hindi, Card", :blocked),
     ]
     headline = "Covered 0 of 21 pairs, with 21 missing.\n"
     expect status_after(mixed)
@@ -394,8 +437,12 @@ test "six blocked in a row count only against the values that all of them have" 
         + "{naming("language=English")}No outcomes are awaited.\n"
 
     on_pixel = [
-      "Pixel English UPI", "Pixel Hindi Card", "Pixel English Cash",
-      "Pixel Hindi UPI", "Pixel English Card", "Pixel Hindi Cash",
+      row("Pixel, English, UPI", :blocked),
+      row("Pixel, Hindi, Card", :blocked),
+      row("Pixel, English, Cash", :blocked),
+      row("Pixel, Hindi, UPI", :blocked),
+      row("Pixel, English, Card", :blocked),
+      row("Pixel, Hindi, Cash", :blocked),
     ]
     expect status_after(on_pixel)
       == "{headline}  10 not tried\n  11 blocked when last tried\n\n"
@@ -404,21 +451,21 @@ test "six blocked in a row count only against the values that all of them have" 
 }
 
 test "an outage goes on past open and withdrawn assignments, and ends no streak" with scenarios {
-  scenarios.run(main, autostart: false, () => {
+  with_factors(wide_shop, () => {
     rows = [
-      "Pixel English UPI",
-      "Redmi Hindi UPI",
-      "Pixel Hindi Card passed",
-      "iPhone English UPI",
-      "Redmi English Cash passed",
-      "Pixel English Cash",
-      "Redmi Hindi Card",
-      "iPhone Hindi Cash",
-      "iPhone English Card withdrawn",
-      "Pixel Hindi UPI",
-      "Redmi English Card open",
-      "iPhone English Card",
-      "Redmi English UPI",
+      row("Pixel, English, UPI", :blocked),
+      row("Redmi, Hindi, UPI", :blocked),
+      row("Pixel, Hindi, Card", :passed),
+      row("iPhone, English, UPI", :blocked),
+      row("Redmi, English, Cash", :passed),
+      row("Pixel, English, Cash", :blocked),
+      row("Redmi, Hindi, Card", :blocked),
+      row("iPhone, Hindi, Cash", :blocked),
+      row("iPhone, English, Card", :withdrawn),
+      row("Pixel, Hindi, UPI", :blocked),
+      row("Redmi, English, Card", :open),
+      row("iPhone, English, Card", :blocked),
+      row("Redmi, English, UPI", :blocked),
     ]
     expect status_after(rows)
       == "Covered 6 of 21 pairs, with 15 missing.\n  15 blocked when last tried\n\n"
@@ -427,19 +474,19 @@ test "an outage goes on past open and withdrawn assignments, and ends no streak"
 }
 
 test "a streak goes on after an outage from where it was" with scenarios {
-  scenarios.run(main, autostart: false, () => {
+  with_factors(wide_shop, () => {
     rows = [
-      "iPhone English UPI",
-      "iPhone Hindi Card",
-      "Pixel English UPI passed",
-      "Pixel Hindi Cash",
-      "Redmi English Card",
-      "iPhone Hindi Cash",
-      "Redmi Hindi UPI",
-      "iPhone English Card",
-      "Pixel English Cash",
-      "Redmi Hindi Card passed",
-      "iPhone Hindi UPI",
+      row("iPhone, English, UPI", :blocked),
+      row("iPhone, Hindi, Card", :blocked),
+      row("Pixel, English, UPI", :passed),
+      row("Pixel, Hindi, Cash", :blocked),
+      row("Redmi, English, Card", :blocked),
+      row("iPhone, Hindi, Cash", :blocked),
+      row("Redmi, Hindi, UPI", :blocked),
+      row("iPhone, English, Card", :blocked),
+      row("Pixel, English, Cash", :blocked),
+      row("Redmi, Hindi, Card", :passed),
+      row("iPhone, Hindi, UPI", :blocked),
     ]
     counts =
       "Covered 6 of 21 pairs, with 15 missing.\n  2 not tried\n  13 blocked when last tried\n\n"
@@ -448,45 +495,20 @@ test "a streak goes on after an outage from where it was" with scenarios {
   })
 }
 
-// Runs the scene with three factors, these further lines and these assignments.
-fn with_past(lines: Str, rows: [Text], scene: fn()) {
-  factors =
-    "factor device: Pixel, Redmi\nfactor language: English, Hindi\nfactor payment: UPI, Card"
-  scenarios.run(main, autostart: false, () => {
-    write_file("factors.txt", "{factors}\n{lines}")
-    write_file("history.json", "\{\"assignments\": [{rows.join(", ")}]}")
-    scene()
-  })
-}
-
-// Returns an assignment in JSON, from such words as "Pixel Hindi UPI passed 2024-03-01" and any
-// other members. The date can be left out.
-fn row(text: Str, more: Str = "") -> Text {
-  words = text.words().list()
-  setup = json.object().put("device", words[0]).put("language", words[1]).put("payment", words[2])
-  date = if words.get(4) is some(day) { ", \"date\": \"{day}\"" } else { "" }
-  "\{\"setup\": {setup.finish()}, \"state\": \"{words[3]}\"{date}{more}}"
-}
-
-// Like `row`, but the second value is a payment and the third a theme.
-fn themed_row(text: Str, more: Str = "") -> Text {
-  row(text, more).replace(`"payment"`, `"theme"`).replace(`"language"`, `"payment"`)
-}
-
 test "only a pass that comes after a failure clears its suspects" with scenarios {
-  varies = `, "purpose": {"variation": 5}`
+  varies = Purpose.variation(5)
   is_cleared = each(false, true)
-  var rows: List<Text> = [
-    themed_row("Redmi UPI Dark passed"),
-    themed_row("Pixel UPI Light passed"),
-    themed_row("Pixel Cash Light passed"),
-    themed_row("Pixel Cash Dark blocked"),
-    themed_row("Redmi Card Dark failed"),
-    themed_row("Pixel Card Dark passed", varies),
-    themed_row("Redmi UPI Dark failed", varies),
-    themed_row("Redmi Card Light passed", varies),
+  var rows: List<Row> = [
+    row("Redmi, UPI, Dark", :passed),
+    row("Pixel, UPI, Light", :passed),
+    row("Pixel, Cash, Light", :passed),
+    row("Pixel, Cash, Dark", :blocked),
+    row("Redmi, Card, Dark", :failed),
+    row("Pixel, Card, Dark", :passed, purpose: varies),
+    row("Redmi, UPI, Dark", :failed, purpose: varies),
+    row("Redmi, Card, Light", :passed, purpose: varies),
   ]
-  if is_cleared { rows.push(themed_row("Redmi Cash Dark passed")) }
+  if is_cleared { rows.push(row("Redmi, Cash, Dark", :passed)) }
   known = """
     Failure #5: device=Redmi, payment=Card, theme=Dark
       #6 passed with device=Pixel
@@ -496,11 +518,9 @@ test "only a pass that comes after a failure clears its suspects" with scenarios
     """
   ending =
     "  No variations are left. It will be retested after a change.\n\nNo outcomes are awaited.\n"
-  with_past("", rows, () => {
-    write_file(
-      "factors.txt",
-      "factor device: Pixel, Redmi\nfactor payment: UPI, Card, Cash\nfactor theme: Light, Dark\n",
-    )
+  themed = "factor device: Pixel, Redmi\nfactor payment: UPI, Card, Cash\nfactor theme: Light, Dark"
+  with_factors(themed, () => {
+    write_history(rows)
     if is_cleared {
       expect output_of("status") == "Covered 16 of 16 pairs, with 0 missing.\n\n{known}{ending}"
       return
@@ -522,40 +542,44 @@ test "only a pass that comes after a failure clears its suspects" with scenarios
 
 test "status and plan say what expires next, and nothing is renewed early" with scenarios {
   rows = [
-    row("Pixel English UPI passed 2024-02-23"),
-    row("Pixel Hindi Card passed 2024-02-23"),
-    row("Redmi English Card passed 2024-02-26"),
-    row("Redmi Hindi UPI passed 2024-02-26"),
-    row("Redmi Hindi UPI passed 2024-02-01"),
+    row("Pixel, English, UPI", :passed, "2024-02-23"),
+    row("Pixel, Hindi, Card", :passed, "2024-02-23"),
+    row("Redmi, English, Card", :passed, "2024-02-26"),
+    row("Redmi, Hindi, UPI", :passed, "2024-02-26"),
+    row("Redmi, Hindi, UPI", :passed, "2024-02-01"),
   ]
-  with_past("expire: 7 days for checkout\nexpire: 30 days\nfeature checkout: payment", rows, () => {
-    next = "Next to expire: 4 pairs on 2024-03-01.\n"
-    expect output_of("status --date 2024-02-29")
-      == "Covered 12 of 12 pairs, with 0 missing.\n{next}\nNo outcomes are awaited.\n"
-    expect output_of("status --date 2024-03-01") == """
-      Covered 8 of 12 pairs, with 4 missing.
-        4 expired
-      Next to expire: 4 pairs on 2024-03-04.
+  with_factors(
+    two_of_each + "expire: 7 days for checkout\nexpire: 30 days\nfeature checkout: payment",
+    () => {
+      write_history(rows)
+      next = "Next to expire: 4 pairs on 2024-03-01.\n"
+      expect output_of("status --date 2024-02-29")
+        == "Covered 12 of 12 pairs, with 0 missing.\n{next}\nNo outcomes are awaited.\n"
+      expect output_of("status --date 2024-03-01") == """
+        Covered 8 of 12 pairs, with 4 missing.
+          4 expired
+        Next to expire: 4 pairs on 2024-03-04.
 
-      No outcomes are awaited.
+        No outcomes are awaited.
 
-      """
+        """
 
-    // What was planned ahead is withdrawn on a day when it isn't due yet.
-    expect output_of("plan --date 2024-03-01").ends_with("0 pairs will be missing.\n")
-    expect output_of("plan --date 2024-02-29")
-      == "Withdrawn: 6-7.\n\nNothing to assign: every pair is covered.\n{next}"
-  })
+      // What was planned ahead is withdrawn on a day when it isn't due yet.
+      expect output_of("plan --date 2024-03-01").ends_with("0 pairs will be missing.\n")
+      expect output_of("plan --date 2024-02-29")
+        == "Withdrawn: 6-7.\n\nNothing to assign: every pair is covered.\n{next}"
+    },
+  )
 }
 
 test "a failure says when it will be retested, and then that it's due" with scenarios {
-  varies = `, "purpose": {"variation": 2}`
+  varies = Purpose.variation(2)
   rows = [
-    row("Pixel Hindi UPI passed 2024-01-05"),
-    row("Pixel Hindi Card failed 2024-03-01"),
-    row("Redmi Hindi Card passed 2024-03-02", varies),
-    row("Pixel English Card passed 2024-03-02", varies),
-    row("Pixel Hindi UPI failed 2024-03-02", varies),
+    row("Pixel, Hindi, UPI", :passed, "2024-01-05"),
+    row("Pixel, Hindi, Card", :failed, "2024-03-01"),
+    row("Redmi, Hindi, Card", :passed, "2024-03-02", purpose: varies),
+    row("Pixel, English, Card", :passed, "2024-03-02", purpose: varies),
+    row("Pixel, Hindi, UPI", :failed, "2024-03-02", purpose: varies),
   ]
   known = """
     Covered 6 of 12 pairs, with 6 missing.
@@ -572,7 +596,8 @@ test "a failure says when it will be retested, and then that it's due" with scen
     """
 
   end = "\n\nNo outcomes are awaited.\n"
-  with_past("expire: 30 days", rows, () => {
+  with_factors(two_of_each + "expire: 30 days", () => {
+    write_history(rows)
     expect output_of("status --date 2024-03-30")
       == "{known}\n  No variations are left. It will be retested after a change, or on 2024-03-31.{end}"
     expect output_of("status --date 2024-03-31")
@@ -585,18 +610,13 @@ test "a failure says when it will be retested, and then that it's due" with scen
 
 test "a plan renews an expired failure and an expired pass" with scenarios {
   factors = "factor device: Pixel, Redmi\nfactor language: English, Hindi\nexpire: 7 days\n"
-  past = [
-    `{"assignments": [`,
-    `{"setup": {"device": "Pixel", "language": "Hindi"}, "state": "failed", "date": "2024-03-01"},`,
-    `{"setup": {"device": "Redmi", "language": "English"}, "state": "passed", "date": "2024-03-01"},`,
-    `{"setup": {"device": "Redmi", "language": "Hindi"}, "state": "passed",`,
-    ` "purpose": {"variation": 1}, "date": "2024-03-02"},`,
-    `{"setup": {"device": "Pixel", "language": "English"}, "state": "passed",`,
-    ` "purpose": {"variation": 1}, "date": "2024-03-02"}]}`,
-  ]
-  with_shop(() => {
-    write_file("factors.txt", factors)
-    write_file("history.json", past.join("\n"))
+  with_factors(factors, () => {
+    write_history([
+      row("Pixel, Hindi", :failed, "2024-03-01"),
+      row("Redmi, English", :passed, "2024-03-01"),
+      row("Redmi, Hindi", :passed, "2024-03-02", purpose: :variation(1)),
+      row("Pixel, English", :passed, "2024-03-02", purpose: :variation(1)),
+    ])
     expect output_of("plan --date 2024-03-07") == """
       Nothing to assign: 1 pair must wait for equipment or a fix.
       Next to expire: 1 pair on 2024-03-08.
@@ -614,20 +634,21 @@ test "a plan renews an expired failure and an expired pass" with scenarios {
 }
 
 test "a pair that went down with a retest gets its own setup above the next one" with scenarios {
-  varies = `, "purpose": {"variation": 1}`
-  changed = `, "changed": ["payment"]`
+  varies = Purpose.variation(1)
+  changed: List<Text> = ["payment"]
   rows = [
-    row("Redmi Hindi Card failed", changed),
-    row("Pixel Hindi Card passed", varies + changed),
-    row("Redmi English Card passed", varies + changed),
-    row("Redmi Hindi UPI failed", varies),
-    row("Redmi English UPI passed"),
-    row("Pixel Hindi UPI passed"),
-    row("Redmi Hindi Card failed", `, "purpose": {"retest": 1}` + changed),
-    row("Pixel Hindi Card passed"),
-    row("Pixel English Card passed"),
+    row("Redmi, Hindi, Card", :failed, changed: changed),
+    row("Pixel, Hindi, Card", :passed, purpose: varies, changed: changed),
+    row("Redmi, English, Card", :passed, purpose: varies, changed: changed),
+    row("Redmi, Hindi, UPI", :failed, purpose: varies),
+    row("Redmi, English, UPI", :passed),
+    row("Pixel, Hindi, UPI", :passed),
+    row("Redmi, Hindi, Card", :failed, purpose: :retest(1), changed: changed),
+    row("Pixel, Hindi, Card", :passed),
+    row("Pixel, English, Card", :passed),
   ]
-  with_past("", rows, () => {
+  with_factors(two_of_each, () => {
+    write_history(rows)
     expect output_of("plan") == """
        #  device  language  payment  why
       10  Redmi   English   Card     adds 1 pair
@@ -643,12 +664,13 @@ test "entering old outcomes again makes none younger, and each pair expires by i
     with scenarios {
   lines = "expire: 7 days for device=Pixel, payment=Card\nexpire: 4 days for language=Hindi"
   rows = [
-    row("Pixel English UPI passed"),
-    row("Pixel Hindi Card passed 2024-03-01", `, "changed": ["language"]`),
-    row("Redmi English Card passed 2024-03-01"),
-    row("Redmi Hindi UPI open"),
+    row("Pixel, English, UPI", :passed),
+    row("Pixel, Hindi, Card", :passed, "2024-03-01", changed: ["language"]),
+    row("Redmi, English, Card", :passed, "2024-03-01"),
+    row("Redmi, Hindi, UPI", :open),
   ]
-  with_past(lines, rows, () => {
+  with_factors(two_of_each + lines, () => {
+    write_history(rows)
     expect output_of("record --passed 1-4 --date 2024-03-05")
       == "Recorded. No outcomes are awaited.\n"
     expect output_of("missing --date 2024-03-08") == """
@@ -669,8 +691,12 @@ test "entering old outcomes again makes none younger, and each pair expires by i
 
 test "a change marks what has expired too, but counts only what was covered on its date"
     with scenarios {
-  rows = [row("Pixel English UPI passed 2024-03-01"), row("Redmi Hindi Card passed 2024-03-20")]
-  with_past("expire: 7 days", rows, () => {
+  rows = [
+    row("Pixel, English, UPI", :passed, "2024-03-01"),
+    row("Redmi, Hindi, Card", :passed, "2024-03-20"),
+  ]
+  with_factors(two_of_each + "expire: 7 days", () => {
+    write_history(rows)
     expect output_of("changed device --date 2024-03-08")
       == "Evidence lapsed for 2 pairs. Covered 1 of 12 pairs, with 11 missing.\n"
     expect output_of("status --date 2024-03-07").starts_with("Covered 2 of 12 pairs")
@@ -679,7 +705,8 @@ test "a change marks what has expired too, but counts only what was covered on i
 
 test "age is judged on the machine's local date, which is needed only for lifetimes"
     with scenarios {
-  with_past("expire: 7 days", [row("Pixel English UPI passed 2024-03-01")], () => {
+  with_factors(two_of_each + "expire: 7 days", () => {
+    write_history([row("Pixel, English, UPI", :passed, "2024-03-01")])
     set_clock(march(7), hour: 20)
     expect output_of("status").starts_with("Covered 3 of")
     expect output_of("TZ=IST-5:30 status").starts_with("Covered 0 of")
@@ -691,12 +718,9 @@ test "age is judged on the machine's local date, which is needed only for lifeti
 }
 
 test "a lifetime of no days is refused by its line" with scenarios {
-  with_shop(() => {
-    write_file(
-      "factors.txt",
-      "factor device: Pixel, Redmi\nfactor language: English, Hindi\n"
-        + "expire: 1 day for device\nexpire: 0 days\n",
-    )
+  factors = "factor device: Pixel, Redmi\nfactor language: English, Hindi\n"
+    + "expire: 1 day for device\nexpire: 0 days\n"
+  with_factors(factors, () => {
     expect run_command("status --date 2024-03-08")
       == refused("factors.txt, line 4: '0' isn't a whole number of days from 1 to 9999")
   })
@@ -711,8 +735,8 @@ const phones = """
 
 // Runs the scene with the three phones, these further lines and a sheet of two setups.
 fn with_sheet(lines: Str, scene: fn()) {
-  with_past("", [row("Pixel English UPI open"), row("Redmi Hindi Card open")], () => {
-    write_file("factors.txt", phones + lines)
+  with_factors(phones + lines, () => {
+    write_history([row("Pixel, English, UPI", :open), row("Redmi, Hindi, Card", :open)])
     scene()
   })
 }
@@ -796,13 +820,14 @@ test "a swap that can't be made says why, and changes nothing" with scenarios {
 
 test "a swap has to serve the old assignment's purpose, as of its date" with scenarios {
   rows = [
-    row("Pixel Hindi UPI failed 2024-03-01"),
-    row("Redmi English Card passed 2024-03-01"),
-    row("Pixel Hindi UPI open", `, "purpose": {"retest": 1}`),
-    row("Pixel Hindi Card open", `, "purpose": {"variation": 1}`),
-    row("Redmi English UPI open"),
+    row("Pixel, Hindi, UPI", :failed, "2024-03-01"),
+    row("Redmi, English, Card", :passed, "2024-03-01"),
+    row("Pixel, Hindi, UPI", :open, purpose: :retest(1)),
+    row("Pixel, Hindi, Card", :open, purpose: :variation(1)),
+    row("Redmi, English, UPI", :open),
   ]
-  with_past("expire: 7 days", rows, () => {
+  with_factors(two_of_each + "expire: 7 days", () => {
+    write_history(rows)
     expect run_command("swap 3 device=Redmi")
       == refused("the new setup wouldn't be a retest of failure #1, so nothing was swapped")
     expect run_command("swap 4 device=Redmi language=English")
@@ -816,15 +841,15 @@ test "a swap has to serve the old assignment's purpose, as of its date" with sce
 }
 
 test "reprinting the sheet keeps a variation whose phone was swapped" with scenarios {
-  varies = `, "purpose": {"variation": 1}`
+  varies = Purpose.variation(1)
   rows = [
-    row("Pixel Hindi Card failed"),
-    row("iPhone Hindi Card open", varies),
-    row("Pixel English Card open", varies),
-    row("Pixel Hindi UPI open", varies),
+    row("Pixel, Hindi, Card", :failed),
+    row("iPhone, Hindi, Card", :open, purpose: varies),
+    row("Pixel, English, Card", :open, purpose: varies),
+    row("Pixel, Hindi, UPI", :open, purpose: varies),
   ]
-  with_past("", rows, () => {
-    write_file("factors.txt", phones)
+  with_factors(phones, () => {
+    write_history(rows)
     expect output_of("swap 4 device=Redmi")
       == "Swapped #4 for #5: device=Redmi, language=Hindi, payment=UPI\n"
     expect output_of("plan -n 3") == """
@@ -850,7 +875,7 @@ test "a swap prints the factors in the order that the file has now" with scenari
 }
 
 test "a swap needs a number, values and a sheet, and the help shows it" with scenarios {
-  with_shop(() => {
+  with_factors(shop, () => {
     for arguments in ["", "1", "device=iPhone", "device=iPhone language=Hindi"] {
       expect run_command("swap {arguments}").exit_code == 2
     }
@@ -996,7 +1021,7 @@ fn take_step(edit world: World, edit history: History, step: Step) {
         _ = output_of("record --amend --{run.state.name} {index + 1} --date {march(day)}")
       }
     }
-    :lose_dates => write_file("history.json", encode_history(history))
+    :lose_dates => save_history(history)
     :forbid(_, _) | :lift_rule | :toggle_equipment(_) | :toggle_last_factor => {}
     :expire(_, _) | :lift_lifetime | :wait(_) | :go_back(_) => {}
   }
