@@ -10,6 +10,13 @@ const example_file: [u8] = embed "../example/factors.txt"
 // Returns the example's factors.txt, with any further lines.
 pub fn shopping_app(more_lines: Str = "") -> Text { "{example_file.utf8_lossy()}{more_lines}" }
 
+pub const two_of_each = """
+  factor device: Pixel, Redmi
+  factor language: English, Hindi
+  factor payment: UPI, Card
+
+  """
+
 // Returns this day of March 2024, counting on into other months.
 pub fn march(day: Int) -> Date {
   Date { year: 2024, month: 3, day: 1 }.plus_days(day - 1) else panic("no such date")

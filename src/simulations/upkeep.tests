@@ -1,6 +1,6 @@
 // While changes and lifetimes call for tests again and again, each pair that can pass goes on
 // passing, whatever comes of the other setups.
-import ../helpers { cube, dated_history, digits_in, digits_of, march }
+import ../helpers { cube, dated_history, digits_in, digits_of, march, two_of_each }
 import ../history { State }
 import ../plain { FactorIndex, Fault, Lifetimes, SheetSize, Value, World }
 import ../search
@@ -93,13 +93,6 @@ test "a retest that fails every day doesn't keep its other pairs from being cove
     and passed.any(digits => digits is "100" | "200")
   expect lately.any(row => row.purpose == :retest(1))
 }
-
-const two_of_each = """
-  factor device: Pixel, Redmi
-  factor language: English, Hindi
-  factor payment: UPI, Card
-
-  """
 
 test "a retest that fails after each day's change doesn't take good pairs down with it" {
   changed = each("payment", "device", "language=Hindi")
