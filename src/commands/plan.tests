@@ -56,3 +56,17 @@ test "a pair that went down with a retest gets its own setup above the next one"
       """
   })
 }
+
+test "a plan that withdraws the whole sheet says so, and what the pairs wait for" with scenarios {
+  factors = "factor device: Pixel, Redmi\nfactor language: English, Hindi\n"
+  with_factors("{factors}unavailable: device=Redmi", () => {
+    write_history([
+      row("Pixel, English", :passed),
+      row("Pixel, Hindi", :passed),
+      row("Redmi, English", :open),
+      row("Redmi, Hindi", :open),
+    ])
+    expect output_of("plan")
+      == "Withdrawn: 3-4.\n\nNothing to assign: 2 pairs must wait for equipment or a fix.\n"
+  })
+}

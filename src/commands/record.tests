@@ -3,7 +3,8 @@ import server/scenarios { read_file, run_command, write_file }
 import ../helpers { march }
 import ../history { State }
 import ../main {
-  output_of, past_week, refused, saved_dates, saved_states, set_clock, shop, with_factors,
+  output_of, past_week, refused, row, saved_dates, saved_states, set_clock, shop, with_factors,
+  write_history,
 }
 
 test "each option saves its own outcome, for every number that it lists" with scenarios {
@@ -67,5 +68,33 @@ test "an outcome's date changes only with both --amend and --date" with scenario
     _ = output_of("changed device")
     _ = output_of("plan -n 1")
     expect saved_dates() == [none, some(march(1)), none, march(1), none, none, none]
+  })
+}
+
+test "outcomes that are amended after a change show in why each pair is missing" with scenarios {
+  with_factors("{shop.replace("Hindi, Telugu", "English, Hindi")}unavailable: device=Pixel", () => {
+    write_history([
+      row("Pixel, English, UPI", :passed),
+      row("iPhone, Hindi, Apple Pay", :passed),
+      row("iPhone, English, UPI", :open),
+    ])
+    expect output_of("changed checkout")
+      == "Evidence lapsed for 4 pairs. Covered 2 of 11 pairs, with 9 missing.\n"
+    expect run_command("record --blocked 2 --passed 3 --date 2024-03-01")
+      == refused("assignment 2 is marked passed (--amend changes that), so nothing was recorded")
+    expect output_of("record --amend --blocked 2 --passed 3 --date 2024-03-01")
+      == "Recorded. No outcomes are awaited.\n"
+    expect output_of("missing") == """
+      device=Pixel      language=Hindi     waiting for equipment
+      device=iPhone     language=Hindi     blocked when last tried (#2)
+      device=Pixel      payment=UPI        waiting for equipment (#1)
+      device=iPhone     payment=UPI        lapsed after a change (#3)
+      device=iPhone     payment=Apple Pay  blocked when last tried (#2)
+      language=English  payment=UPI        lapsed after a change (#3)
+      language=English  payment=Apple Pay  not tried
+      language=Hindi    payment=UPI        not tried
+      language=Hindi    payment=Apple Pay  blocked when last tried (#2)
+
+      """
   })
 }

@@ -1,5 +1,6 @@
 // What `status` and `missing` say of the pairs, the failures and the blocked values.
 import server/scenarios { write_file }
+import ../helpers { two_of_each }
 import ../history { Purpose }
 import ../main { Row, output_of, past_week, row, shop, with_factors, write_history }
 
@@ -94,6 +95,37 @@ test "only a pass that comes after a failure clears its suspects" with scenarios
       10  Pixel   Cash     Dark   adds 1 pair
 
       If these all pass, 0 pairs will be missing.
+
+      """
+  })
+}
+
+test "failures with the same suspects stay one entry after a change to another value"
+    with scenarios {
+  changed: List<Text> = ["payment"]
+  with_factors(two_of_each.replace("Card", "Card, Cash"), () => {
+    write_history([
+      row("Redmi, Hindi, UPI", :failed, changed: changed),
+      row("Pixel, Hindi, UPI", :passed, purpose: :variation(1), changed: changed),
+      row("Redmi, English, UPI", :passed, purpose: :variation(1), changed: changed),
+      row("Redmi, Hindi, Card", :failed, purpose: :variation(1), changed: changed),
+      row("Redmi, Hindi, Cash", :failed, changed: changed),
+    ])
+    expect output_of("status") == """
+      Covered 2 of 16 pairs, with 14 missing.
+        5 not tried
+        8 lapsed after a change
+        1 waiting for a fix
+
+      Failure #1: device=Redmi, language=Hindi, payment=UPI
+        #2 passed with device=Pixel
+        #3 passed with language=English
+        #4 failed with payment=Card
+        Suspects: device=Redmi, language=Hindi
+        Failed alike: 5
+        Due for a retest, after a change.
+
+      No outcomes are awaited.
 
       """
   })

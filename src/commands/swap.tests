@@ -185,3 +185,29 @@ test "a swap and another command at once act as if one ran after the other" with
 test "whatever fails, a swap is made whole or not at all" with scenarios {
   with_sheet("", () => check_all_or_nothing("swap 1 device=iPhone"))
 }
+
+test "a plan keeps a swapped variation from a history that doesn't record swaps" with scenarios {
+  with_factors(two_of_each, () => {
+    write_history([
+      row("Pixel, Hindi, Card", :failed),
+      row("Pixel, Hindi, UPI", :withdrawn, purpose: :variation(1)),
+      row("Redmi, Hindi, UPI", :open, purpose: :variation(1)),
+    ])
+    expect output_of("plan -n 1") == """
+      #  device  language  payment  why
+      3  Redmi   Hindi     UPI      varies #1: device, payment
+
+      If these all pass, 9 pairs will be missing.
+
+      """
+  })
+}
+
+test "a swap is refused if a value that it keeps is forbidden with 'any other' value"
+    with scenarios {
+  with_factors(shop.replace("Hindi, Telugu", "English, Hindi"), () => {
+    write_history([row("iPhone, Hindi, Apple Pay", :open)])
+    expect run_command("swap 1 device=Pixel")
+      == refused("the new setup would have a forbidden combination, so nothing was swapped")
+  })
+}
