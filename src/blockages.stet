@@ -3,15 +3,17 @@
 import ./setups { Choice, Pair, Setup }
 import ./trials { Trial }
 
-// Fewer in a row than this often happens to a value that was only in bad company.
-const telling_streak = 3
+// With this many blocked outcomes, a value is often blocked and a pair is stuck. Fewer are common
+// for one that was only in bad company. A value's count starts again at any completed test, and a
+// pair's only at a pass.
+const telling_block_count = 3
 
 // This many blocked tests in a row are an outage, which counts only against the values in them all.
 const outage_length = 6
 
-// A pair that's been blocked this often is retried with no eye to other pairs. If it
-// took fewer, a few days' outage would be followed by setups that add very little.
-pub const long_streak = 12
+// A pair that's been blocked this often since it passed is retried with no eye to other pairs. If
+// it took fewer, a few days' outage would be followed by setups that add very little.
+pub const long_stuck_count = 12
 
 // Returns the values whose last few outcomes were all blocked, with the longest streak first.
 pub fn often_blocked(trials: [Trial]) -> List<Choice> {
@@ -32,17 +34,17 @@ pub fn often_blocked(trials: [Trial]) -> List<Choice> {
   }
 
   streaks.keys()
-    .filter(choice => streaks[choice] >= telling_streak)
+    .filter(choice => streaks[choice] >= telling_block_count)
     .sorted_by(choice => -streaks[choice])
 }
 
 // Returns those of these pairs that have been blocked a few times since they last passed, each with
-// that streak, up to `long_streak`. A failure doesn't end it, since that may be another value's
+// that count, up to `long_stuck_count`. A failure doesn't end it, since that may be another value's
 // fault. An outage counts here, since it looks just like a day on which each setup had a value
 // that's always blocked.
 pub fn stuck_pairs(trials: [Trial], pairs: [Pair]) -> Map<Pair, Int> {
-  streaks = Map.of(pairs, pair => (pair, pair_streak(trials, pair)))
-  streaks.filter((_, streak) => streak >= telling_streak)
+  counts = Map.of(pairs, pair => (pair, blocks_since_pass(trials, pair)))
+  counts.filter((_, count) => count >= telling_block_count)
 }
 
 // Returns the setup in which the pair last passed, unless that has been blocked or has failed
@@ -56,13 +58,13 @@ pub fn proven_setup(trials: [Trial], pair: Pair) -> Setup? {
   if is_spoiled { none } else { pass.setup }
 }
 
-fn pair_streak(trials: [Trial], pair: Pair) -> Int {
-  var streak = 0
+fn blocks_since_pass(trials: [Trial], pair: Pair) -> Int {
+  var count = 0
   for trial in reverse trials {
     if not trial.setup.has_pair(pair) { continue }
-    if trial.state is :passed or streak == long_streak { break }
-    if trial.state is :blocked { streak += 1 }
+    if trial.state is :passed or count == long_stuck_count { break }
+    if trial.state is :blocked { count += 1 }
   }
 
-  streak
+  count
 }

@@ -182,8 +182,9 @@ fn parse_target(known: Model, text: Str) -> Target {
   Target { factor: known.factors[factor].name, values }
 }
 
-// Reads what the lead says has changed: a feature, or anything that a feature could list.
-pub fn parse_change(known: Model, text: Str) -> List<Target> {
+// Returns what a name stands for, in a change or an `expire` line. It can be a feature, or anything
+// that a feature could list.
+pub fn targets_named(known: Model, text: Str) -> List<Target> {
   name = unicode.trim(text)
   if known.features.get(name) is some(targets) { return targets }
   if not name.contains("=") and not known.factors.any(factor => factor.name == name) {
@@ -193,15 +194,15 @@ pub fn parse_change(known: Model, text: Str) -> List<Target> {
   [parse_target(known, name)]
 }
 
-// Reads several changes at once.
+// Reads the names that `changed` is given.
 pub fn parse_changes(known: Model, names: [Text]) -> List<Target> {
   claim if succeeds {
     every target: Target {
-      result.has(target) == any name in names { parse_change(known, name).has(target) }
+      result.has(target) == any name in names { targets_named(known, name).has(target) }
     }
   }
 
-  names.flat_map(name => parse_change(known, name))
+  names.flat_map(name => targets_named(known, name))
 }
 
 fn add_feature(edit known: Model, name: Str, listed: Str) {
@@ -221,7 +222,7 @@ fn add_lifetime(edit known: Model, text: Str) {
   days = Days.of(words[0].parse_digits(10) else 0)
     else fail Mistake { message: "'{words[0]}' isn't a whole number of days from 1 to 9999" }
   targets = match text.cut_text("for").1 {
-    some(names) => names.split(',').list().flat_map(name => parse_change(known, name))
+    some(names) => names.split(',').list().flat_map(name => targets_named(known, name))
     none => known.factors.map(factor => Target { factor: factor.name })
   }
 

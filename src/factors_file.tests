@@ -42,7 +42,7 @@ test "reads a file saved on Windows, and names in any script" {
 
 test "space around a line or a change's name doesn't count" {
   parsed = parse("{two_factors}  # A comment.\n \t\n  feature checkout: pay by \n")
-  expect parse_change(parsed, " checkout ") == [Target { factor: "pay by" }]
+  expect targets_named(parsed, " checkout ") == [Target { factor: "pay by" }]
 }
 
 test "a choice is one value of one factor, named as in the file" {
@@ -200,7 +200,7 @@ test "a change marks the values that it speaks of, whichever others are listed t
 
   known = parse("factor a: {listed}\nfactor b: 0\nfeature f: {change}")
   var history = history_of([("00", :passed), ("10", :passed), ("20", :passed), ("30", :passed)])
-  history.note_change(parse_change(known, if is_feature { "f" } else { change }))
+  history.note_change(targets_named(known, if is_feature { "f" } else { change }))
   for digit, row in history.assignments {
     is_meant = operator is :whole or named.any(other => other == digit) == (operator is :equal)
     expect row.changed.keys() == if is_meant { ["a"] } else { [] }

@@ -159,7 +159,7 @@ fn parse_entries(lists: [Text], outcome: Outcome) -> List<Entry> {
   }))
 }
 
-fn explain(error: EntryError) -> Text {
+fn explain_record(error: EntryError) -> Text {
   match error {
     :no_such_assignment(number) => "there's no assignment {number}"
     :two_outcomes(number) => "assignment {number} is given two outcomes"
@@ -176,7 +176,7 @@ fn record(outcomes: Outcomes, date: Date?) -> Text {
   today = local_date()
   change_history((edit history) => {
     history.record(entries, outcomes.amend, today, date) catch e {
-      fail Refusal { message: "{explain(e)}, so nothing was recorded" }
+      fail Refusal { message: "{explain_record(e)}, so nothing was recorded" }
     }
 
     "Recorded. {report.awaited(history)}"

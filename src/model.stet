@@ -25,7 +25,7 @@ pub fn Selection.has(self, value: Text) -> Bool {
   }
 }
 
-// What a change can touch.
+// Some values of one factor, by name, as a change, a feature or a lifetime reaches them.
 pub data Target { factor: Text, values: Selection = :all_but([]) }
 
 pub fn Target.touches(self, names: Map<Text, Text>) -> Bool {

@@ -363,7 +363,7 @@ fn World.redate(edit self, edit history: History, index: Int, day: Int) {
 }
 
 fn World.change(edit self, edit history: History, name: Str, values: [Text]) {
-  history.note_change(factors_file.parse_change(@model(), name))
+  history.note_change(factors_file.targets_named(@model(), name))
   for value in values { @changed_at[value] = @now }
 }
 

@@ -7,7 +7,8 @@ import ./setups { Choice, Pair, Rule, Setup, Space }
 import ./survey { Survey }
 
 pub type StuckPairs {
-  streaks: Map<Pair, Int>,
+  // How often each has been blocked since it last passed.
+  block_counts: Map<Pair, Int>,
   proven: List<(Pair, Setup)>,  // Those that have passed before, with a setup that may still work.
   passes: List<Setup>,          // Every setup that has passed, oldest first.
 }
@@ -15,24 +16,24 @@ pub type StuckPairs {
 pub fn StuckPairs.of(survey: Survey) -> StuckPairs {
   unpassed =
     survey.ready_pairs().filter(pair => survey.last_trial(pair)?.state is some(:blocked | :failed))
-  streaks = blockages.stuck_pairs(survey.trials, unpassed)
+  block_counts = blockages.stuck_pairs(survey.trials, unpassed)
   StuckPairs {
-    streaks,
-    proven: streaks.filter_map(
+    block_counts,
+    proven: block_counts.filter_map(
       (pair, _) => (pair, try blockages.proven_setup(survey.trials, pair))
     ),
     passes: survey.trials.filter(trial => trial.state is :passed).map(trial => trial.setup),
   }
 }
 
-pub fn StuckPairs.has(self, pair: Pair) -> Bool { @streaks.has(pair) }
+pub fn StuckPairs.has(self, pair: Pair) -> Bool { @block_counts.has(pair) }
 
 pub fn StuckPairs.is_any_wanted(self, draft: Draft) -> Bool {
-  @streaks.any((pair, _) => draft.wanted.has(pair))
+  @block_counts.any((pair, _) => draft.wanted.has(pair))
 }
 
 pub fn StuckPairs.is_any_long_stuck(self) -> Bool {
-  @streaks.any((_, streak) => streak == blockages.long_streak)
+  @block_counts.any((_, count) => count == blockages.long_stuck_count)
 }
 
 // Puts stuck pairs back in the setups that they last passed in, until the sheet has `limit` in all.
@@ -89,7 +90,7 @@ pub fn StuckPairs.cover_by_lot(self, edit draft: Draft, seeds: [Pair], limit: In
 
     // The wanted pairs can lead straight back to what's blocked, and even the cautions can mislead.
     // A draw that does without both, and goes by no passes, gives every setup a chance.
-    is_long_stuck = @streaks.get(seed) == blockages.long_streak
+    is_long_stuck = @block_counts.get(seed) == blockages.long_stuck_count
     cautions = if is_long_stuck and pass_count == 0 { [] } else { draft.cautions.usual(favored) }
     filling: Filling = if is_long_stuck {
       :these(Set.of(recent.flat_map(setup => setup.pairs())))

@@ -64,7 +64,7 @@ pub fn Team.run_until_done(edit self, size: Size, limit: Int, outcome_of: fn(Set
 }
 
 pub fn Team.change(edit self, name: Str) {
-  @history.note_change(factors_file.parse_change(@model, name))
+  @history.note_change(factors_file.targets_named(@model, name))
 }
 
 // Swaps in another value of the factor, for the last open assignment that allows it.
